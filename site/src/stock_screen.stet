@@ -1,0 +1,81 @@
+// Every part that the storeroom owns, and where its pieces are.
+import extra/data_table { DataTable, column }
+import widgets/dialog
+import ../../src/counts { Counts }
+import ../../src/stock
+import ./layout { Field }
+import ./shell { Shell }
+
+view StockScreen() at "/stock" in Shell {
+  live parts = await Server.stock.list()
+  live columns = [
+    column("name", "Part"),
+    column("wash_days", "Washing time"),
+    column("counts.owned", "Owned"),
+    column("counts.shelved", "Shelved"),
+    column("counts.out", "Out"),
+    column("counts.washing", "Washing"),
+    column("counts.broken", "Broken"),
+    column("counts.missing", "Missing"),
+    column("bar", "Where they are", cell_class: "wide-only", has_data: false),
+  ]
+  live table =
+    data_table.table(@parts, part => part.id, @columns, default_sort: "name", is_paged: false)
+  var is_adding = false
+
+  <title>"Stock"</title>
+  <header>
+    <hgroup>
+      <h1>"Stock"</h1>
+      <p>"Every piece is shelved, out, washing, broken or missing."</p>
+    </hgroup>
+    <button class="primary" on.click={@is_adding = true}>"Add a part"</button>
+  </header>
+  <DataTable table={@table} label="Parts" empty="There are no parts yet.">
+    view cell(part, field) {
+      text = @table.cell_text(part, field)
+      match field {
+        "wash_days" => "{wash_time(part.wash_days)}"
+        "bar" => <CountsBar counts={part.counts}/>
+        else => <span class.zero={text == "0"}>{text}</span>
+      }
+    }
+  </DataTable>
+  if @is_adding { <NewPartDialog on.close={@is_adding = false}/> }
+}
+
+pub fn wash_time(days: Int) -> Text {
+  if days == 1 { "Overnight" } else { "{days} days" }
+}
+
+// The figures are always beside this, so it's hidden from screen readers.
+pub view CountsBar(counts: Counts) {
+  <div class="counts-bar" aria-hidden="true">
+    <span class="place-shelved" title="Shelved" style.flex-grow="{counts.shelved}"></span>
+    <span class="place-out" title="Out" style.flex-grow="{counts.out}"></span>
+    <span class="place-washing" title="Washing" style.flex-grow="{counts.washing}"></span>
+    <span class="place-broken" title="Broken" style.flex-grow="{counts.broken}"></span>
+    <span class="place-missing" title="Missing" style.flex-grow="{counts.missing}"></span>
+  </div>
+}
+
+view NewPartDialog(on.close) {
+  <dialog.Dialog aria-label="New part" on.close={on.close()}>
+    <form
+      on.submit={
+        _ = await Server.stock.add(form)
+        await on.close()
+      }
+    >
+      <h2>"New part"</h2>
+      <Field label="Name" name="name" required autofocus autocomplete="off"/>
+      <Field label="Pieces owned" name="owned" type="number" min="0" required/>
+      <Field label="Days to wash" name="wash_days" type="number" min="1" value="1" required/>
+      <p class="muted">"With 1 day, a piece that's back on Saturday is free on Sunday."</p>
+      <footer>
+        <button type="button" on.click={on.close()}>"Cancel"</button>
+        <button class="primary">"Add"</button>
+      </footer>
+    </form>
+  </dialog.Dialog>
+}

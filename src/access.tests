@@ -40,7 +40,9 @@ fn set_up_users(name: Str) -> Customer {
   Customer {
     people: [user],
     staff: [copy admin],  // They may see every user's data.
-    staff_only: ["/_calls/people/*", "/_calls/stock/*"],
+    staff_only: [
+      "/_calls/people/*", "/_calls/stock/*", "/_calls/storeroom/set_zone", "/_calls/washing/*",
+    ],
     refused: [(signed_out, "/_calls/account/my_name")],
     leavers: [(leaver, admin.new_call(Server.people.set_disabled(leaver_id, true)))],
   }

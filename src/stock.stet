@@ -3,8 +3,9 @@ import calls
 import fields
 import unicode
 import server/backend { Staff, Tx }
-import ./counts { Count, Counts }
+import ./counts { Count, Counts, Step }
 import ./equipment { Name, Part, WashDays }
+import ./pieces
 import ./state { State }
 
 pub data StockRow { key id: Text, name: Name, wash_days: WashDays, counts: Counts }
@@ -29,8 +30,17 @@ export mutation add(
 ) -> Text {
   id = tx.new_id()
   check_name_is_free(db, id, name)
-  db.parts.insert(id, Part { name, wash_days, counts: Counts { owned, shelved: owned } })
+  db.parts.insert(id, Part { name, wash_days })
+  pieces.move(edit db, edit tx, id, :bought, owned)
   id
+}
+
+export mutation correct(_: Staff, edit db: State, edit tx: Tx, id: Text, step: Step, count: Count) {
+  if not step.is_correction() {
+    fail calls.invalid("That's recorded by handing over, counting a return or shelving a wash.")
+  }
+
+  pieces.move(edit db, edit tx, id, step, count)
 }
 
 fn check_name_is_free(db: State, id: Str, name: Str) {

@@ -24,3 +24,23 @@ test "two parts can't share a name, however it's spelled" {
       and e.message == "There's already a part called Lid."
   })
 }
+
+test "a correction can't take more than there is, or stand in for a loan or a wash" {
+  play(() => {
+    manager = signed_in("admin")
+    lid = manager.send(Server.stock.add("Lid", 1, 12))
+    manager.send(Server.stock.correct(lid, :broke, 3))
+    manager.send(Server.stock.correct(lid, :scrapped, 1))
+    expect manager.send(Server.stock.correct(lid, :repaired, 3)) fails e
+      and e.message == "Lid has only 2 counted as broken."
+    expect manager.send(Server.stock.correct(lid, :bought, 999_990)) fails e
+      and e.message.contains("a million")
+    for step in [Step.handed_over, :returned, :not_returned, :washed] {
+      expect manager.send(Server.stock.correct(lid, step, 1)) fails e
+        and e.message.starts_with("That's recorded by")
+    }
+
+    expect manager.send(Server.stock.list())[0].counts
+      == Counts { owned: 11, shelved: 9, broken: 2 }
+  })
+}

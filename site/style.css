@@ -18,6 +18,7 @@
 
 .counts-bar { display: flex; min-width: 12rem; height: .5rem; border-radius: 1rem; overflow: hidden; background: var(--secondary) }
 .counts-bar > span { background: var(--place) }
+.places dt::before { content: ""; display: inline-block; width: .55rem; height: .55rem; margin-inline-end: .4rem; border-radius: 50%; background: var(--place, var(--foreground)) }
 
 /* Signing in */
 .welcome { display: grid; place-items: center; min-height: 100dvh; padding: 1rem; background: var(--selected) }

@@ -44,3 +44,25 @@ test "a correction can't take more than there is, or stand in for a loan or a wa
       == Counts { owned: 11, shelved: 9, broken: 2 }
   })
 }
+
+test "a part's page records what happened to its pieces, and shows where they are" with test_tabs {
+  play(() => {
+    manager = signed_in("admin")
+    tab = manager.open_tab("/stock/{manager.send(Server.stock.add("Lid", 1, 12))}")
+    for (step, count) in [("lost", "5"), ("found", "2"), ("broke", "1")] {
+      tab.type("What happened", step)
+      tab.type("How many", count)
+      tab.click("Record")
+    }
+
+    expect tab.texts(css(".places dt"))
+      == ["Owned", "Shelved", "Out", "Washing", "Broken", "Missing"]
+    expect tab.texts(css(".places dd")) == ["12", "6", "0", "2", "1", "3"]
+    expect tab.texts(css(".history strong"))
+      == ["Broken in the storeroom: 1", "Found: 2", "Missing from the shelf: 5", "Bought: 12"]
+
+    tab.type("Days to wash", "3")
+    tab.click("Save")
+    expect manager.send(Server.stock.list())[0].wash_days == 3
+  })
+}

@@ -35,6 +35,7 @@ view StockScreen() at "/stock" in Shell {
     view cell(part, field) {
       text = @table.cell_text(part, field)
       match field {
+        "name" => <a class="row-link" href="/stock/{part.id}">{part.name}</a>
         "wash_days" => "{wash_time(part.wash_days)}"
         "bar" => <CountsBar counts={part.counts}/>
         else => <span class.zero={text == "0"}>{text}</span>

@@ -8,6 +8,12 @@
 .shell > main { max-width: 90rem }
 .short-form { max-width: 28rem }
 .zero { color: var(--input) }
+.pair { display: grid; grid-template-columns: 1fr 1fr; gap: .75rem; align-items: start }
+
+/* A form's rows that each have a quantity, a name and a button to remove them. */
+.form-lines { display: grid; gap: .5rem; margin: 0; padding: 0; list-style: none }
+.form-lines > li { display: grid; grid-template-columns: 5rem 1fr auto; gap: .75rem; align-items: center }
+.form-lines small { display: block }
 
 /* Each place that a piece can be in has one color, wherever it's shown. */
 .place-shelved { --place: var(--success-mark) }

@@ -41,7 +41,8 @@ fn set_up_users(name: Str) -> Customer {
     people: [user],
     staff: [copy admin],  // They may see every user's data.
     staff_only: [
-      "/_calls/people/*", "/_calls/stock/*", "/_calls/storeroom/set_zone", "/_calls/washing/*",
+      "/_calls/catalog/*", "/_calls/people/*", "/_calls/sample/*", "/_calls/stock/*",
+      "/_calls/storeroom/set_zone", "/_calls/washing/*",
     ],
     refused: [(signed_out, "/_calls/account/my_name")],
     leavers: [(leaver, admin.new_call(Server.people.set_disabled(leaver_id, true)))],

@@ -3,8 +3,10 @@ import server/backend
 import server/http
 import ./account
 import ./account_mail
+import ./catalog
 import ./people
 import ./reset
+import ./sample
 import ./state { database }
 import ./stock
 import ./storeroom
@@ -20,8 +22,10 @@ pub fn config() -> http.Config {
 // A file's add_routes serves its queries and mutations.
 pub fn add(edit router: backend.Router) {
   account.add_routes(edit router)
+  catalog.add_routes(edit router)
   people.add_routes(edit router)
   reset.add_routes(edit router)
+  sample.add_routes(edit router)
   stock.add_routes(edit router)
   storeroom.add_routes(edit router)
   washing.add_routes(edit router)

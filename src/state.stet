@@ -3,17 +3,19 @@
 import server/members
 import server/saved_state
 import server/store
-import ./equipment { Move, Part, PartIndexes, WashLoad }
+import ./equipment { EquipmentSet, Move, Part, PartIndexes, SetIndexes, WashLoad }
 import ./roles { Role }
 
 // A form shows the message that follows each `where`.
 pub type UserName = Text
   where not it.is_blank() and it.char_count() <= 100, "Enter a name of up to 100 characters."
 
+// A table's key is its rows' id, unless it says otherwise.
 pub type State {
   // By user id. Show these to others, and not email addresses.
   pub names: store.Table<Text, UserName> = store.Table(),
   pub parts: store.Table<Text, Part, store.InMemory, PartIndexes> = store.Table(),
+  pub sets: store.Table<Text, EquipmentSet, store.InMemory, SetIndexes> = store.Table(),
   pub wash: store.Table<Text, WashLoad> = store.Table(),
   pub moves: store.Table<(Text, Text), Move> = store.Table(),  // by part, and then oldest first
   pub zone: Text = "UTC",
@@ -43,13 +45,14 @@ pub State is saved_state.Stored {
   // This runs after every change, whichever mutation, job or sign-up made it. If a rule is broken,
   // nothing is saved. Each rule with a `proved require` is also proved of every mutation.
   fn rules(before: State, after: State, edit tx: saved_state.Tx) {
-    State { names, parts, wash, moves, zone } = after
+    State { names, parts, sets, wash, moves, zone } = after
     is_manager = roles.is_manager(tx.role)
 
     only_own_name = names.all_changes(before.names, (member_id, _, _) => member_id == tx.user_id)
     tx.guard_rule("only a manager can set someone else's name", only_own_name or is_manager)
 
     is_storeroom_untouched = parts.all_changes(before.parts, (_, _, _) => false)
+      and sets.all_changes(before.sets, (_, _, _) => false)
       and wash.all_changes(before.wash, (_, _, _) => false)
       and moves.all_changes(before.moves, (_, _, _) => false)
       and zone == before.zone

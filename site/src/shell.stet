@@ -18,6 +18,7 @@ pub view Shell(children: view()) in Layout {
       <nav>
         if @is_manager {
           <NavLink section="stock"><Icon name={icons.boxes}/>"Stock"</NavLink>
+          <NavLink section="catalog"><Icon name={icons.book_open}/>"Catalog"</NavLink>
           <NavLink section="people"><Icon name={icons.users}/>"People"</NavLink>
         }
       </nav>

@@ -1,0 +1,97 @@
+// The arithmetic of one part's pieces over time. A day here is a number, from `Date.day_number`.
+import ./counts { Count }
+
+// Pieces that are spoken for from one day up to, but not including, another.
+pub data Hold { count: Count = 0, from: Int = 0, until: Int = 0 }
+
+pub fn Hold.count_on(self, day: Int) -> Count {
+  if @from <= day < @until { @count } else { 0 }
+}
+
+// `usable` is every piece that isn't broken or missing.
+pub data Supply { usable: Count, holds: List<Hold> = [] }
+
+spec fn held_on(holds: [Hold], day: Int) -> Int {
+  holds.sum(hold => if hold.from <= day < hold.until { hold.count } else { 0 })
+}
+
+spec fn Supply.spare_on(self, day: Int) -> Int { @usable - held_on(@holds, day) }
+
+// This is negative on a day for which more has been promised than there now is.
+pub fn Supply.free_on(self, day: Int) -> Int {
+  claim result == @spare_on(day)
+
+  @usable - @holds.sum(hold => hold.count_on(day))
+}
+
+// The most that can be taken for a run of days, and a day that allows no more.
+pub data Limit { count: Count, day: Int }
+
+// A booking that's being changed can keep what it `had` on each day, even if that has since run
+// short. Otherwise a short booking couldn't be cut by a little, or have its note corrected.
+pub fn Supply.limit(self, from: Int, until: Int, had: Hold = Hold {}) -> Limit {
+  require from < until
+
+  // It never offers a piece that's taken, and never holds back one that's free on every day.
+  claim every day in from..until {
+    result.count <= @spare_on(day) or result.count <= had.count_on(day)
+  }
+
+  claim from <= result.day < until
+  claim result.count >= @spare_on(result.day) and result.count >= had.count_on(result.day)
+
+  var tightest = @limit_on(from, had)
+  for day in from..until {
+    limit = @limit_on(day, had)
+    if limit.count < tightest.count { tightest = limit }
+  }
+
+  tightest
+}
+
+fn Supply.limit_on(self, day: Int, had: Hold) -> Limit {
+  Limit { count: max(@free_on(day), had.count_on(day)), day }
+}
+
+// Serves each request in turn from what those before it have left, and returns what each gets.
+pub fn Supply.share_out(self, wanted: [Hold]) -> List<Hold> {
+  claim result.size == wanted.size
+  claim every i in 0..result.size {
+    result[i].count <= wanted[i].count
+      and result[i].from == wanted[i].from
+      and result[i].until == wanted[i].until
+  }
+
+  // No piece is given out twice, or while it's away.
+  claim every day: Int { held_on(result, day) <= max(0, @spare_on(day)) }
+
+  // Nobody is short while there's a piece that they could have.
+  claim every i in 0..result.size {
+    result[i].count == wanted[i].count or @is_used_up(result[..i], result[i])
+  }
+
+  var left = copy self, shares = List<Hold>()
+  for request in wanted {
+    invariant every day: Int { left.spare_on(day) == @spare_on(day) - held_on(shares, day) }
+
+    invariant every day: Int { left.spare_on(day) >= min(0, @spare_on(day)) }
+    invariant every i in 0..shares.size {
+      shares[i].count == wanted[i].count or @is_used_up(shares[..i], shares[i])
+    }
+
+    var share = copy request
+    if share.from < share.until {
+      share.count = min(share.count, left.limit(share.from, share.until).count)
+    }
+
+    left.holds.push(share)
+    shares.push(share)
+  }
+
+  shares
+}
+
+// Whether, on one of a share's days, it and those before it have every piece that's free.
+spec fn Supply.is_used_up(self, earlier: [Hold], share: Hold) -> Bool {
+  any day in share.from..share.until { held_on(earlier, day) + share.count >= @spare_on(day) }
+}

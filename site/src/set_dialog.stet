@@ -10,7 +10,7 @@ import ./layout { Field }
 import ./picker { Picker }
 
 pub view SetDialog(saved: CatalogRow?, parts: List<StockRow>, on.close) {
-  var draft = Draft.of(saved?.details)
+  var draft = Draft.of(copy saved?.details)
   live unused =
     parts.filter(part => not @draft.contents.any(portion => portion.part_id.text() == part.id))
 

@@ -1,0 +1,112 @@
+// The rules that every change has to follow, whichever mutation made it. If one is broken, nothing
+// is saved. Each that has a `proved require` is also proved of every mutation.
+part of state
+
+pub State is saved_state.Stored {
+  keeps_members = true
+  keeps_jobs = true
+  staff_role = Role.manager.rank()  // The lowest rank for an export that takes `Staff`.
+
+  fn rules(before: State, after: State, edit tx: saved_state.Tx) {
+    State { names, parts, sets, wash, moves, bookings, clients, loans, events, zone } = after
+    is_manager = roles.is_manager(tx.role)
+
+    only_own_name = names.all_changes(before.names, (member_id, _, _) => member_id == tx.user_id)
+    tx.guard_rule("only a manager can set someone else's name", only_own_name or is_manager)
+
+    is_storeroom_untouched = parts.all_changes(before.parts, (_, _, _) => false)
+      and sets.all_changes(before.sets, (_, _, _) => false)
+      and wash.all_changes(before.wash, (_, _, _) => false)
+      and moves.all_changes(before.moves, (_, _, _) => false)
+      and loans.all_changes(before.loans, (_, _, _) => false)
+      and zone == before.zone
+    kept_storeroom =
+      tx.keeps_rule("only a manager changes the storeroom", is_manager or is_storeroom_untouched)
+    proved require kept_storeroom
+
+    only_own_bookings = bookings.all_changes(
+      before.bookings,
+      (_, was, now) => caterer_may(tx.user_id, was, now),
+    )
+      and clients.all_changes(
+        before.clients,
+        (id, _, _) => bookings.get(id)?.caterer_id == tx.user_id,
+      )
+    kept_bookings = tx.keeps_rule(
+      "a caterer only makes, changes and cancels their own bookings",
+      is_manager or only_own_bookings,
+    )
+    proved require kept_bookings
+
+    clients_match = clients.all_changes(
+      before.clients,
+      (id, _, client) => client?.owner == bookings.get(id)?.caterer_id,
+    )
+    kept_clients = tx.keeps_rule("a client belongs to its booking's caterer", clients_match)
+    proved require kept_clients
+
+    stages_in_order =
+      bookings.all_changes(before.bookings, (_, was, now) => may_follow(was?.stage, now?.stage))
+    kept_stages = tx.keeps_rule("a booking goes through its stages in order", stages_in_order)
+    proved require kept_stages
+
+    history_is_fixed = moves.all_old_rows(before.moves, _ => false)
+      and events.all_old_rows(before.events, _ => false)
+    kept_history = tx.keeps_rule("history is never rewritten", history_is_fixed)
+    proved require kept_history
+
+    nothing_overbooked = bookings.all_changes(before.bookings, (id, _, _) => {
+      overbooking.takes_only_what_is_free(before, after, id, storeroom.today(after, tx.now))
+    })
+
+    tx.guard_rule("a booking only takes pieces that are free", nothing_overbooked)
+  }
+
+  // How the tables agree with one another. A release also tests these on the rows that it starts
+  // with.
+  fn invariants(before: State, after: State, edit checks: saved_state.Checks) {
+    washing_adds_up = after.wash.totals_match(
+      before.wash,
+      key: load => load.part_id,
+      amount: load => load.count,
+      totals: after.parts,
+      totals_before: before.parts,
+      total: part => part.counts.washing,
+    )
+    kept_washing = checks.keeps_rule("what's counted as washing is in the wash", washing_adds_up)
+    proved require kept_washing
+
+    loans_add_up = after.loans.totals_match(
+      before.loans,
+      key: loan => loan.part_id,
+      amount: loan => loan.out,
+      totals: after.parts,
+      totals_before: before.parts,
+      total: part => part.counts.out,
+    )
+    kept_loans = checks.keeps_rule("what's counted as out is on a loan", loans_add_up)
+    proved require kept_loans
+  }
+}
+
+// Even with a booking of their own, a caterer can't change its turn, give it away, or say that it's
+// out or back.
+fn caterer_may(user_id: Str, was: Booking?, now: Booking?) -> Bool {
+  booking = now else return false
+  if booking.caterer_id != user_id { return false }
+  previous = was else return true
+  previous.caterer_id == user_id
+    and previous.stage.is_open()
+    and booking.turn == previous.turn
+    and (booking.stage == previous.stage or booking.stage is :canceled)
+}
+
+// A stage is none before its booking is made, and would be again if that were removed.
+fn may_follow(was: Stage?, now: Stage?) -> Bool {
+  match (was, now) {
+    (none, some(:booked))
+      | (some(:booked), some(:out | :canceled))
+      | (some(:out), some(:returned)) => true
+    else => was == now
+  }
+}

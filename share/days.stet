@@ -1,8 +1,16 @@
-// Days, as both the server's refusals and the page write them.
+// Days, as both the server and the page count and write them.
 import time { Date }
 import zone
 
+// How many days a pickup can be after today, and a return after its pickup.
+pub const max_notice = 731
+pub const max_loan = 30
+
 pub fn short(day: Date) -> Text { zone.format("%a %-d %b", day.start_of_day()) }
+
+pub fn span(first: Date, last: Date) -> Text {
+  if first == last { short(first) } else { "{short(first)} to {short(last)}" }
+}
 
 // The calendar ends in the year 9999, and so does this.
 pub fn plus(day: Date, count: Int) -> Date { day.plus_days(count) else day }

@@ -15,7 +15,7 @@ spec fn held_on(holds: [Hold], day: Int) -> Int {
   holds.sum(hold => if hold.from <= day < hold.until { hold.count } else { 0 })
 }
 
-spec fn Supply.spare_on(self, day: Int) -> Int { @usable - held_on(@holds, day) }
+pub spec fn Supply.spare_on(self, day: Int) -> Int { @usable - held_on(@holds, day) }
 
 // This is negative on a day for which more has been promised than there now is.
 pub fn Supply.free_on(self, day: Int) -> Int {

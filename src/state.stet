@@ -33,8 +33,9 @@ pub type State {
 
 pub State is store.Tables
 
-// A part is never removed, so every id in a saved row has one.
+// Parts and sets are never removed, so every id in a saved row has one.
 pub fn State.part_name(self, id: Str) -> Text { @parts.get(id)?.name else "Unknown part" }
+pub fn State.set_name(self, id: Str) -> Text { @sets.get(id)?.name else "Unknown set" }
 
 pub const database = saved_state.Database<State>.new()
 

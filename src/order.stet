@@ -1,0 +1,42 @@
+// What a caterer fills in to make or change a booking.
+import calls
+import time { Date }
+import ../share/days
+import ./booking { ClientName, Line, Note }
+import ./equipment { Quantity }
+import ./state { State }
+
+pub data Item { key set_id: Text, quantity: Quantity }
+
+pub type Items = List<Item>
+  where 1 <= it.size <= 40 and it.all(one => it.count(other => other.set_id == one.set_id) == 1),
+    "Choose from 1 to 40 different sets."
+
+// The part of an order that decides whether it can be accepted.
+pub data Terms { pickup: Date, due: Date, items: Items }
+
+pub data Order { terms: Terms, client: ClientName, note: Note = "" }
+
+pub fn Terms.check_pickup(self, today: Date) {
+  if @pickup < today { fail calls.invalid("That pickup day has already passed.") }
+  if @pickup > days.plus(today, days.max_notice) {
+    fail calls.invalid("Book at most two years ahead.")
+  }
+}
+
+pub fn Terms.check_due(self, today: Date) {
+  if @due < @pickup { fail calls.invalid("The return can't be before the pickup.") }
+  if @due < today { fail calls.invalid("That return day has already passed.") }
+  if @due > days.plus(max(@pickup, today), days.max_loan) {
+    fail calls.invalid("Equipment has to be back within {days.max_loan} days.")
+  }
+}
+
+pub fn Item.line(self, db: State) -> Line {
+  set = db.sets.get(@set_id) else fail calls.invalid("That set isn't in the catalog.")
+  if set.is_retired {
+    fail calls.invalid("{set.name} has been retired, and can't be booked.")
+  }
+
+  Line { set_id: @set_id, quantity: @quantity, contents: set.contents }
+}

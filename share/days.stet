@@ -8,9 +8,13 @@ pub const max_loan = 30
 
 pub fn short(day: Date) -> Text { zone.format("%a %-d %b", day.start_of_day()) }
 
+pub fn heading(day: Date) -> Text { zone.format("%a %-d", day.start_of_day()) }
+
 pub fn span(first: Date, last: Date) -> Text {
   if first == last { short(first) } else { "{short(first)} to {short(last)}" }
 }
 
 // The calendar ends in the year 9999, and so does this.
 pub fn plus(day: Date, count: Int) -> Date { day.plus_days(count) else day }
+
+pub fn is_weekend(day: Date) -> Bool { day >= plus(day.monday(), 5) }

@@ -1,11 +1,18 @@
 @import "stet/look";
+@import "./grid.css";
 
-/* Copper pans on a warm gray shelf. */
-@palette { color: #a8481c; gray: warm }
+/* Blue enamel on a warm gray shelf. Red and yellow are kept for what is running out. */
+@palette { color: #1d5c8c; gray: warm }
 
 :root { --font-heading: "Iowan Old Style", Charter, Georgia, serif }
 
+/* The grid needs more room than the look gives a page, and the bar lines up with it. */
 .shell > main { max-width: 90rem }
+@media (width >= 48rem) {
+  .shell > header { padding-inline: max(2rem, 50% - 43rem) }
+  .shell > main { padding: 1.25rem 2rem }
+}
+
 .short-form { max-width: 28rem }
 .zero { color: var(--input) }
 .pair { display: grid; grid-template-columns: 1fr 1fr; gap: .75rem; align-items: start }
@@ -22,7 +29,7 @@
 .place-broken { --place: var(--warning-mark) }
 .place-missing { --place: var(--destructive) }
 
-.counts-bar { display: flex; min-width: 12rem; height: .5rem; border-radius: 1rem; overflow: hidden; background: var(--secondary) }
+.counts-bar { display: flex; height: .5rem; border-radius: 1rem; overflow: hidden; background: var(--secondary) }
 .counts-bar > span { background: var(--place) }
 .places dt::before { content: ""; display: inline-block; width: .55rem; height: .55rem; margin-inline-end: .4rem; border-radius: 50%; background: var(--place, var(--foreground)) }
 

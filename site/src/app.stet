@@ -3,6 +3,7 @@
 import calls { CallError }
 import site
 import ./catalog_screen
+import ./grid_screen
 import ./layout { Layout }
 import ./account_screen
 import ./part_screen

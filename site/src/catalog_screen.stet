@@ -11,8 +11,8 @@ view CatalogScreen() at "/catalog" in Shell {
   live sets = await Server.catalog.list()
   live parts = await Server.stock.list()
   live columns = [
-    column("details.name", "Set"),
-    column("details.category", "Category", filter: true),
+    column("details.name", "Set", width: 260),
+    column("details.category", "Category", filter: true, width: 160),
     column("summary", "Made of", sortable: false, cell_class: "wrap"),
     data_table.actions_column("Edit", width: 80),
   ]

@@ -16,6 +16,7 @@ pub view Shell(children: view()) in Layout {
     <header>
       <a class="brand" href="/"><Icon name={icons.cooking_pot}/>"The Storeroom"</a>
       <nav>
+        <NavLink section=""><Icon name={icons.calendar_days}/>"Availability"</NavLink>
         if @is_manager {
           <NavLink section="stock"><Icon name={icons.boxes}/>"Stock"</NavLink>
           <NavLink section="catalog"><Icon name={icons.book_open}/>"Catalog"</NavLink>
@@ -40,5 +41,3 @@ view NavLink(section: Str, children: view()) {
     children()
   </a>
 }
-
-view Home() at "/" in Shell { <h1>"The Storeroom"</h1> }

@@ -17,7 +17,7 @@ view StockScreen() at "/stock" in Shell {
     column("counts.washing", "Washing"),
     column("counts.broken", "Broken"),
     column("counts.missing", "Missing"),
-    column("bar", "Where they are", cell_class: "wide-only", has_data: false),
+    column("bar", "Where they are", width: 240, cell_class: "wide-only", has_data: false),
   ]
   live table =
     data_table.table(@parts, part => part.id, @columns, default_sort: "name", is_paged: false)

@@ -1,0 +1,32 @@
+/* The grid of sets against days. It restyles extra/data_table, so it can't be one view's own sheet. */
+.week-buttons { --gap: .35rem; flex-wrap: nowrap }
+.week-buttons input { width: auto }
+
+.availability { display: grid; grid-template-columns: minmax(0, 1fr); gap: .5rem }
+.availability .pin-first { max-height: max(18rem, 100dvh - var(--look-bars) - 16rem); margin: 0; padding: 0; background: var(--card); border: 1px solid var(--border); border-radius: var(--radius) }
+.availability table { min-width: 74rem !important } /* The package allows more for each column than a day needs. */
+.availability tr > :first-child { padding-inline-start: .75rem }
+.availability [role=status]:empty { position: absolute }
+.availability th:not(:first-child) { padding-inline: 0; text-align: center }
+.availability td { height: auto; padding-block: 0 }
+.availability td.day { padding: 0; border-inline-start: 1px solid var(--border); cursor: cell }
+.legend { max-width: none; --gap: .5rem; font-size: .8rem }
+
+/* The tints are see-through, so that the selection shows under them. */
+.sets { display: grid; padding: .18rem; text-align: center; line-height: 1.15 }
+.sets b { font-size: 1rem; font-variant-numeric: tabular-nums }
+.sets small { overflow: hidden; font-size: .69rem; color: var(--muted-foreground); text-overflow: ellipsis; white-space: nowrap }
+:where(.weekend) .sets { background: color-mix(in srgb, var(--foreground) 4%, transparent) }
+.sets.few { color: var(--warning); background: color-mix(in srgb, gold 20%, transparent) }
+:is(.sets, .badge).gone { color: var(--muted-foreground); background: repeating-linear-gradient(135deg, color-mix(in srgb, var(--foreground) 10%, transparent) 0 2px, transparent 2px 6px) }
+.sets.short { background: color-mix(in srgb, var(--destructive) 16%, transparent) }
+.sets.short > * { color: var(--destructive) }
+
+.selection { position: sticky; bottom: .5rem; z-index: 3; display: flex; align-items: center; gap: 1.25rem; min-height: 4.25rem; padding: .5rem 1rem; border: 1px solid var(--border); border-radius: var(--radius); background: var(--sidebar) }
+.selection h2 { font-size: 1rem }
+.selection dl { display: flex; flex-wrap: wrap; gap: .35rem; margin: 0; font-size: .8rem }
+.selection dl > div { padding: .2rem .6rem; border: 1px solid var(--border); border-radius: var(--radius); background: var(--card) }
+.selection dl > .scarcest { border-color: var(--primary-text); background: var(--selected) }
+.selection dt { font-weight: 600; color: var(--foreground) }
+.selection dd { margin: 0; color: var(--muted-foreground) }
+@media (width < 48rem) { .selection dl { display: none } }

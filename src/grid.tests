@@ -1,0 +1,67 @@
+import test_tabs { BrowserTab, becomes_true, css }
+import server/scenarios
+import ./account { joined }
+import ./catalog { stocked }
+import ./main { play }
+import ./orders { chafers, order_of }
+
+with scenarios, test_tabs
+
+pub fn cell_at(set: Str, day: Str) -> Text { css("[data-set='{set}'][data-day='{day}']") }
+
+// What a set's first seven cells show, as in "18 Lid".
+pub fn week_of(tab: BrowserTab, set: Str) -> List<Text> {
+  tab.texts(css("[data-set='{set}']"))[..7]
+}
+
+test "each cell shows the complete sets and the scarcest part, and follows others' bookings" {
+  play(() => {
+    (_, ann, tab) = (stocked(), joined("ann"), joined("bo").open_tab("/"))
+    expect week_of(tab, "chafer").all(text => text == "18 Lid")
+
+    // These take 10 of the 22 water pans, and 5 of the 7 urns, which need two days to wash.
+    _ = ann.send(Server.orders.book(order_of([(10, "cold"), (5, "coffee")], 3, 4)))
+    _ = ann.send(chafers(3, 4, 5))
+    expect becomes_true(5s, () => tab.has_text(cell_at("chafer", "2027-03-05"), "15"))
+    expect week_of(tab, "chafer")
+      == ["18 Lid", "18 Lid", "12 Water pan", "9 Water pan", "15 Lid", "18 Lid", "18 Lid"]
+    expect week_of(tab, "coffee") == ["7 Urn", "2 Urn", "2 Urn", "2 Urn", "2 Urn", "7 Urn", "7 Urn"]
+    expect week_of(tab, "juice")[..2] == ["6 Glass tank", "5 Tap"]
+    expect week_of(tab, "soup")[0] == "4 Soup pot"
+  })
+}
+
+test "selecting a run of days shows what can be booked for all of them, part by part" {
+  play(() => {
+    (_, ann) = (stocked(), joined("ann"))
+    _ = ann.send(Server.orders.book(order_of([(10, "cold")], 3, 3)))
+    _ = ann.send(chafers(3, 4, 4))
+    tab = ann.open_tab("/")
+    tab.click(cell_at("chafer", "2027-03-02"))
+    for _ in 0..2 { tab.press("shift+right") }
+
+    expect tab.texts(css(".selection hgroup > *"))
+      == ["Chafing dish: 12 free", "Tue 2 Mar to Thu 4 Mar"]
+    expect tab.texts(css(".selection dt"))
+      == ["1 × Frame", "1 × Water pan", "1 × Lid", "2 × Burner"]
+    expect tab.texts(css(".selection dd")) == ["21 free", "12 free", "15 free", "38 free"]
+    expect tab.texts(css(".scarcest dt")) == ["1 × Water pan"]
+  })
+}
+
+test "the grid moves a week at a time, and never into the past" {
+  play(() => {
+    tab = stocked().open_tab("/?from=2020-01-01")
+    expect tab.is_visible("Mon 1 Mar to Sun 14 Mar 2027") and tab.is_disabled("Earlier week")
+    tab.click("Later week")
+    expect tab.is_visible("Mon 8 Mar to Sun 21 Mar 2027") and tab.is_visible("Sun 21")
+    tab.click("Today")
+    expect tab.is_visible("Mon 1 Mar to Sun 14 Mar 2027")
+  })
+}
+
+test "an empty catalog is explained" {
+  play(() => {
+    expect joined("ann").open_tab("/").is_visible("There's nothing to book yet")
+  })
+}

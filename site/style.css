@@ -15,6 +15,8 @@
 
 .short-form { max-width: 28rem }
 .zero { color: var(--input) }
+.labeled { display: grid; gap: .35rem }
+.verdict { display: grid; gap: .25rem }
 .pair { display: grid; grid-template-columns: 1fr 1fr; gap: .75rem; align-items: start }
 
 /* A form's rows that each have a quantity, a name and a button to remove them. */

@@ -1,6 +1,47 @@
 // Who may see and do what. An export that takes `Staff` is for managers alone. Any other gets its
 // rows from these functions, and doesn't test the user itself.
+import calls
 import server/backend { User }
-import ./roles
+import server/private_rows
+import ./booking { Booking, Client }
+import ./roles { Role }
+import ./state { State }
 
 pub fn is_manager(user: User) -> Bool { roles.is_manager(user.role) }
+
+fn may_act_for(user: User, caterer_id: Str) -> Bool { user.id == caterer_id or is_manager(user) }
+
+// Whoever may see a booking may change it. Anyone else can't tell that it exists.
+pub fn booking(db: State, user: User, id: Str) -> Booking {
+  claim succeeds
+    == (db.bookings.row(id) is some(row)
+      and (row.caterer_id == user.id or user.role >= Role.manager.rank()))
+
+  if db.bookings.get(id) is some(saved) and may_act_for(user, saved.caterer_id) { return saved }
+  fail calls.not_found("There's no such booking.")
+}
+
+// Either the open bookings that the user may see, or the finished ones, with their ids.
+pub fn bookings(db: State, user: User, is_open: Bool) -> List<(Text, Booking)> {
+  claim user.role >= Role.manager.rank() or every found in result { found.1.caterer_id == user.id }
+
+  if is_manager(user) {
+    return db.bookings.all_with_key(it => it.open, is_open).to_list()
+  }
+
+  db.bookings.all_with_key(it => it.caterer, (user.id, is_open)).to_list()
+}
+
+pub fn client(db: State, user: User, booking_id: Str) -> Client {
+  claim if succeeds {
+    db.clients.row(booking_id)?.owner == user.id or user.role >= Role.manager.rank()
+  }
+
+  if db.clients.get(booking_id) is some(stored)
+      and may_act_for(user, stored.owner)
+      and stored.read(private_rows.read_as(stored.owner)) is some(found) {
+    return found
+  }
+
+  fail calls.not_found("There's no such booking.")
+}

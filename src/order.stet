@@ -2,7 +2,7 @@
 import calls
 import time { Date }
 import ../share/days
-import ./booking { ClientName, Line, Note }
+import ./booking { Booking, ClientName, Line, Note }
 import ./equipment { Quantity }
 import ./state { State }
 
@@ -17,14 +17,22 @@ pub data Terms { pickup: Date, due: Date, items: Items }
 
 pub data Order { terms: Terms, client: ClientName, note: Note = "" }
 
-pub fn Terms.check_pickup(self, today: Date) {
+// Bookings are never removed, so their number is a turn after all the others.
+pub fn Terms.new_booking(self, db: State, today: Date, caterer_id: Str) -> Booking {
+  @check_pickup(today)
+  @check_due(today)
+  lines = @items.map(item => item.line(db))
+  Booking { caterer_id, pickup: @pickup, due: @due, lines, turn: db.bookings.size() }
+}
+
+fn Terms.check_pickup(self, today: Date) {
   if @pickup < today { fail calls.invalid("That pickup day has already passed.") }
   if @pickup > days.plus(today, days.max_notice) {
     fail calls.invalid("Book at most two years ahead.")
   }
 }
 
-pub fn Terms.check_due(self, today: Date) {
+fn Terms.check_due(self, today: Date) {
   if @due < @pickup { fail calls.invalid("The return can't be before the pickup.") }
   if @due < today { fail calls.invalid("That return day has already passed.") }
   if @due > days.plus(max(@pickup, today), days.max_loan) {
@@ -32,7 +40,7 @@ pub fn Terms.check_due(self, today: Date) {
   }
 }
 
-pub fn Item.line(self, db: State) -> Line {
+fn Item.line(self, db: State) -> Line {
   set = db.sets.get(@set_id) else fail calls.invalid("That set isn't in the catalog.")
   if set.is_retired {
     fail calls.invalid("{set.name} has been retired, and can't be booked.")

@@ -4,11 +4,10 @@ import calls
 import time { Date }
 import server/backend { Tx, User }
 import server/private_rows { Private }
-import ../share/days
 import ./booking { Booking, Client }
 import ./history
-import ./order { Order, Terms }
-import ./plan { Lack }
+import ./order { Order }
+import ./room { Room }
 import ./state { State }
 import ./storeroom
 
@@ -18,7 +17,7 @@ export mutation book(user: User, edit db: State, edit tx: Tx, order: Order) -> T
 
 fn add(edit db: State, edit tx: Tx, caterer_id: Str, order: Order) -> Text {
   (id, today) = (tx.new_id(), storeroom.today(db, tx.now))
-  wanted = new_booking(db, today, caterer_id, order.terms)
+  wanted = order.terms.new_booking(db, today, caterer_id)
   check_is_free(db, today, id, wanted)
   db.bookings.insert(id, wanted)
   db.clients.put(id, Private(caterer_id, Client { name: order.client, note: order.note }))
@@ -26,20 +25,8 @@ fn add(edit db: State, edit tx: Tx, caterer_id: Str, order: Order) -> Text {
   id
 }
 
-// Bookings are never removed, so their number is a turn after all the others.
-fn new_booking(db: State, today: Date, caterer_id: Str, terms: Terms) -> Booking {
-  terms.check_pickup(today)
-  terms.check_due(today)
-  lines = terms.items.map(item => item.line(db))
-  Booking { caterer_id, pickup: terms.pickup, due: terms.due, lines, turn: db.bookings.size() }
-}
-
 fn check_is_free(db: State, today: Date, id: Str, wanted: Booking) {
-  if plan.lacks(db, today, id, wanted).first() is some(lack) {
-    fail calls.invalid("{explain(lack)} Nothing was saved.")
+  if Room(db, today, id).lacks(db, wanted).first() is some(lack) {
+    fail calls.invalid("{room.explain(lack)} Nothing was saved.")
   }
-}
-
-fn explain(lack: Lack) -> Text {
-  "{lack.part} runs out on {days.short(lack.day)}: {lack.needed} needed, {lack.free} free."
 }

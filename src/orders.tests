@@ -3,11 +3,12 @@
 import calls { ExportCall }
 import tasks
 import server/scenarios { anonymous, kill, start }
+import ../share/days
 import ./account { joined }
 import ./catalog { stocked }
 import ./equipment { Quantity }
 import ./main { play }
-import ./order { Item }
+import ./order { Item, Terms }
 
 with scenarios
 

@@ -93,17 +93,3 @@ pub fn Outlook.lack(self, needed: Int, pickup: Date, due: Date, had: Hold) -> La
   if needed <= limit.count { return none }
   Lack { part: @part.name, needed, free: limit.count, day: Date.from_day_number(limit.day) }
 }
-
-// The parts that there aren't enough of for `wanted` to be saved under `id`, which may be new.
-pub fn lacks(db: State, today: Date, id: Str, wanted: Booking) -> List<Lack> {
-  others = Plan(db, today, leaving_out: id)
-  had = if db.bookings.get(id) is some(saved) { others.holds_of(db, id, saved) } else { Map() }
-  var found = List<Lack>()
-  for part_id, needed in pieces_of(db, id, wanted) {
-    lack =
-      others.parts[part_id].lack(needed, wanted.pickup, wanted.due, had.get(part_id) else Hold {})
-    found.push(lack else continue)
-  }
-
-  found
-}

@@ -7,6 +7,7 @@ import ./catalog
 import ./grid
 import ./orders
 import ./people
+import ./quotes
 import ./reset
 import ./sample
 import ./state { database }
@@ -28,6 +29,7 @@ pub fn add(edit router: backend.Router) {
   grid.add_routes(edit router)
   orders.add_routes(edit router)
   people.add_routes(edit router)
+  quotes.add_routes(edit router)
   reset.add_routes(edit router)
   sample.add_routes(edit router)
   stock.add_routes(edit router)

@@ -4,13 +4,15 @@ import extra/data_table { Column, column }
 import extra/data_table/grid as sheet
 import ../../share/days
 import ../../src/grid { Cell, Grid, GridRow }
+import ./order_sheets { start_booking }
 import ./selection_bar { Selection, SelectionBar }
 
 pub view GridTable(shown: Grid) {
   live columns = columns_for(shown)
   live table =
     data_table.table(shown.rows, row => row.id, @columns, default_sort: "name", is_paged: false)
-  live cursor = sheet.cursor(@table, can_edit: (_, _) => false, group_by: "category")
+  live cursor =
+    sheet.cursor(@table, can_edit: (_, _) => false, group_by: "category", on.open: book_selection())
   live selection = selected()
 
   // The first column has the sets' names, and stands for the first day.
@@ -26,6 +28,10 @@ pub view GridTable(shown: Grid) {
       pickup: try shown.days.get(first),
       due: try shown.days.get(last),
     }
+  }
+
+  fn book_selection() {
+    if @selection is some(chosen) { start_booking(chosen.start()) }
   }
 
   <div class="availability">

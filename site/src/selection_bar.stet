@@ -2,12 +2,17 @@
 import time { Date }
 import ../../share/days
 import ../../src/grid { Cell, GridRow }
+import ./order_sheets { Start, start_booking }
 
 // `first` and `last` are the positions of `pickup` and `due` among the grid's days.
 pub data Selection { rows: List<GridRow>, first: Int, last: Int, pickup: Date, due: Date }
 
 fn Selection.tightest(self, row: GridRow) -> Cell {
   row.cells[@first..@last + 1].min_by(cell => cell.sets) else panic("a selection has a day")
+}
+
+pub fn Selection.start(self) -> Start {
+  Start { pickup: @pickup, due: @due, set_ids: @rows.map(row => row.id) }
 }
 
 pub view SelectionBar(selection: Selection?) {
@@ -20,6 +25,13 @@ pub view SelectionBar(selection: Selection?) {
         <p>{days.span(chosen.pickup, chosen.due)}</p>
       </hgroup>
       if chosen.rows is [row] { <Breakdown selection={chosen} row={row}/> }
+      <button
+        class="primary end"
+        aria-label="Book the selection"
+        on.click={start_booking(chosen.start())}
+      >
+        "Book" <kbd class="wide-only">"Enter"</kbd>
+      </button>
     } else {
       <p class="muted">"Select a set on its pickup day, and drag to the day that it comes back."</p>
     }

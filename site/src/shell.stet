@@ -5,6 +5,7 @@ import widgets/dialog
 import widgets/toasts
 import ../../src/account
 import ./layout { Layout }
+import ./order_sheets { NewBookingSheet }
 
 pub view Shell(children: view()) in Layout {
   live name = await Server.account.my_name()
@@ -30,6 +31,7 @@ pub view Shell(children: view()) in Layout {
     </header>
     <main class="flow">children()</main>
   </div>
+  if order_sheets.started is some(start) { <NewBookingSheet start={start}/> }
   <dialog.ConfirmDialog/>
   <toasts.ToastList/>
 }

@@ -1,0 +1,60 @@
+// What the booking form asks while it's being filled in. Nothing here reserves anything.
+import calls
+import time { Date }
+import server/backend { Now, User }
+import ./access
+import ./booking { Booking, Line, pieces_for }
+import ./complete_sets { Pile }
+import ./order { Terms }
+import ./room { Room }
+import ./state { State }
+import ./storeroom
+
+pub data SetChoice { key id: Text, name: Text, is_retired: Bool }
+pub data Choices { sets: List<SetChoice>, clients: List<Text> }
+
+export query choices(user: User, db: State) -> Choices {
+  sets = db.sets.all()
+    .to_list()
+    .map(((id, set)) => SetChoice { id, name: set.name, is_retired: set.is_retired })
+  visible = access.bookings(db, user, is_open: true) + access.bookings(db, user, is_open: false)
+  clients = Map.of(visible, ((id, _)) => (Text(access.client(db, user, id).name), true))
+  Choices { sets: sets.sorted_by(set => set.name), clients: clients.keys().sorted() }
+}
+
+// The most of a set that there's room for beside the order's other sets, and what stops it there.
+pub data Most { key set_id: Text, sets: Int, part: Text }
+
+// With no `problems`, the order would be accepted now.
+pub data Quote { problems: List<Text>, most: List<Most> = [] }
+
+// There are no terms, and so no quote, while the form is incomplete.
+export query quote(user: User, now: Now, db: State, typed: Terms?) -> Quote? {
+  terms = try typed
+  today = storeroom.today(db, now)
+  wanted = terms.new_booking(db, today, user.id) catch refusal {
+    return Quote { problems: [refusal.message] }
+  }
+
+  quote_for(db, today, "", wanted)
+}
+
+fn quote_for(db: State, today: Date, id: Str, wanted: Booking) -> Quote {
+  free = Room(db, today, id)
+  Quote {
+    problems: free.lacks(db, wanted).map(lack => room.explain(lack)),
+    most: wanted.lines.map(line => most_of(line, wanted, free)),
+  }
+}
+
+fn most_of(line: Line, wanted: Booking, free: Room) -> Most {
+  for_others = pieces_for(wanted.lines.filter(other => other.set_id != line.set_id))
+  piles = line.contents.map(portion => {
+    id = portion.part_id
+    left = free.pieces(id, wanted.pickup, wanted.due) - (for_others.get(id) else 0)
+    Pile { part: free.others.parts[id].part.name, free: max(left, 0), per_set: portion.count }
+  })
+
+  made = complete_sets.made_from(piles)
+  Most { set_id: line.set_id, sets: made.sets, part: made.part }
+}

@@ -1,0 +1,76 @@
+import test_tabs { BrowserTab, becomes_true, css, wait }
+import server/scenarios { TestClient }
+import ./account { joined }
+import ./catalog { stocked }
+import ./grid { cell_at, week_of }
+import ./main { play }
+import ./orders { chafers }
+
+with scenarios, test_tabs
+
+// Opens the form from Saturday's cell, and fills it in.
+fn asking_for_chafers(caterer: TestClient, quantity: Int) -> BrowserTab {
+  tab = caterer.open_tab("/")
+  tab.click(cell_at("chafer", "2027-03-06"))
+  tab.click("Book the selection")
+  tab.type("How many of Chafing dish", "{quantity}")
+  tab.type("Client", "Okafor wedding")
+  tab
+}
+
+test "a caterer books a block of the grid from the keyboard" {
+  play(() => {
+    (_, tab) = (stocked(), joined("ann").open_tab("/"))
+    tab.click(cell_at("chafer", "2027-03-02"))
+    for key in ["shift+right", "shift+down", "enter"] { tab.press(key) }
+    expect (tab.value("Pickup"), tab.value("Return")) == ("2027-03-02", "2027-03-03")
+
+    tab.type("How many of Chafing dish", "10")
+    tab.type("How many of Cold display", "13")
+    expect tab.texts(css(".form-lines small"))
+      == ["Up to 9, limited by Water pan", "Up to 12, limited by Water pan"]
+    expect tab.texts(css(".verdict")) == ["Water pan runs out on Tue 2 Mar: 23 needed, 22 free."]
+
+    tab.type("How many of Cold display", "7")
+    expect tab.texts(css(".verdict")) == ["Every part is free from pickup through washing."]
+    tab.click("Book")
+    expect tab.is_visible("Name the client, in up to 80 characters.")
+    tab.type("Client", "Okafor wedding")
+    tab.press("enter")
+    expect week_of(tab, "chafer")[..4] == ["18 Lid", "5 Water pan", "5 Water pan", "18 Lid"]
+  })
+}
+
+test "of two who both see enough, the slower is told what ran out, and keeps their form" {
+  play(() => {
+    _ = stocked()
+    (ann, bo) = (asking_for_chafers(joined("ann"), 12), asking_for_chafers(joined("bo"), 10))
+    bo.set_network(:late_request(2s))
+    bo.click("Book")
+    ann.click("Book")
+    expect becomes_true(
+      10s,
+      () => bo.is_visible("Lid runs out on Sat 6 Mar: 10 needed, 6 free. Nothing was saved."),
+    )
+    expect bo.value("Client") == "Okafor wedding" and week_of(ann, "chafer")[5] == "6 Lid"
+  })
+}
+
+test "a booking whose reply is lost is made once" {
+  play(() => {
+    (_, tab) = (stocked(), asking_for_chafers(joined("ann"), 4))
+    tab.set_network(:lost_reply(1))
+    tab.click("Book")
+    wait(20s)
+    expect week_of(tab, "chafer")[5] == "14 Lid" and not tab.is_visible("Client")
+  })
+}
+
+test "a caterer is offered only their own clients" {
+  play(() => {
+    (_, ann, bo) = (stocked(), joined("ann"), joined("bo"))
+    for client in ["Rotary", "Museum", "Rotary"] { _ = ann.send(chafers(1, 6, 6, client)) }
+    _ = bo.send(chafers(1, 6, 6, "Golf club"))
+    expect ann.send(Server.quotes.choices()).clients == ["Museum", "Rotary"]
+  })
+}

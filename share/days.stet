@@ -8,6 +8,8 @@ pub const max_loan = 30
 
 pub fn short(day: Date) -> Text { zone.format("%a %-d %b", day.start_of_day()) }
 
+pub fn with_year(day: Date) -> Text { "{short(day)} {day.year}" }
+
 pub fn heading(day: Date) -> Text { zone.format("%a %-d", day.start_of_day()) }
 
 pub fn span(first: Date, last: Date) -> Text {

@@ -14,6 +14,8 @@
 }
 
 .short-form { max-width: 28rem }
+.note { white-space: pre-wrap; overflow-wrap: anywhere }
+.badge.on-loan { color: light-dark(#5140b0, #c3b9fa); background: light-dark(#ece9fc, #332b5e) }
 .zero { color: var(--input) }
 .labeled { display: grid; gap: .35rem }
 .verdict { display: grid; gap: .25rem }

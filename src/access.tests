@@ -2,16 +2,23 @@ import server/access_test { Customer }
 import server/scenarios { anonymous }
 import server/two_worlds
 import ./account { joined, signed_in }
+import ./catalog { stocked }
 import ./main { play }
+import ./orders { chafers, order_of }
 import ./people { invited }
+import ./quotes
 
 // This fails if a caterer can see or change what's another's, or use what's only for a manager. It
 // finds each export by itself.
 test "each route keeps users apart" with scenarios {
   set_time_limit(5m)
-  access_test.run(play, set_up_users, [
+  access_test.run(play_stocked, set_up_users, [
     :shared("/_calls/account/join"),
     :shared("/_calls/reset/*"),
+
+    // How much is left is everyone's business. A test below shows that these give away no more.
+    :shared_reply("/_calls/grid/show"),
+    :shared_reply("/_calls/quotes/quote"),
   ])
 }
 
@@ -31,12 +38,38 @@ test "only a manager can tell what a caterer's email address is" with scenarios 
   })
 }
 
+test "a caterer can't tell who another's client is, even when they're refused over it"
+    with scenarios {
+  set_time_limit(5m)
+  two_worlds.run(play, worlds => {
+    (_, ann, bo) = (stocked(), joined("ann"), joined("bo"))
+    _ = worlds.secretly_either(
+      owner: ann,
+      outsiders: [bo, anonymous()],
+      () => ann.post_call(chafers(15, 6, 6, "Okafor wedding")),
+      () => ann.post_call(chafers(15, 6, 6, "Rotary lunch")),
+    )
+
+    _ = bo.send(chafers(2, 6, 6, "Golf club"))
+    expect bo.send(chafers(2, 6, 6, "Golf club")) fails e and e.kind is :invalid
+  })
+}
+
+fn play_stocked(scene: fn()) {
+  play(() => {
+    _ = stocked()
+    scene()
+  })
+}
+
 // This is called for each of two users, on one server. If the test can't make an export work, it
 // prints a line to add here, and a release waits for that.
 fn set_up_users(name: Str) -> Customer {
   (user, signed_out, admin) = (joined(name), joined("old-{name}"), signed_in("admin"))
   expect signed_out.post("/_calls/sign_out", "").status() == 204
   (leaver, leaver_id) = invited("left-{name}", :manager)
+  _ = user.send(chafers(2, 1, 2, "{name}'s client"))
+  _ = user.send(Server.quotes.quote(order_of([(1, "chafer")], 1, 2).terms))
   Customer {
     people: [user],
     staff: [copy admin],  // They may see every user's data.

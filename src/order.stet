@@ -17,6 +17,11 @@ pub data Terms { pickup: Date, due: Date, items: Items }
 
 pub data Order { terms: Terms, client: ClientName, note: Note = "" }
 
+pub fn Terms.new(booking: Booking) -> Terms {
+  items = booking.lines.map(line => Item { set_id: line.set_id, quantity: line.quantity })
+  Terms { pickup: booking.pickup, due: booking.due, items }
+}
+
 // Bookings are never removed, so their number is a turn after all the others.
 pub fn Terms.new_booking(self, db: State, today: Date, caterer_id: Str) -> Booking {
   @check_pickup(today)

@@ -3,6 +3,8 @@ import server/backend
 import server/http
 import ./account
 import ./account_mail
+import ./booking_page
+import ./bookings
 import ./catalog
 import ./grid
 import ./orders
@@ -25,6 +27,8 @@ pub fn config() -> http.Config {
 // A file's add_routes serves its queries and mutations.
 pub fn add(edit router: backend.Router) {
   account.add_routes(edit router)
+  booking_page.add_routes(edit router)
+  bookings.add_routes(edit router)
   catalog.add_routes(edit router)
   grid.add_routes(edit router)
   orders.add_routes(edit router)

@@ -2,6 +2,8 @@
 // import that file here.
 import calls { CallError }
 import site
+import ./booking_screen
+import ./bookings_screen
 import ./catalog_screen
 import ./grid_screen
 import ./layout { Layout }

@@ -18,6 +18,7 @@ pub view Shell(children: view()) in Layout {
       <a class="brand" href="/"><Icon name={icons.cooking_pot}/>"The Storeroom"</a>
       <nav>
         <NavLink section=""><Icon name={icons.calendar_days}/>"Availability"</NavLink>
+        <NavLink section="bookings"><Icon name={icons.clipboard_list}/>"Bookings"</NavLink>
         if @is_manager {
           <NavLink section="stock"><Icon name={icons.boxes}/>"Stock"</NavLink>
           <NavLink section="catalog"><Icon name={icons.book_open}/>"Catalog"</NavLink>

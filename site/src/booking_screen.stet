@@ -1,0 +1,45 @@
+// One booking: its sets, the pieces that they come to, and what has happened to it.
+import locale
+import ../../share/days
+import ../../src/booking_page { PastEvent }
+import ./packing_list { PackingList }
+import ./shell { Shell }
+import ./status_badge { StatusBadge }
+
+view BookingScreen(id: Text) at "/bookings/{id}" in Shell {
+  live booking = await Server.booking_page.show(id)
+  live row = @booking.row
+
+  <title>{@row.client}</title>
+  <header>
+    <hgroup>
+      <h1>{@row.client}</h1>
+      <p>
+        "{@row.caterer} · {days.span(@row.pickup, @row.due)} {@row.due.year} "
+        <StatusBadge booking={@row}/>
+      </p>
+    </hgroup>
+  </header>
+  <div class="columns">
+    <section class="wide">
+      <h2>{@row.sets}</h2>
+      if not @booking.order.note.is_blank() { <p class="note">{@booking.order.note}</p> }
+      <PackingList booking={@booking}/>
+    </section>
+    <section>
+      <h2>"History"</h2>
+      <ul class="list history">
+        for past in @booking.history { <EventRow past={past}/> }
+      </ul>
+    </section>
+  </div>
+}
+
+view EventRow(past: PastEvent) {
+  <li>
+    <div>
+      <p>{past.text}</p>
+      <small>"{past.by} · {locale.date_time(past.at)}"</small>
+    </div>
+  </li>
+}

@@ -1,0 +1,10 @@
+// A booking's pieces, part by part.
+import extra/data_table { column }
+import ../../src/booking_page { BookingPage }
+
+pub view PackingList(booking: BookingPage) {
+  live columns = [column("part", "Part"), column("needed", "Booked")]
+  live table = data_table.table(booking.packing, row => row.part_id, @columns, is_paged: false)
+
+  <data_table.Table table={@table} label="Pieces"/>
+}

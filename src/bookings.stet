@@ -1,0 +1,70 @@
+// Lists of bookings. A caterer gets their own, and a manager gets everyone's.
+import fields
+import time { Date }
+import server/backend { Now, User }
+import ./access
+import ./account
+import ./booking { Booking }
+import ./history
+import ./state { State }
+import ./storeroom
+
+// A booking's stage, as it looks on a given day.
+pub type Status =
+  | booked
+  | to_collect
+  | not_collected
+  | out
+  | due_back
+  | overdue
+  | returned
+  | canceled
+
+pub data BookingRow {
+  key id: Text,
+  client: Text,
+  caterer: Text,
+  pickup: Date,
+  due: Date,
+  sets: Text,
+  status: Status,
+}
+
+pub BookingRow is fields.Fields
+
+export query current(user: User, now: Now, db: State) -> List<BookingRow> {
+  today = storeroom.today(db, now)
+  access.bookings(db, user, is_open: true).map(((id, booking)) => row(db, user, today, id, booking))
+}
+
+// A finished booking looks the same on any day. Without `now`, this long list is only worked out
+// again when something is saved.
+export query finished(user: User, db: State) -> List<BookingRow> {
+  access.bookings(db, user, is_open: false)
+    .map(((id, booking)) => row(db, user, booking.due, id, booking))
+}
+
+pub fn row(db: State, user: User, today: Date, id: Str, booking: Booking) -> BookingRow {
+  BookingRow {
+    id,
+    client: access.client(db, user, id).name,
+    caterer: account.name_of(db, booking.caterer_id),
+    pickup: booking.pickup,
+    due: booking.due,
+    sets: history.sets_in(db, booking.lines),
+    status: status_of(booking, today),
+  }
+}
+
+pub fn status_of(booking: Booking, today: Date) -> Status {
+  match booking.stage {
+    :booked if booking.due < today => :not_collected
+    :booked if booking.pickup <= today => :to_collect
+    :booked => :booked
+    :out if booking.due < today => :overdue
+    :out if booking.due == today => :due_back
+    :out => :out
+    :returned => :returned
+    :canceled => :canceled
+  }
+}

@@ -1,0 +1,60 @@
+import test_tabs { BrowserTab, css }
+import server/scenarios { wait }
+import ./account { joined }
+import ./catalog { stocked }
+import ./main { play }
+import ./orders { chafers, order_of }
+
+with scenarios, test_tabs
+
+// What's in one column of the screen's table, counting from 1.
+pub fn column_of(tab: BrowserTab, number: Int) -> List<Text> {
+  tab.texts(css("tbody td:nth-child({number})"))
+}
+
+test "a caterer lists only their own bookings, and the manager lists everyone's" {
+  play(() => {
+    (manager, ann, bo) = (stocked(), joined("ann"), joined("bo"))
+    _ = ann.send(chafers(2, 9, 10, "Rotary"))
+    _ = ann.send(chafers(3, 1, 2, "Museum"))
+    golf = bo.send(chafers(4, 6, 6, "Golf club"))
+
+    tab = ann.open_tab("/bookings")
+    expect tab.texts(css("tbody td")) == [
+      "Museum", "Mon 1 Mar 2027", "Tue 2 Mar", "3 × Chafing dish", "To collect",
+      "Rotary", "Tue 9 Mar 2027", "Wed 10 Mar", "2 × Chafing dish", "Booked",
+    ]
+    tab.click("Finished")
+    expect tab.is_visible("There are no bookings here yet.")
+    tab.visit("/bookings/{golf}")
+    expect tab.is_visible("There's no such booking.")
+
+    office = manager.open_tab("/bookings")
+    expect column_of(office, 1) == ["Museum", "Golf club", "Rotary"]
+    expect column_of(office, 2) == ["ann", "bo", "ann"]
+  })
+}
+
+test "a booking's page adds up the parts that its sets share" {
+  play(() => {
+    (_, ann) = (stocked(), joined("ann"))
+    id = ann.send(Server.orders.book(order_of([(3, "chafer"), (2, "soup")], 6, 7)))
+    tab = ann.open_tab("/bookings/{id}")
+    expect column_of(tab, 1) == ["Frame", "Water pan", "Lid", "Burner", "Soup pot", "Ladle"]
+    expect column_of(tab, 2) == ["5", "5", "3", "10", "4", "4"]
+    expect tab.is_visible("Booked 3 × Chafing dish, 2 × Soup station for Sat 6 Mar to Sun 7 Mar")
+  })
+}
+
+test "a booking that's never collected lets go of its pieces after its return day" {
+  play(() => {
+    (_, ann) = (stocked(), joined("ann"))
+    _ = ann.send(Server.orders.book(order_of([(7, "coffee")], 1, 1)))
+    next_day = Server.orders.book(order_of([(7, "coffee")], 2, 2))
+    expect ann.send(next_day) fails e and e.message.starts_with("Urn runs out")
+    wait(24h)
+    _ = ann.send(next_day)
+    expect ann.send(Server.bookings.current()).map(row => row.status)
+      == [:not_collected, :to_collect]
+  })
+}

@@ -1,6 +1,7 @@
 // Who may see and do what. An export that takes `Staff` is for managers alone. Any other gets its
 // rows from these functions, and doesn't test the user itself.
 import calls
+import time { Date }
 import server/backend { User }
 import server/private_rows
 import ./booking { Booking, Client }
@@ -19,6 +20,14 @@ pub fn booking(db: State, user: User, id: Str) -> Booking {
 
   if db.bookings.get(id) is some(saved) and may_act_for(user, saved.caterer_id) { return saved }
   fail calls.not_found("There's no such booking.")
+}
+
+// Otherwise a caterer who was refused a longer loan could simply keep it, and extend it the next
+// day.
+pub fn check_may_reschedule(user: User, saved: Booking, today: Date) {
+  if saved.stage is :out and saved.due < today and not is_manager(user) {
+    fail calls.forbidden("This loan is overdue, so ask the manager for a new return day.")
+  }
 }
 
 // Either the open bookings that the user may see, or the finished ones, with their ids.

@@ -1,12 +1,15 @@
+import calls { Edit }
 import server/access_test { Customer }
 import server/scenarios { anonymous }
 import server/two_worlds
 import ./account { joined, signed_in }
+import ./booking_page { cancel }
 import ./catalog { stocked }
 import ./main { play }
 import ./orders { chafers, order_of }
 import ./people { invited }
 import ./quotes
+import ./stock
 
 // This fails if a caterer can see or change what's another's, or use what's only for a manager. It
 // finds each export by itself.
@@ -28,7 +31,8 @@ test "each route keeps users apart" with scenarios {
 test "only a manager can tell what a caterer's email address is" with scenarios {
   set_time_limit(5m)
   two_worlds.run(play, worlds => {
-    (admin, (bo, _)) = (signed_in("admin"), invited("bo"))
+    (admin, (bo, _)) = (stocked(), invited("bo"))
+    _ = bo.send(chafers(1, 6, 6))
     _ = worlds.secretly_either(
       owner: admin,
       outsiders: [bo, anonymous()],
@@ -55,9 +59,14 @@ test "a caterer can't tell who another's client is, even when they're refused ov
   })
 }
 
+// The access test sends each booking many times over, so there has to be enough for them all.
 fn play_stocked(scene: fn()) {
   play(() => {
-    _ = stocked()
+    manager = stocked()
+    for part in ["frame", "water_pan", "lid", "burner"] {
+      manager.send(Server.stock.correct(part, :bought, 100_000))
+    }
+
     scene()
   })
 }
@@ -68,14 +77,18 @@ fn set_up_users(name: Str) -> Customer {
   (user, signed_out, admin) = (joined(name), joined("old-{name}"), signed_in("admin"))
   expect signed_out.post("/_calls/sign_out", "").status() == 204
   (leaver, leaver_id) = invited("left-{name}", :manager)
-  _ = user.send(chafers(2, 1, 2, "{name}'s client"))
-  _ = user.send(Server.quotes.quote(order_of([(1, "chafer")], 1, 2).terms))
+  order = order_of([(2, "chafer")], 1, 2, "{name}'s client")
+  id = user.send(Server.orders.book(order))
+  _ = user.send(Server.orders.change(id, Edit.of(order, order)))
+  cancel(user, user.send(chafers(1, 3, 3, "{name}'s lost client")))
+  _ = admin.send(Server.orders.book_for(leaver_id, order))
+  _ = user.send(Server.quotes.quote(order.terms, id))
   Customer {
     people: [user],
     staff: [copy admin],  // They may see every user's data.
     staff_only: [
-      "/_calls/catalog/*", "/_calls/people/*", "/_calls/sample/*", "/_calls/stock/*",
-      "/_calls/storeroom/set_zone", "/_calls/washing/*",
+      "/_calls/catalog/*", "/_calls/orders/book_for", "/_calls/people/*", "/_calls/sample/*",
+      "/_calls/stock/*", "/_calls/storeroom/set_zone", "/_calls/washing/*",
     ],
     refused: [(signed_out, "/_calls/account/my_name")],
     leavers: [(leaver, admin.new_call(Server.people.set_disabled(leaver_id, true)))],

@@ -5,12 +5,13 @@ import ./access
 import ./account
 import ./booking { Booking, pieces_for }
 import ./bookings { BookingRow }
-import ./order { Order, Terms }
+import ./order { Order, Snapshot, Terms }
 import ./state { State }
 import ./storeroom
 
 pub data BookingPage {
   row: BookingRow,
+  snapshot: Snapshot,
   order: Order,
   packing: List<PackingRow>,
   history: List<PastEvent>,
@@ -26,6 +27,7 @@ export query show(user: User, now: Now, db: State, id: Text) -> BookingPage {
   (booking, client) = (access.booking(db, user, id), access.client(db, user, id))
   BookingPage {
     row: bookings.row(db, user, storeroom.today(db, now), id, booking),
+    snapshot: Snapshot(id, booking),
     order: Order { terms: Terms(booking), client: client.name, note: client.note },
     packing: packing_list(db, booking),
     history: history_of(db, id),

@@ -2,7 +2,7 @@
 import calls
 import time { Date }
 import ../share/days
-import ./booking { Booking, ClientName, Line, Note }
+import ./booking { Booking, ClientName, Line, Note, Stage }
 import ./equipment { Quantity }
 import ./state { State }
 
@@ -17,6 +17,13 @@ pub data Terms { pickup: Date, due: Date, items: Items }
 
 pub data Order { terms: Terms, client: ClientName, note: Note = "" }
 
+// A booking as someone saw it when they decided on it.
+pub data Snapshot { id: Text, terms: Terms, stage: Stage }
+
+pub fn Snapshot.new(id: Str, booking: Booking) -> Snapshot {
+  Snapshot { id, terms: Terms(booking), stage: booking.stage }
+}
+
 pub fn Terms.new(booking: Booking) -> Terms {
   items = booking.lines.map(line => Item { set_id: line.set_id, quantity: line.quantity })
   Terms { pickup: booking.pickup, due: booking.due, items }
@@ -28,6 +35,17 @@ pub fn Terms.new_booking(self, db: State, today: Date, caterer_id: Str) -> Booki
   @check_due(today)
   lines = @items.map(item => item.line(db))
   Booking { caterer_id, pickup: @pickup, due: @due, lines, turn: db.bookings.size() }
+}
+
+pub fn Terms.applied_to(self, saved: Booking, db: State, today: Date) -> Booking {
+  if saved.stage is :out and (@pickup != saved.pickup or @items != Terms(saved).items) {
+    fail calls.invalid("This has been picked up, so only its return day can change.")
+  }
+
+  if @pickup != saved.pickup { @check_pickup(today) }
+  @check_due(today)
+  lines = @items.map(item => item.line(db, saved.lines.first_where(it => it.set_id == item.set_id)))
+  Booking { ..saved, pickup: @pickup, due: @due, lines }
 }
 
 fn Terms.check_pickup(self, today: Date) {
@@ -45,11 +63,12 @@ fn Terms.check_due(self, today: Date) {
   }
 }
 
-fn Item.line(self, db: State) -> Line {
+// A set that's already booked keeps its contents, and can stay even if it has since been retired.
+fn Item.line(self, db: State, booked: Line? = none) -> Line {
   set = db.sets.get(@set_id) else fail calls.invalid("That set isn't in the catalog.")
-  if set.is_retired {
-    fail calls.invalid("{set.name} has been retired, and can't be booked.")
+  if set.is_retired and @quantity > (booked?.quantity else 0) {
+    fail calls.invalid("{set.name} has been retired, so no more can be booked.")
   }
 
-  Line { set_id: @set_id, quantity: @quantity, contents: set.contents }
+  Line { set_id: @set_id, quantity: @quantity, contents: booked?.contents else set.contents }
 }

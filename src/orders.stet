@@ -1,18 +1,72 @@
 // Making, changing and canceling bookings. Mutations take effect one at a time, and one that fails
 // saves nothing, so two people can't be given the same pieces and a refusal reserves none.
-import calls
+import calls { Edit, Seen }
 import time { Date }
-import server/backend { Tx, User }
+import server/backend { Staff, Tx, User }
 import server/private_rows { Private }
+import ./access
 import ./booking { Booking, Client }
 import ./history
-import ./order { Order }
+import ./order { Order, Snapshot, Terms }
 import ./room { Room }
 import ./state { State }
 import ./storeroom
 
 export mutation book(user: User, edit db: State, edit tx: Tx, order: Order) -> Text {
   add(edit db, edit tx, user.id, order)
+}
+
+// For a caterer who phones the manager.
+export mutation book_for(
+  _: Staff,
+  edit db: State,
+  edit tx: Tx,
+  caterer_id: Text,
+  order: Order,
+) -> Text {
+  if tx.members.get(caterer_id) is some(member) and not member.invited and not member.disabled {
+    return add(edit db, edit tx, caterer_id, order)
+  }
+
+  fail calls.invalid("You can only book for someone who can sign in.")
+}
+
+export mutation change(
+  user: User,
+  edit db: State,
+  edit tx: Tx,
+  id: Text,
+  edited: Edit<Order>,
+) -> Order {
+  (saved, client) = (access.booking(db, user, id), access.client(db, user, id))
+  if not saved.stage.is_open() {
+    fail calls.invalid("This booking has been {saved.stage.name}, so it can't be changed.")
+  }
+
+  order = edited.over(Order { terms: Terms(saved), client: client.name, note: client.note })
+  if order.terms != Terms(saved) {
+    today = storeroom.today(db, tx.now)
+    access.check_may_reschedule(user, saved, today)
+    wanted = order.terms.applied_to(saved, db, today)
+    check_is_free(db, today, id, wanted)
+    db.bookings.put(id, wanted)
+    history.record(edit db, edit tx, id, "Changed to {history.terms_of(db, wanted)}")
+  }
+
+  db.clients.put(id, Private(saved.caterer_id, Client { name: order.client, note: order.note }))
+  order
+}
+
+export mutation cancel(user: User, edit db: State, edit tx: Tx, seen: Seen<Snapshot>) {
+  id = seen.value.id
+  saved = access.booking(db, user, id)
+  if saved.stage is not :booked {
+    fail calls.invalid("This booking is already {saved.stage.name}, so it can't be canceled.")
+  }
+
+  seen.check_unchanged(Snapshot(id, saved))
+  db.bookings.put(id, Booking { ..saved, stage: :canceled })
+  history.record(edit db, edit tx, id, "Canceled")
 }
 
 fn add(edit db: State, edit tx: Tx, caterer_id: Str, order: Order) -> Text {

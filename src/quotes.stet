@@ -28,22 +28,31 @@ pub data Most { key set_id: Text, sets: Int, part: Text }
 // With no `problems`, the order would be accepted now.
 pub data Quote { problems: List<Text>, most: List<Most> = [] }
 
-// There are no terms, and so no quote, while the form is incomplete.
-export query quote(user: User, now: Now, db: State, typed: Terms?) -> Quote? {
+// There are no terms, and so no quote, while the form is incomplete. A new booking has no id.
+export query quote(user: User, now: Now, db: State, typed: Terms?, id: Text? = none) -> Quote? {
   terms = try typed
-  today = storeroom.today(db, now)
-  wanted = terms.new_booking(db, today, user.id) catch refusal {
-    return Quote { problems: [refusal.message] }
+  quote_for(user, db, storeroom.today(db, now), terms, id) catch refusal {
+    Quote { problems: [refusal.message] }
   }
-
-  quote_for(db, today, "", wanted)
 }
 
-fn quote_for(db: State, today: Date, id: Str, wanted: Booking) -> Quote {
-  free = Room(db, today, id)
+fn quote_for(user: User, db: State, today: Date, terms: Terms, id: Text?) -> Quote {
+  wanted = if id is some(saved_id) {
+    saved = access.booking(db, user, saved_id)
+    access.check_may_reschedule(user, saved, today)
+    terms.applied_to(saved, db, today)
+  } else {
+    terms.new_booking(db, today, user.id)
+  }
+
+  free = Room(db, today, id else "")
   Quote {
     problems: free.lacks(db, wanted).map(lack => room.explain(lack)),
-    most: wanted.lines.map(line => most_of(line, wanted, free)),
+    most: if wanted.stage is :booked {
+      wanted.lines.map(line => most_of(line, wanted, free))
+    } else {
+      []
+    },
   }
 }
 

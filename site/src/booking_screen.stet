@@ -2,6 +2,7 @@
 import locale
 import ../../share/days
 import ../../src/booking_page { PastEvent }
+import ./booking_buttons { BookingButtons }
 import ./packing_list { PackingList }
 import ./shell { Shell }
 import ./status_badge { StatusBadge }
@@ -19,6 +20,7 @@ view BookingScreen(id: Text) at "/bookings/{id}" in Shell {
         <StatusBadge booking={@row}/>
       </p>
     </hgroup>
+    <BookingButtons booking={@booking}/>
   </header>
   <div class="columns">
     <section class="wide">

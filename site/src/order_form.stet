@@ -6,24 +6,30 @@ import icons { Icon }
 import text_search
 import widgets/combobox { Combobox, Option }
 import ../../src/booking { ClientName }
-import ../../src/order { Item, Order }
+import ../../src/order { Item, Items, Order, Snapshot }
 import ../../src/quotes { Most, Quote, SetChoice }
 import ./layout { Field }
 import ./picker { Picker }
 
-pub view OrderFields(edit order: Draft<Order>) {
+// `saved` is none for a new booking.
+pub view OrderFields(edit order: Draft<Order>, saved: Snapshot? = none) {
+  live is_out = saved?.stage == :out
   live choices = Server.quotes.choices()
-  live latest = Server.quotes.quote(@order.terms.value())
+  live latest = Server.quotes.quote(@order.terms.value(), saved?.id)
   live kept = calls.keep_previous(@latest)
   live quote = @kept.value else none
 
   <div class="pair">
-    <Field label="Pickup" type="date" value={edit @order.terms.pickup} required/>
+    <Field label="Pickup" type="date" value={edit @order.terms.pickup} disabled={@is_out} required/>
     <Field label="Return" type="date" value={edit @order.terms.due} required/>
   </div>
   if @choices is some(choices) {
-    <ItemFields items={edit @order.terms.items} sets={choices.sets} most={@quote?.most else []}/>
-    if @quote is some(quote) { <Verdict quote={quote} aria-busy={@kept.is_stale}/> }
+    if not @is_out {
+      <ItemFields items={edit @order.terms.items} sets={choices.sets} most={@quote?.most else []}/>
+    }
+    if @quote is some(quote) {
+      <Verdict quote={quote} is_new={saved is none} aria-busy={@kept.is_stale}/>
+    }
     <ClientField client={edit @order.client} known={choices.clients}/>
   }
   <label>
@@ -33,7 +39,7 @@ pub view OrderFields(edit order: Draft<Order>) {
   <small class="muted">"Other caterers never see the client or the note."</small>
 }
 
-view ItemFields(edit items: Draft<order.Items>, sets: List<SetChoice>, most: List<Most>) {
+view ItemFields(edit items: Draft<Items>, sets: List<SetChoice>, most: List<Most>) {
   live unused =
     sets.filter(set => not set.is_retired and not @items.any(item => item.set_id.text() == set.id))
 
@@ -79,7 +85,7 @@ view ItemFields(edit items: Draft<order.Items>, sets: List<SetChoice>, most: Lis
   />
 }
 
-view Verdict(quote: Quote, ...div) {
+view Verdict(quote: Quote, is_new: Bool, ...div) {
   <div
     role="status"
     class="alert verdict"
@@ -87,7 +93,15 @@ view Verdict(quote: Quote, ...div) {
     class.danger={not quote.problems.is_empty()}
     ...
   >
-    if quote.problems.is_empty() { <p>"Every part is free from pickup through washing."</p> }
+    if quote.problems.is_empty() {
+      <p>
+        if is_new {
+          "Every part is free from pickup through washing."
+        } else {
+          "This takes nothing from other bookings."
+        }
+      </p>
+    }
     for problem in quote.problems { <p>{problem}</p> }
   </div>
 }

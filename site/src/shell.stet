@@ -32,7 +32,9 @@ pub view Shell(children: view()) in Layout {
     </header>
     <main class="flow">children()</main>
   </div>
-  if order_sheets.started is some(start) { <NewBookingSheet start={start}/> }
+  if order_sheets.started is some(start) {
+    <NewBookingSheet start={start} is_manager={@is_manager}/>
+  }
   <dialog.ConfirmDialog/>
   <toasts.ToastList/>
 }

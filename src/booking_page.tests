@@ -1,0 +1,125 @@
+// Changing and canceling a booking.
+import calls { Edit, Seen }
+import test_tabs { css }
+import server/scenarios { TestClient }
+import ./account { joined }
+import ./catalog { SetDetails, stocked }
+import ./equipment { Portion }
+import ./grid
+import ./main { play }
+import ./orders { chafers, order_of }
+import ./people { invited }
+
+with scenarios, test_tabs
+
+pub fn page_of(person: TestClient, id: Str) -> BookingPage {
+  person.send(Server.booking_page.show(id))
+}
+
+pub fn cancel(person: TestClient, id: Str) {
+  person.send(Server.orders.cancel(Seen.of(page_of(person, id).snapshot)))
+}
+
+pub fn change(person: TestClient, id: Str, order: Order) {
+  _ = person.send(Server.orders.change(id, Edit.of(page_of(person, id).order, order)))
+}
+
+test "a caterer grows a booking into what's left, and then cancels it" {
+  play(() => {
+    (_, ann, bo) = (stocked(), joined("ann"), joined("bo"))
+    tab = ann.open_tab("/bookings/{ann.send(chafers(10, 6, 6))}")
+    _ = bo.send(chafers(5, 6, 6))
+    tab.click("Change")
+    tab.type("How many of Chafing dish", "14")
+    expect tab.is_visible("Up to 13, limited by Lid")
+    tab.click("Save")
+    expect tab.is_visible("Lid runs out on Sat 6 Mar: 14 needed, 13 free. Nothing was saved.")
+    tab.type("How many of Chafing dish", "13")
+    tab.click("Save")
+
+    tab.click("Cancel booking")
+    tab.click("Cancel it")
+    expect tab.texts(css(".history p")) == [
+      "Canceled",
+      "Changed to 13 × Chafing dish for Sat 6 Mar",
+      "Booked 10 × Chafing dish for Sat 6 Mar",
+    ]
+    expect not tab.is_visible("Change")
+    _ = bo.send(chafers(13, 6, 6))
+  })
+}
+
+test "a refused change leaves the booking as it was, and a canceled one can't be revived" {
+  play(() => {
+    (_, ann, bo) = (stocked(), joined("ann"), joined("bo"))
+    (id, _) = (ann.send(chafers(10, 6, 6)), bo.send(chafers(9, 7, 7)))
+    expect change(ann, id, order_of([(10, "chafer")], 7, 7)) fails e
+      and e.message.contains("9 free")
+    expect bo.send(chafers(9, 6, 6)) fails e and e.message.contains("8 free")
+
+    cancel(ann, id)
+    expect change(ann, id, order_of([(1, "chafer")], 6, 6)) fails e
+      and e.message == "This booking has been canceled, so it can't be changed."
+  })
+}
+
+test "only its caterer or a manager can change a booking, and not from a page that's behind" {
+  play(() => {
+    (manager, ann, bo) = (stocked(), joined("ann"), joined("bo"))
+    id = ann.send(chafers(10, 6, 6))
+    (seen, fewer) = (page_of(ann, id), order_of([(4, "chafer")], 6, 6))
+    (changing, canceling) = (
+      Server.orders.change(id, Edit.of(seen.order, fewer)),
+      Server.orders.cancel(Seen.of(seen.snapshot)),
+    )
+    expect bo.send(changing) fails e and e.kind is :not_found
+    expect bo.send(canceling) fails e and e.kind is :not_found
+
+    change(manager, id, order_of([(7, "chafer")], 6, 6))
+    expect page_of(ann, id).history.map(event => event.by) == ["Manager", "ann"]
+    expect ann.send(changing) fails e and e.code == "changed_elsewhere"
+    expect ann.send(canceling) fails e and e.code == "changed_elsewhere"
+  })
+}
+
+test "a booking keeps its parts when the set is changed and retired" {
+  play(() => {
+    (manager, ann) = (stocked(), joined("ann"))
+    id = ann.send(chafers(5, 6, 6))
+    chafer =
+      manager.send(Server.catalog.list()).first_where(set => set.id == "chafer")?.details else never
+    retired = SetDetails {
+      ..chafer,
+      contents: [Portion { part_id: "lid", count: 9 }],
+      is_retired: true,
+    }
+
+    _ = manager.send(Server.catalog.update("chafer", Edit.of(chafer, retired)))
+
+    expect not ann.send(Server.grid.show()).rows.any(row => row.id == "chafer")
+    expect ann.send(chafers(1, 9, 9)) fails e and e.message.contains("has been retired")
+    expect change(ann, id, order_of([(6, "chafer")], 6, 6)) fails e
+      and e.message.contains("retired")
+    change(ann, id, order_of([(4, "chafer")], 6, 6))
+    expect page_of(ann, id).packing.map(row => row.needed) == [4, 4, 4, 8]
+  })
+}
+
+test "the manager books for a caterer, whose booking it then is" {
+  play(() => {
+    (manager, (ann, ann_id)) = (stocked(), invited("ann"))
+    tab = manager.open_tab("/bookings")
+    tab.click("New booking")
+    tab.type("Booked for", "ann")
+    tab.type("Add a set", "coffee")
+    tab.press("enter")
+    tab.type("Client", "Rotary")
+    tab.click("Book")
+    expect ann.send(Server.bookings.current()).map(row => "{row.client}: {row.sets}")
+      == ["Rotary: 1 × Coffee urn"]
+
+    order = order_of([(1, "chafer")], 6, 6)
+    expect joined("bo").send(Server.orders.book_for(ann_id, order)) fails e and e.kind is :forbidden
+    expect manager.send(Server.orders.book_for("nobody", order)) fails e and e.kind is :invalid
+  })
+}

@@ -37,6 +37,11 @@
 .counts-bar > span { background: var(--place) }
 .places dt::before { content: ""; display: inline-block; width: .55rem; height: .55rem; margin-inline-end: .4rem; border-radius: 50%; background: var(--place, var(--foreground)) }
 
+.shortage { display: grid; justify-items: start; gap: .6rem; padding: 1rem 1.25rem; border-radius: var(--radius); background: var(--destructive-soft) }
+.shortage h2, .wanting { color: var(--destructive); font-weight: 700 }
+.shortage ul { margin: 0 }
+.shortage-notice p { max-width: none }
+
 /* Signing in */
 .welcome { display: grid; place-items: center; min-height: 100dvh; padding: 1rem; background: var(--selected) }
 .sign-in h1 { display: flex; align-items: center; gap: .5rem }

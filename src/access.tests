@@ -88,7 +88,7 @@ fn set_up_users(name: Str) -> Customer {
     staff: [copy admin],  // They may see every user's data.
     staff_only: [
       "/_calls/catalog/*", "/_calls/orders/book_for", "/_calls/people/*", "/_calls/sample/*",
-      "/_calls/stock/*", "/_calls/storeroom/set_zone", "/_calls/washing/*",
+      "/_calls/shortages/*", "/_calls/stock/*", "/_calls/storeroom/set_zone", "/_calls/washing/*",
     ],
     refused: [(signed_out, "/_calls/account/my_name")],
     leavers: [(leaver, admin.new_call(Server.people.set_disabled(leaver_id, true)))],

@@ -3,9 +3,11 @@ import fields
 import server/backend { Now, User }
 import ./access
 import ./account
+import ./allotment { Allotment }
 import ./booking { Booking, pieces_for }
 import ./bookings { BookingRow }
 import ./order { Order, Snapshot, Terms }
+import ./plan { Plan }
 import ./state { State }
 import ./storeroom
 
@@ -17,7 +19,7 @@ pub data BookingPage {
   history: List<PastEvent>,
 }
 
-pub data PackingRow { key part_id: Text, part: Text, needed: Int }
+pub data PackingRow { key part_id: Text, part: Text, needed: Int, gets: Int }
 
 pub PackingRow is fields.Fields
 
@@ -25,18 +27,24 @@ pub data PastEvent { key id: Text, at: Moment, by: Text, text: Text }
 
 export query show(user: User, now: Now, db: State, id: Text) -> BookingPage {
   (booking, client) = (access.booking(db, user, id), access.client(db, user, id))
+  today = storeroom.today(db, now)
+  allotted = Allotment(Plan(db, today))
   BookingPage {
-    row: bookings.row(db, user, storeroom.today(db, now), id, booking),
+    row: bookings.row(db, user, today, id, booking, allotted.shortages_of(id)),
     snapshot: Snapshot(id, booking),
     order: Order { terms: Terms(booking), client: client.name, note: client.note },
-    packing: packing_list(db, booking),
+    packing: packing_list(db, allotted, id, booking),
     history: history_of(db, id),
   }
 }
 
-fn packing_list(db: State, booking: Booking) -> List<PackingRow> {
-  pieces_for(booking.lines)
-    .map((part_id, needed) => PackingRow { part_id, part: db.part_name(part_id), needed })
+fn packing_list(db: State, allotted: Allotment, id: Str, booking: Booking) -> List<PackingRow> {
+  pieces_for(booking.lines).map((part_id, needed) => PackingRow {
+    part_id,
+    part: db.part_name(part_id),
+    needed,
+    gets: needed - allotted.short_by(id, part_id),
+  })
 }
 
 fn history_of(db: State, id: Str) -> List<PastEvent> {

@@ -4,8 +4,10 @@ import time { Date }
 import server/backend { Now, User }
 import ./access
 import ./account
+import ./allotment { Allotment, Shortage }
 import ./booking { Booking }
 import ./history
+import ./plan { Plan }
 import ./state { State }
 import ./storeroom
 
@@ -28,13 +30,16 @@ pub data BookingRow {
   due: Date,
   sets: Text,
   status: Status,
+  short: List<Shortage>,
 }
 
 pub BookingRow is fields.Fields
 
 export query current(user: User, now: Now, db: State) -> List<BookingRow> {
   today = storeroom.today(db, now)
-  access.bookings(db, user, is_open: true).map(((id, booking)) => row(db, user, today, id, booking))
+  allotted = Allotment(Plan(db, today))
+  access.bookings(db, user, is_open: true)
+    .map(((id, booking)) => { row(db, user, today, id, booking, allotted.shortages_of(id)) })
 }
 
 // A finished booking looks the same on any day. Without `now`, this long list is only worked out
@@ -44,7 +49,14 @@ export query finished(user: User, db: State) -> List<BookingRow> {
     .map(((id, booking)) => row(db, user, booking.due, id, booking))
 }
 
-pub fn row(db: State, user: User, today: Date, id: Str, booking: Booking) -> BookingRow {
+pub fn row(
+  db: State,
+  user: User,
+  today: Date,
+  id: Str,
+  booking: Booking,
+  short: List<Shortage> = [],
+) -> BookingRow {
   BookingRow {
     id,
     client: access.client(db, user, id).name,
@@ -53,6 +65,7 @@ pub fn row(db: State, user: User, today: Date, id: Str, booking: Booking) -> Boo
     due: booking.due,
     sets: history.sets_in(db, booking.lines),
     status: status_of(booking, today),
+    short,
   }
 }
 

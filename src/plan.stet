@@ -7,8 +7,16 @@ import ./counts { Count }
 import ./equipment { Part, WashLoad }
 import ./state { State }
 
-// One part's future. `left` has a hold for every booking, loan and wash.
-pub data Outlook { part: Part, today: Date, left: Supply }
+// One part's future.
+pub data Outlook {
+  part: Part,
+  today: Date,
+  unbooked: Supply,           // after the loans and the wash
+  queue: List<Request> = [],  // the bookings that have yet to be collected
+  left: Supply,               // after those too
+}
+
+pub data Request { booking_id: Text, turn: Int, hold: Hold }
 
 pub data Plan { parts: Map<Text, Outlook> }
 
@@ -17,14 +25,17 @@ pub fn Plan.new(db: State, today: Date, leaving_out: Str = "") -> Plan {
   var plan = Plan { parts: Map() }
   for row in db.parts.all() { plan.parts[row.key()] = Outlook(row.value(), today) }
 
-  for load in db.wash.all().values() {
-    plan.parts[load.part_id].left.holds.push(wash_hold(load, today))
-  }
+  for load in db.wash.all().values() { plan.parts[load.part_id].set_aside(wash_hold(load, today)) }
 
   for (id, booking) in db.bookings.all_with_key(it => it.open, true).to_list() {
     if id == leaving_out { continue }
     for part_id, hold in plan.holds_of(db, id, booking) {
-      plan.parts[part_id].left.holds.push(hold)
+      edit outlook = plan.parts[part_id]
+      if booking.stage is :out {
+        outlook.set_aside(hold)
+      } else {
+        outlook.enqueue(Request { booking_id: id, turn: booking.turn, hold })
+      }
     }
   }
 
@@ -33,7 +44,18 @@ pub fn Plan.new(db: State, today: Date, leaving_out: Str = "") -> Plan {
 
 fn Outlook.new(part: Part, today: Date) -> Outlook {
   usable = part.counts.shelved + part.counts.out + part.counts.washing
-  Outlook { part, today, left: Supply { usable } }
+  Outlook { part, today, unbooked: Supply { usable }, left: Supply { usable } }
+}
+
+// These pieces are away, so no decision can give them to a booking.
+fn Outlook.set_aside(edit self, hold: Hold) {
+  @unbooked.holds.push(hold)
+  @left.holds.push(hold)
+}
+
+fn Outlook.enqueue(edit self, request: Request) {
+  @queue.push(request)
+  @left.holds.push(request.hold)
 }
 
 // A load that's late is expected tomorrow.

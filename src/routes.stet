@@ -12,6 +12,7 @@ import ./people
 import ./quotes
 import ./reset
 import ./sample
+import ./shortages
 import ./state { database }
 import ./stock
 import ./storeroom
@@ -36,6 +37,7 @@ pub fn add(edit router: backend.Router) {
   quotes.add_routes(edit router)
   reset.add_routes(edit router)
   sample.add_routes(edit router)
+  shortages.add_routes(edit router)
   stock.add_routes(edit router)
   storeroom.add_routes(edit router)
   washing.add_routes(edit router)

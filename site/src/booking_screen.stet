@@ -1,14 +1,17 @@
 // One booking: its sets, the pieces that they come to, and what has happened to it.
 import locale
 import ../../share/days
+import ../../src/account
 import ../../src/booking_page { PastEvent }
 import ./booking_buttons { BookingButtons }
 import ./packing_list { PackingList }
 import ./shell { Shell }
+import ./shortage_panel { ShortagePanel }
 import ./status_badge { StatusBadge }
 
 view BookingScreen(id: Text) at "/bookings/{id}" in Shell {
   live booking = await Server.booking_page.show(id)
+  live is_manager = await Server.account.is_manager()
   live row = @booking.row
 
   <title>{@row.client}</title>
@@ -22,6 +25,7 @@ view BookingScreen(id: Text) at "/bookings/{id}" in Shell {
     </hgroup>
     <BookingButtons booking={@booking}/>
   </header>
+  if not @row.short.is_empty() { <ShortagePanel booking={@row} is_manager={@is_manager}/> }
   <div class="columns">
     <section class="wide">
       <h2>{@row.sets}</h2>

@@ -3,12 +3,15 @@ import icons { Icon }
 import time { Date }
 import ../../share/days
 import ../../src/account
+import ../../src/bookings
 import ../../src/grid { Grid }
 import ./grid_table { GridTable }
 import ./shell { Shell }
+import ./shortage_panel { ShortageNotice }
 
 view GridScreen(edit from: Date? = none) at "/" in Shell {
   live shown = await Server.grid.show(@from)
+  live current = await Server.bookings.current()
   live is_manager = await Server.account.is_manager()
   live last = @shown.days.last() else @shown.today
 
@@ -20,6 +23,7 @@ view GridScreen(edit from: Date? = none) at "/" in Shell {
     </hgroup>
     <WeekButtons shown={@shown} from={edit @from}/>
   </header>
+  <ShortageNotice bookings={@current}/>
   if @shown.rows.is_empty() {
     <div class="empty">
       <Icon name={icons.package_open}/>

@@ -1,4 +1,5 @@
 // Where a booking stands, in a word or two.
+import ../../src/allotment { Shortage }
 import ../../src/bookings { BookingRow, Status }
 
 pub table label_of(status: Status) -> Str {
@@ -23,4 +24,9 @@ table tone_of(status: Status) -> Literal {
 
 pub view StatusBadge(booking: BookingRow) {
   <span class="badge {tone_of(booking.status)}">{label_of(booking.status)}</span>
+  if not booking.short.is_empty() { " " <span class="badge danger">"Short"</span> }
+}
+
+pub fn pieces_in(shortages: [Shortage]) -> Text {
+  shortages.map(shortage => "{shortage.count} × {shortage.part}").join(", ")
 }

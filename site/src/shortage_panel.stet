@@ -1,0 +1,68 @@
+// What a short booking lacks, and for a manager, what it would cost the others to make that up.
+import calls
+import ../../share/days
+import ../../src/bookings { BookingRow }
+import ../../src/shortages { Consequences }
+import ./status_badge { pieces_in }
+
+pub view ShortagePanel(booking: BookingRow, is_manager: Bool) {
+  <div class="shortage">
+    <h2>"Short of {pieces_in(booking.short)}"</h2>
+    if is_manager {
+      <ManagersChoice id={booking.id}/>
+    } else {
+      <p>
+        "There's less to go round than when you booked. The manager decides who gets what remains. You can also change this to fewer sets, or to other days."
+      </p>
+    }
+  </div>
+}
+
+view ManagersChoice(id: Text) {
+  live outcome = Server.shortages.if_served_first(id)
+
+  if @outcome is some(outcome) {
+    if outcome.gains.is_empty() {
+      <p>
+        "No other booking is ahead of it for those pieces, so they'd have to be found, washed or brought back in time."
+      </p>
+    } else {
+      <ServeFirst outcome={outcome}/>
+    }
+    <p class="muted">"You can also change it, cancel it, or hand over what there is."</p>
+  }
+}
+
+view ServeFirst(outcome: Consequences) {
+  live decision = calls.deciding_on(outcome)
+
+  <p>"Served first, it would get {pieces_in(outcome.gains)} more."</p>
+  <ul>
+    for loser in outcome.losers {
+      <li>
+        <a href="/bookings/{loser.id}">"{loser.caterer}, {days.short(loser.pickup)}"</a>
+        " would lose {pieces_in(loser.loses)}"
+      </li>
+    }
+  </ul>
+  <button class="primary" on.click={await Server.shortages.serve_first(@decision.seen)}>
+    "Serve this booking first"
+  </button>
+}
+
+// Stays at the top of the grid for as long as any booking that the person can see is short.
+pub view ShortageNotice(bookings: List<BookingRow>) {
+  live short = bookings.filter(booking => not booking.short.is_empty())
+
+  soonest = @short.min_by(booking => booking.pickup) else return
+
+  <div class="alert danger shortage-notice" role="status">
+    <p>
+      <a href="/bookings/{soonest.id}">"{soonest.client}, {days.short(soonest.pickup)}"</a>
+      " is short of {pieces_in(soonest.short)}."
+      if @short.size > 1 {
+        " " <a href="/bookings">"{@short.size} bookings are short in all."</a>
+      }
+    </p>
+  </div>
+}

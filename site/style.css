@@ -42,6 +42,12 @@
 .shortage ul { margin: 0 }
 .shortage-notice p { max-width: none }
 
+/* A table of parts is narrow enough to fit a phone as it is. */
+.pieces table { min-width: 0 !important }
+.pieces th { white-space: normal }
+.pieces input { width: 100%; max-width: 5rem; text-align: end }
+.loan-dialog { width: 42rem }
+
 /* Signing in */
 .welcome { display: grid; place-items: center; min-height: 100dvh; padding: 1rem; background: var(--selected) }
 .sign-in h1 { display: flex; align-items: center; gap: .5rem }

@@ -4,7 +4,7 @@ import server/backend { Now, User }
 import ./access
 import ./account
 import ./allotment { Allotment }
-import ./booking { Booking, pieces_for }
+import ./booking { Booking, Loan, pieces_for }
 import ./bookings { BookingRow }
 import ./order { Order, Snapshot, Terms }
 import ./plan { Plan }
@@ -19,7 +19,17 @@ pub data BookingPage {
   history: List<PastEvent>,
 }
 
-pub data PackingRow { key part_id: Text, part: Text, needed: Int, gets: Int }
+// `gets` is the booking's share until it's handed over, and then what went out. The counts after it
+// are those that were made at its return.
+pub data PackingRow {
+  key part_id: Text,
+  part: Text,
+  needed: Int,
+  gets: Int,
+  returned: Int = 0,
+  broken: Int = 0,
+  missing: Int = 0,
+}
 
 pub PackingRow is fields.Fields
 
@@ -38,12 +48,12 @@ export query show(user: User, now: Now, db: State, id: Text) -> BookingPage {
   }
 }
 
-fn packing_list(db: State, allotted: Allotment, id: Str, booking: Booking) -> List<PackingRow> {
-  pieces_for(booking.lines).map((part_id, needed) => PackingRow {
-    part_id,
-    part: db.part_name(part_id),
-    needed,
-    gets: needed - allotted.short_by(id, part_id),
+pub fn packing_list(db: State, allotted: Allotment, id: Str, booking: Booking) -> List<PackingRow> {
+  pieces_for(booking.lines).map((part_id, needed) => {
+    share = needed - allotted.short_by(id, part_id)
+    row = PackingRow { part_id, part: db.part_name(part_id), needed, gets: share }
+    Loan { taken, returned, broken, missing, .. } = db.loans.get((id, part_id)) else return row
+    PackingRow { ..row, gets: taken, returned, broken, missing }
   })
 }
 

@@ -88,8 +88,16 @@ pub fn pieces_of(db: State, id: Str, booking: Booking) -> Map<Text, Int> {
 // its pieces for good, since nobody knows when they'll be back.
 fn Outlook.hold_for(self, booking: Booking, count: Count) -> Hold {
   (from, until) = @days_held(booking.pickup, booking.due)
-  if booking.due >= @today { return Hold { count, from, until } }
-  if booking.stage is :out { Hold { count, from, until: Int.max_value() } } else { Hold {} }
+  is_past_due = booking.due < @today
+  if booking.stage is :out {
+    return Hold {
+      count,
+      from: @today.day_number(),
+      until: if is_past_due { Int.max_value() } else { until },
+    }
+  }
+
+  if is_past_due { Hold {} } else { Hold { count, from, until } }
 }
 
 // From pickup through washing: the first day that a piece is taken, and the first that it's free

@@ -7,6 +7,7 @@ import ./booking_page
 import ./bookings
 import ./catalog
 import ./grid
+import ./loans
 import ./orders
 import ./people
 import ./quotes
@@ -32,6 +33,7 @@ pub fn add(edit router: backend.Router) {
   bookings.add_routes(edit router)
   catalog.add_routes(edit router)
   grid.add_routes(edit router)
+  loans.add_routes(edit router)
   orders.add_routes(edit router)
   people.add_routes(edit router)
   quotes.add_routes(edit router)

@@ -6,6 +6,7 @@ import ./account
 import ./allotment { Allotment, Shortage }
 import ./booking { Booking }
 import ./history
+import ./loans
 import ./plan { Plan }
 import ./state { State }
 import ./storeroom
@@ -21,11 +22,7 @@ export query if_served_first(_: Staff, now: Now, db: State, id: Text) -> Consequ
 
 export mutation serve_first(_: Staff, edit db: State, edit tx: Tx, seen: Seen<Consequences>) {
   id = seen.value.id
-  saved = db.bookings.get(id) else fail calls.not_found("There's no such booking.")
-  if saved.stage is not :booked {
-    fail calls.invalid("This booking is already {saved.stage.name}.")
-  }
-
+  saved = loans.booking_at(db, id, :booked)
   seen.check_unchanged(consequences(db, storeroom.today(db, tx.now), id))
   turns = db.bookings.all_with_key(it => it.open, true).map(row => row.value().turn)
   db.bookings.put(id, Booking { ..saved, turn: (turns.min() else 0) - 1 })

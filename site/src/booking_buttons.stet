@@ -3,12 +3,14 @@ import calls
 import widgets/dialog
 import ../../src/booking_page { BookingPage }
 import ../../src/orders
+import ./loan_dialogs { Direction, LoanDialog }
 import ./order_sheets { ChangeBookingSheet }
 
-pub view BookingButtons(booking: BookingPage) {
+pub view BookingButtons(booking: BookingPage, is_manager: Bool) {
   live stage = booking.snapshot.stage
   live decision = calls.deciding_on(booking.snapshot)
   var is_changing = false
+  var at_the_door: Direction? = none
 
   fn cancel() {
     is_sure = await dialog.confirm(
@@ -26,7 +28,16 @@ pub view BookingButtons(booking: BookingPage) {
       <button class="ghost" on.click={await cancel()}>"Cancel booking"</button>
     }
     if @stage is :booked | :out { <button on.click={@is_changing = true}>"Change"</button> }
+    if is_manager and booking.row.status is :to_collect {
+      <button class="primary" on.click={@at_the_door = :going_out}>"Hand over"</button>
+    }
+    if is_manager and @stage is :out {
+      <button class="primary" on.click={@at_the_door = :coming_back}>"Count the return"</button>
+    }
   </div>
+  if @at_the_door is some(direction) {
+    <LoanDialog id={booking.row.id} direction={direction} on.close={@at_the_door = none}/>
+  }
   if @is_changing {
     <ChangeBookingSheet booking={booking} on.close={@is_changing = false}/>
   }

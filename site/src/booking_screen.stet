@@ -3,14 +3,16 @@ import locale
 import ../../share/days
 import ../../src/account
 import ../../src/booking_page { PastEvent }
+import ../../src/bookings
 import ./booking_buttons { BookingButtons }
 import ./packing_list { PackingList }
 import ./shell { Shell }
-import ./shortage_panel { ShortagePanel }
+import ./shortage_panel { ShortageNotice, ShortagePanel }
 import ./status_badge { StatusBadge }
 
 view BookingScreen(id: Text) at "/bookings/{id}" in Shell {
   live booking = await Server.booking_page.show(id)
+  live current = await Server.bookings.current()
   live is_manager = await Server.account.is_manager()
   live row = @booking.row
 
@@ -23,9 +25,10 @@ view BookingScreen(id: Text) at "/bookings/{id}" in Shell {
         <StatusBadge booking={@row}/>
       </p>
     </hgroup>
-    <BookingButtons booking={@booking}/>
+    <BookingButtons booking={@booking} is_manager={@is_manager}/>
   </header>
   if not @row.short.is_empty() { <ShortagePanel booking={@row} is_manager={@is_manager}/> }
+  if @row.status is :returned | :overdue { <ShortageNotice bookings={@current}/> }
   <div class="columns">
     <section class="wide">
       <h2>{@row.sets}</h2>

@@ -93,5 +93,6 @@ view MoveRow(move: PastMove) {
       <strong>"{move.label}: {move.count}"</strong>
       <small>{locale.date_time(move.at)}</small>
     </div>
+    if move.booking_id is some(id) { <a href="/bookings/{id}">"Booking"</a> }
   </li>
 }

@@ -1,0 +1,154 @@
+import calls { ExportCall }
+import test_tabs { becomes_true, css }
+import server/scenarios { TestClient, kill, start, wait }
+import ./account { joined }
+import ./booking_page { cancel, change, page_of }
+import ./bookings { column_of }
+import ./catalog { stocked }
+import ./counts { Counts }
+import ./grid { week_of }
+import ./main { play }
+import ./orders { chafers, order_of }
+import ./shortages { short_list }
+import ./stock
+import ./washing
+
+with scenarios, test_tabs
+
+pub fn handing_over(manager: TestClient, id: Str) -> ExportCall<()> {
+  shown = page_of(manager, id)
+  Server.loans.hand_over(Seen.of(Handover { snapshot: shown.snapshot, packing: shown.packing }))
+}
+
+pub fn hand_out(manager: TestClient, id: Str) { manager.send(handing_over(manager, id)) }
+
+// Everything comes back whole, apart from the parts in `exceptions`.
+pub fn returning(manager: TestClient, id: Str, exceptions: [Tally] = []) -> ExportCall<()> {
+  tallies = page_of(manager, id).packing.map(row => {
+    exceptions.first_where(it => it.part_id == row.part_id)
+      else Tally { part_id: row.part_id, back: row.gets }
+  })
+
+  Server.loans.count_return(id, tallies)
+}
+
+pub fn shelve_everything(manager: TestClient) {
+  manager.send(Server.washing.shelve(manager.send(Server.washing.list()).map(load => load.id)))
+}
+
+fn lids(manager: TestClient) -> Counts { manager.send(Server.stock.one("lid")).counts }
+
+test "Saturday's missing lids show at once which Sunday booking is short" {
+  play(() => {
+    (manager, ann, bo) = (stocked(), joined("ann"), joined("bo"))
+    saturday = ann.send(chafers(12, 6, 6, "Wedding"))
+    _ = (ann.send(chafers(8, 7, 7, "Rotary")), bo.send(chafers(9, 7, 7, "Brunch")))
+    wait(120h)
+    (office, bos_grid) = (manager.open_tab("/bookings/{saturday}"), bo.open_tab("/"))
+    office.click("Hand over")
+    office.click("Mark as out")
+    expect lids(manager) == Counts { owned: 18, shelved: 6, out: 12 }
+    expect short_list(manager).is_empty()
+
+    office.click("Count the return")
+    office.type("Lid back", "9")
+    office.type("Lid broken", "1")
+    expect office.texts(css("dialog td:nth-child(5)")) == ["0", "0", "3", "0"]
+    office.click("Send to the wash")
+    expect lids(manager) == Counts { owned: 18, shelved: 6, washing: 8, broken: 1, missing: 3 }
+    expect [4, 5, 6].map(number => column_of(office, number)[2]) == ["8", "1", "3"]
+    expect office.is_visible("Brunch, Sun 7 Mar is short of 3 × Lid.")
+    expect becomes_true(5s, () => bos_grid.is_visible("Brunch, Sun 7 Mar is short of 3 × Lid."))
+    expect week_of(bos_grid, "chafer")[..3] == ["6 Lid", "Short Lid", "14 Lid"]
+  })
+}
+
+test "what's back can be booked for when it's washed, but can't go out until it's shelved" {
+  play(() => {
+    (manager, ann) = (stocked(), joined("ann"))
+    first = ann.send(chafers(18, 1, 4))
+    hand_out(manager, first)
+    manager.send(returning(manager, first))
+    expect ann.send(chafers(1, 1, 1)) fails e and e.message.starts_with("Lid runs out on Mon 1 Mar")
+    second = ann.send(chafers(2, 2, 3, "Rotary"))
+    expect hand_out(manager, second) fails e and e.message.contains("change its days first")
+
+    wait(24h)
+    expect hand_out(manager, second) fails e
+      and e.message == "Lid: 2 needed, but only 0 on the shelf. Shelve the wash first."
+    expect manager.send(Server.stock.list()).all(part => part.counts.out == 0)
+
+    // The wash is now late, so nobody can count on it today.
+    wait(24h)
+    expect short_list(ann) == ["Rotary: 2 Lid"]
+    shelve_everything(manager)
+    hand_out(manager, second)
+    expect lids(manager) == Counts { owned: 18, shelved: 16, out: 2 }
+  })
+}
+
+test "an overdue loan holds its pieces until the manager gives it a new day" {
+  play(() => {
+    (manager, ann, bo) = (stocked(), joined("ann"), joined("bo"))
+    (late, _) = (ann.send(chafers(12, 1, 1)), bo.send(chafers(10, 4, 4, "Brunch")))
+    hand_out(manager, late)
+    expect change(ann, late, order_of([(12, "chafer")], 1, 4)) fails e
+      and e.message.contains("runs out on Thu 4 Mar")
+    expect change(ann, late, order_of([(2, "chafer")], 1, 1)) fails e
+      and e.message.contains("only its return day")
+    expect cancel(ann, late) fails e and e.message.contains("already out")
+
+    wait(24h)
+    expect short_list(bo) == ["Brunch: 4 Lid"]
+    expect bo.send(chafers(7, 20, 20)) fails e and e.message.contains("6 free")
+    until_wednesday = order_of([(12, "chafer")], 1, 3)
+    expect change(ann, late, until_wednesday) fails e and e.kind is :forbidden
+    change(manager, late, until_wednesday)
+    expect short_list(bo).is_empty()
+  })
+}
+
+test "a short booking goes out with only its share, even if more is on the shelf" {
+  play(() => {
+    (manager, ann) = (stocked(), joined("ann"))
+    (_, second) = (ann.send(chafers(10, 2, 2)), ann.send(chafers(8, 1, 2)))
+    packed_earlier = handing_over(manager, second)
+    manager.send(Server.stock.correct("lid", :lost, 3))
+    expect manager.send(packed_earlier) fails e and e.code == "changed_elsewhere"
+    hand_out(manager, second)
+    expect lids(manager).out == 5 and short_list(ann).is_empty()
+  })
+}
+
+test "only a manager hands over and counts, each once, and a count has to add up" {
+  play(() => {
+    (manager, ann) = (stocked(), joined("ann"))
+    id = ann.send(chafers(5, 1, 1))
+    (going, coming) = (handing_over(manager, id), returning(manager, id))
+    expect ann.send(going) fails e and e.kind is :forbidden
+    expect manager.send(coming) fails e and e.message == "This booking hasn't been handed over."
+    manager.send(going)
+    expect manager.send(going) fails e and e.message == "This booking is already out."
+
+    kill()
+    start([])
+    expect ann.send(coming) fails e and e.kind is :forbidden
+    for (wrong, reason) in [
+      (returning(manager, id, [Tally { part_id: "lid", back: 6 }]), "Lid: only 5 went out."),
+      (
+        returning(manager, id, [Tally { part_id: "lid", back: 1, broken: 2 }]),
+        "Lid: more are broken than came back.",
+      ),
+      (
+        Server.loans.count_return(id, [Tally { part_id: "lid", back: 5 }]),
+        "Count each part that went out, once.",
+      ),
+    ] {
+      expect manager.send(wrong) fails e and e.message == reason
+    }
+
+    manager.send(coming)
+    expect manager.send(coming) fails e and e.message == "This booking is already returned."
+    expect lids(manager) == Counts { owned: 18, shelved: 13, washing: 5 }
+  })
+}

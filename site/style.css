@@ -13,6 +13,7 @@
   .shell > main { padding: 1.25rem 2rem }
 }
 
+.desk { --column-width: 21rem }
 .short-form { max-width: 28rem }
 .note { white-space: pre-wrap; overflow-wrap: anywhere }
 .badge.on-loan { color: light-dark(#5140b0, #c3b9fa); background: light-dark(#ece9fc, #332b5e) }
@@ -39,7 +40,7 @@
 
 .shortage { display: grid; justify-items: start; gap: .6rem; padding: 1rem 1.25rem; border-radius: var(--radius); background: var(--destructive-soft) }
 .shortage h2, .wanting { color: var(--destructive); font-weight: 700 }
-.shortage ul { margin: 0 }
+.shortage ul { width: 100%; margin: 0 }
 .shortage-notice p { max-width: none }
 
 /* A table of parts is narrow enough to fit a phone as it is. */

@@ -5,6 +5,7 @@ import site
 import ./booking_screen
 import ./bookings_screen
 import ./catalog_screen
+import ./desk_screen
 import ./grid_screen
 import ./layout { Layout }
 import ./account_screen

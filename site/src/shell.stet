@@ -20,6 +20,7 @@ pub view Shell(children: view()) in Layout {
         <NavLink section=""><Icon name={icons.calendar_days}/>"Availability"</NavLink>
         <NavLink section="bookings"><Icon name={icons.clipboard_list}/>"Bookings"</NavLink>
         if @is_manager {
+          <NavLink section="desk"><Icon name={icons.concierge_bell}/>"Desk"</NavLink>
           <NavLink section="stock"><Icon name={icons.boxes}/>"Stock"</NavLink>
           <NavLink section="catalog"><Icon name={icons.book_open}/>"Catalog"</NavLink>
           <NavLink section="people"><Icon name={icons.users}/>"People"</NavLink>

@@ -60,6 +60,20 @@ test "the grid moves a week at a time, and never into the past" {
   })
 }
 
+test "the shortcuts move the grid, start a booking, and go only where the person may" {
+  play(() => {
+    (_, tab) = (stocked(), joined("ann").open_tab("/"))
+    for key in ["]", "]", "["] { tab.press(key) }
+    expect tab.is_visible("Mon 8 Mar to Sun 21 Mar 2027")
+    for key in ["g", "b", "g", "d"] { tab.press(key) }
+    expect tab.address() == "/bookings"
+    tab.press("?")
+    expect tab.is_visible("Make a booking") and not tab.is_visible("Go to the desk")
+    for key in ["escape", "n"] { tab.press(key) }
+    expect tab.value("Pickup") == "2027-03-01"
+  })
+}
+
 test "an empty catalog is explained" {
   play(() => {
     expect joined("ann").open_tab("/").is_visible("There's nothing to book yet")

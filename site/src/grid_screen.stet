@@ -46,13 +46,21 @@ view WeekButtons(shown: Grid, edit from: Date?) {
     <button
       class="icon"
       aria-label="Earlier week"
+      data-tip="A week earlier"
+      data-tip-keys="["
       disabled={@first == shown.today}
       on.click={@from = days.plus(@first, -7)}
     >
       <Icon name={icons.chevron_left}/>
     </button>
     <button on.click={@from = none}>"Today"</button>
-    <button class="icon" aria-label="Later week" on.click={@from = days.plus(@first, 7)}>
+    <button
+      class="icon"
+      aria-label="Later week"
+      data-tip="A week later"
+      data-tip-keys="]"
+      on.click={@from = days.plus(@first, 7)}
+    >
       <Icon name={icons.chevron_right}/>
     </button>
     <input type="date" aria-label="Go to a day" min="{shown.today}" value={edit @from}/>

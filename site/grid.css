@@ -10,13 +10,15 @@
 .availability th:not(:first-child) { padding-inline: 0; text-align: center }
 .availability td { height: auto; padding-block: 0 }
 .availability td.day { padding: 0; border-inline-start: 1px solid var(--border); cursor: cell }
+.availability td[aria-selected=true] { background: var(--selected) }
 .legend { max-width: none; --gap: .5rem; font-size: .8rem }
 
 /* The tints are see-through, so that the selection shows under them. */
-.sets { display: grid; padding: .18rem; text-align: center; line-height: 1.15 }
+.sets { position: relative; display: grid; padding: .18rem; text-align: center; line-height: 1.15 }
 .sets b { font-size: 1rem; font-variant-numeric: tabular-nums }
+.sets svg { display: inline; width: .8rem; height: .8rem; margin-inline-start: .2rem; vertical-align: -.05rem }
 .sets small { overflow: hidden; font-size: .69rem; color: var(--muted-foreground); text-overflow: ellipsis; white-space: nowrap }
-:where(.weekend) .sets { background: color-mix(in srgb, var(--foreground) 4%, transparent) }
+:where(.weekend) .sets { position: relative; background: color-mix(in srgb, var(--foreground) 4%, transparent) }
 .sets.few { color: var(--warning); background: color-mix(in srgb, gold 20%, transparent) }
 :is(.sets, .badge).gone { color: var(--muted-foreground); background: repeating-linear-gradient(135deg, color-mix(in srgb, var(--foreground) 10%, transparent) 0 2px, transparent 2px 6px) }
 .sets.short { background: color-mix(in srgb, var(--destructive) 16%, transparent) }
@@ -29,4 +31,12 @@
 .selection dl > .scarcest { border-color: var(--primary-text); background: var(--selected) }
 .selection dt { font-weight: 600; color: var(--foreground) }
 .selection dd { margin: 0; color: var(--muted-foreground) }
-@media (width < 48rem) { .selection dl { display: none } }
+
+/* On a phone, the bar sits above the nav, and the names wrap to leave room for more days. */
+@media (width < 48rem) {
+  .selection { bottom: 4rem }
+  .selection dl { display: none }
+  .availability table { min-width: 68rem !important }
+  .availability :is(col, th):first-child { width: 6.5rem !important }
+  .availability td strong { display: block; font-size: .8rem; line-height: 1.15; white-space: normal }
+}

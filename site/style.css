@@ -40,13 +40,15 @@
 
 .shortage { display: grid; justify-items: start; gap: .6rem; padding: 1rem 1.25rem; border-radius: var(--radius); background: var(--destructive-soft) }
 .shortage h2, .wanting { color: var(--destructive); font-weight: 700 }
-.shortage ul { width: 100%; margin: 0 }
+.shortage > * { margin: 0 }
+.shortage ul { width: 100% }
 .shortage-notice p { max-width: none }
 
 /* A table of parts is narrow enough to fit a phone as it is. */
-.pieces table { min-width: 0 !important }
-.pieces th { white-space: normal }
-.pieces input { width: 100%; max-width: 5rem; text-align: end }
+.pieces table { min-width: 0 !important; table-layout: auto }
+.pieces th, .pieces td:first-child { white-space: normal }
+.pieces :is(th, td):not(:first-child) { padding-inline: .4rem 0 }
+.pieces input { width: 3.5rem; padding-inline: .4rem; text-align: end }
 .loan-dialog { width: 42rem }
 
 /* Signing in */

@@ -41,8 +41,8 @@ test "a caterer grows a booking into what's left, and then cancels it" {
     tab.click("Cancel it")
     expect tab.texts(css(".history p")) == [
       "Canceled",
-      "Changed to 13 × Chafing dish for Sat 6 Mar",
-      "Booked 10 × Chafing dish for Sat 6 Mar",
+      "Changed to 13 × Chafing dish (Sat 6 Mar)",
+      "Booked 10 × Chafing dish (Sat 6 Mar)",
     ]
     expect not tab.is_visible("Change")
     _ = bo.send(chafers(13, 6, 6))

@@ -42,7 +42,7 @@ test "a booking's page adds up the parts that its sets share" {
     tab = ann.open_tab("/bookings/{id}")
     expect column_of(tab, 1) == ["Frame", "Water pan", "Lid", "Burner", "Soup pot", "Ladle"]
     expect column_of(tab, 2) == ["5", "5", "3", "10", "4", "4"]
-    expect tab.is_visible("Booked 3 × Chafing dish, 2 × Soup station for Sat 6 Mar to Sun 7 Mar")
+    expect tab.is_visible("Booked 3 × Chafing dish, 2 × Soup station (Sat 6 Mar to Sun 7 Mar)")
   })
 }
 

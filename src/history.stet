@@ -9,7 +9,7 @@ pub fn record(edit db: State, edit tx: Tx, booking_id: Str, text: Str) {
 }
 
 pub fn terms_of(db: State, booking: Booking) -> Text {
-  "{sets_in(db, booking.lines)} for {days.span(booking.pickup, booking.due)}"
+  "{sets_in(db, booking.lines)} ({days.span(booking.pickup, booking.due)})"
 }
 
 pub fn sets_in(db: State, lines: [Line]) -> Text {

@@ -59,7 +59,7 @@ test "Saturday's missing lids show at once which Sunday booking is short" {
     expect [4, 5, 6].map(number => column_of(office, number)[2]) == ["8", "1", "3"]
     expect office.is_visible("Brunch, Sun 7 Mar is short of 3 × Lid.")
     expect becomes_true(5s, () => bos_grid.is_visible("Brunch, Sun 7 Mar is short of 3 × Lid."))
-    expect week_of(bos_grid, "chafer")[..3] == ["6 Lid", "Short Lid", "14 Lid"]
+    expect week_of(bos_grid, "chafer")[..3] == ["6 Lid", "0 and short of Lid", "14 Lid"]
   })
 }
 

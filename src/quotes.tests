@@ -56,6 +56,23 @@ test "of two who both see enough, the slower is told what ran out, and keeps the
   })
 }
 
+test "a form that was canceled doesn't leak into the next booking" {
+  play(() => {
+    (_, tab) = (stocked(), asking_for_chafers(joined("ann"), 4))
+    tab.type("Return", "2027-03-08")
+    tab.click("Cancel")
+    tab.double_click(cell_at("coffee", "2027-03-02"))
+    expect tab.texts(css(".form-lines strong")) == ["Coffee urn"]
+    expect (tab.value("Return"), tab.value("Client")) == ("2027-03-02", "")
+    expect tab.is_focused("How many of Coffee urn")
+
+    tab.click("Remove Coffee urn")
+    tab.type("Client", "Rotary")
+    tab.click("Book")
+    expect tab.has_text(css("dialog"), "Choose from 1 to 40 different sets.")
+  })
+}
+
 test "a booking whose reply is lost is made once" {
   play(() => {
     (_, tab) = (stocked(), asking_for_chafers(joined("ann"), 4))

@@ -2,7 +2,6 @@
 import calls { Seen }
 import time { Date }
 import server/backend { Now, Staff, Tx }
-import ./account
 import ./allotment { Allotment, Shortage }
 import ./booking { Booking }
 import ./history
@@ -14,7 +13,7 @@ import ./storeroom
 // What would happen if a booking were served first.
 pub data Consequences { id: Text, gains: List<Shortage>, losers: List<Loser> }
 
-pub data Loser { key id: Text, caterer: Text, pickup: Date, loses: List<Shortage> }
+pub data Loser { key id: Text, loses: List<Shortage> }
 
 export query if_served_first(_: Staff, now: Now, db: State, id: Text) -> Consequences {
   consequences(db, storeroom.today(db, now), id)
@@ -35,15 +34,9 @@ export mutation serve_first(_: Staff, edit db: State, edit tx: Tx, seen: Seen<Co
 fn consequences(db: State, today: Date, id: Str) -> Consequences {
   current = Plan(db, today)
   (before, after) = (Allotment(current), Allotment(current, first: id))
-  var losers = List<Loser>()
-  for other_id, _ in after.shortages {
-    other = db.bookings.get(other_id) else continue
-    loses = lost_between(before, after, other_id)
-    if loses.is_empty() { continue }
-    caterer = account.name_of(db, other.caterer_id)
-    losers.push(Loser { id: other_id, caterer, pickup: other.pickup, loses })
-  }
-
+  losers = after.shortages
+    .map((other_id, _) => Loser { id: other_id, loses: lost_between(before, after, other_id) })
+    .filter(loser => not loser.loses.is_empty())
   Consequences { id, gains: lost_between(after, before, id), losers }
 }
 

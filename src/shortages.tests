@@ -23,11 +23,11 @@ test "the last to book is short, until the manager serves them first" {
     (rotary, gala) = (ann.send(chafers(10, 6, 7, "Rotary")), bo.send(chafers(7, 5, 6, "Gala")))
     manager.send(Server.stock.correct("lid", :broke, 3))
     (anns_grid, office) = (ann.open_tab("/"), manager.open_tab("/bookings/{gala}"))
-    expect week_of(anns_grid, "chafer")[4..] == ["8 Lid", "Short Lid", "5 Lid"]
+    expect week_of(anns_grid, "chafer")[4..] == ["8 Lid", "0 and short of Lid", "5 Lid"]
     expect anns_grid.count(css(".shortage-notice")) == 0
 
     expect office.is_visible("Short of 2 × Lid") and column_of(office, 3) == ["7", "7", "5", "14"]
-    expect office.texts(css(".shortage li")) == ["ann, Sat 6 Mar would lose 2 × Lid"]
+    expect office.texts(css(".shortage li")) == ["Rotary (ann, Sat 6 Mar) would lose 2 × Lid"]
     office.click("Serve this booking first")
     expect office.count(css(".shortage")) == 0
     expect becomes_true(5s, () => anns_grid.is_visible("Rotary, Sat 6 Mar is short of 2 × Lid."))

@@ -27,10 +27,12 @@ view BookingScreen(id: Text) at "/bookings/{id}" in Shell {
     </hgroup>
     <BookingButtons booking={@booking} is_manager={@is_manager}/>
   </header>
-  if not @row.short.is_empty() { <ShortagePanel booking={@row} is_manager={@is_manager}/> }
+  if not @row.short.is_empty() {
+    <ShortagePanel booking={@row} others={@current} is_manager={@is_manager}/>
+  }
   if @row.status is :returned | :overdue { <ShortageNotice bookings={@current}/> }
   <div class="columns">
-    <section class="wide">
+    <section>
       <h2>{@row.sets}</h2>
       if not @booking.order.note.is_blank() { <p class="note">{@booking.order.note}</p> }
       <PackingList booking={@booking}/>

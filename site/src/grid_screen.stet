@@ -21,9 +21,9 @@ view GridScreen(edit from: Date? = none) at "/" in Shell {
       <h1>"Availability"</h1>
       <p>"{days.span(@shown.days.first() else @last, @last)} {@last.year}"</p>
     </hgroup>
+    <ShortageNotice bookings={@current}/>
     <WeekButtons shown={@shown} from={edit @from}/>
   </header>
-  <ShortageNotice bookings={@current}/>
   if @shown.rows.is_empty() {
     <div class="empty">
       <Icon name={icons.package_open}/>
@@ -63,6 +63,12 @@ view WeekButtons(shown: Grid, edit from: Date?) {
     >
       <Icon name={icons.chevron_right}/>
     </button>
-    <input type="date" aria-label="Go to a day" min="{shown.today}" value={edit @from}/>
+    <input
+      type="date"
+      aria-label="Go to a day"
+      data-tip="Go to a day"
+      min="{shown.today}"
+      value={edit @from}
+    />
   </div>
 }

@@ -1,5 +1,6 @@
 // The grid itself. Its cursor is a spreadsheet's, so a block of cells is some sets for a run of
 // days.
+import icons { Icon }
 import extra/data_table { Column, column }
 import extra/data_table/grid as sheet
 import ../../share/days
@@ -61,7 +62,7 @@ fn columns_for(shown: Grid) -> List<Column> {
     column("category", "Category", hidden: true),
   ]
   for index, day in shown.days {
-    label = if day == shown.today { "Today {day.day}" } else { days.heading(day) }
+    label = if day == shown.today { "Today" } else { days.heading(day) }
     cell_class: HtmlName = if days.is_weekend(day) { "day weekend" } else { "day" }
     columns.push(column("{index}", label, cell_class: cell_class, has_data: false))
   }
@@ -80,7 +81,10 @@ view DayCell(cell: Cell, ...div) {
     ...
   >
     <b>
-      if cell.is_short { "Short" } else { "{cell.sets}" }
+      "{cell.sets}"
+      if cell.is_short {
+        <Icon name={icons.triangle_alert}/> <span class="sr-only">" and short of"</span>
+      }
     </b>
     " "
     <small title={cell.part}>{cell.part}</small>

@@ -1,12 +1,12 @@
 // The manager's two dialogs at the storeroom's door.
 import calls
 import editing { Draft }
-import extra/data_table { column }
+import extra/data_table
 import widgets/dialog
 import widgets/toasts
 import ../../src/booking_page { BookingPage, PackingRow }
 import ../../src/loans { Handover, Tally }
-import ./packing_list { PackingList }
+import ./packing_list { PackingList, unsorted }
 import ./status_badge { pieces_in }
 
 pub type Direction = going_out | coming_back
@@ -54,7 +54,9 @@ view HandoverForm(booking: BookingPage, on.close) {
 
 // It starts as if everything were back and whole, so only the exceptions need typing.
 view ReturnForm(booking: BookingPage, on.close) {
-  var draft = Draft.of(booking.packing.map(row => Tally { part_id: row.part_id, back: row.gets }))
+  var draft = Draft<List<Tally>>.blank().preset((edit new) => {
+    new.set(booking.packing.map(row => Tally { part_id: row.part_id, back: row.gets }))
+  })
 
   <form
     edits={edit @draft}
@@ -75,11 +77,11 @@ view ReturnForm(booking: BookingPage, on.close) {
 
 view TallyTable(packing: List<PackingRow>, edit tallies: Draft<List<Tally>>) {
   live columns = [
-    column("part", "Part", sortable: false),
-    column("gets", "Out", sortable: false),
-    column("returned", "Back", sortable: false),
-    column("broken", "Of those, broken", sortable: false),
-    column("missing", "Missing", sortable: false),
+    unsorted("part", "Part"),
+    unsorted("gets", "Out"),
+    unsorted("returned", "Back"),
+    unsorted("broken", "Of those, broken"),
+    unsorted("missing", "Missing"),
   ]
   live table = data_table.table(packing, row => row.part_id, @columns, is_paged: false)
 
@@ -89,14 +91,12 @@ view TallyTable(packing: List<PackingRow>, edit tallies: Draft<List<Tally>>) {
       missing = max(row.gets - (@tallies[i].back.value() else 0), 0)
       match field {
         "returned" => <input
-          type="number"
-          min="0"
+          inputmode="numeric"
           aria-label="{row.part} back"
           value={edit @tallies[i].back}
         />
         "broken" => <input
-          type="number"
-          min="0"
+          inputmode="numeric"
           aria-label="{row.part} broken"
           value={edit @tallies[i].broken}
         />

@@ -7,14 +7,13 @@ import text_search
 import widgets/combobox { Combobox, Option }
 import ../../src/booking { ClientName }
 import ../../src/order { Item, Items, Order, Snapshot }
-import ../../src/quotes { Most, Quote, SetChoice }
+import ../../src/quotes { Choices, Most, Quote, SetChoice }
 import ./layout { Field }
 import ./picker { Picker }
 
 // `saved` is none for a new booking.
-pub view OrderFields(edit order: Draft<Order>, saved: Snapshot? = none) {
+pub view OrderFields(edit order: Draft<Order>, choices: Choices, saved: Snapshot? = none) {
   live is_out = saved?.stage == :out
-  live choices = Server.quotes.choices()
   live latest = Server.quotes.quote(@order.terms.value(), saved?.id)
   live kept = calls.keep_previous(@latest)
   live quote = @kept.value else none
@@ -23,15 +22,13 @@ pub view OrderFields(edit order: Draft<Order>, saved: Snapshot? = none) {
     <Field label="Pickup" type="date" value={edit @order.terms.pickup} disabled={@is_out} required/>
     <Field label="Return" type="date" value={edit @order.terms.due} required/>
   </div>
-  if @choices is some(choices) {
-    if not @is_out {
-      <ItemFields items={edit @order.terms.items} sets={choices.sets} most={@quote?.most else []}/>
-    }
-    if @quote is some(quote) {
-      <Verdict quote={quote} is_new={saved is none} aria-busy={@kept.is_stale}/>
-    }
-    <ClientField client={edit @order.client} known={choices.clients}/>
+  if not @is_out {
+    <ItemFields items={edit @order.terms.items} sets={choices.sets} most={@quote?.most else []}/>
   }
+  if @quote is some(quote) {
+    <Verdict quote={quote} is_new={saved is none} aria-busy={@kept.is_stale}/>
+  }
+  <ClientField client={edit @order.client} known={choices.clients}/>
   <label>
     "Note"
     <textarea value={edit @order.note} placeholder="Venue, time of pickup…"></textarea>

@@ -7,6 +7,7 @@ import ../../src/booking_page { BookingPage }
 import ../../src/order { Item, Order }
 import ../../src/orders
 import ../../src/people
+import ../../src/quotes
 import ./order_form { OrderFields }
 
 // What a new booking's form opens with.
@@ -18,12 +19,16 @@ pub var started: Start? = none
 pub fn start_booking(start: Start) { @started = start }
 
 pub view NewBookingSheet(start: Start, is_manager: Bool) {
+  live loaded = Server.quotes.choices()
   var caterer_id = ""
   var draft = Draft<Order>.blank().preset((edit new) => {
     new.terms.pickup.set(start.pickup)
     new.terms.due.set(start.due)
     for set_id in start.set_ids { new.terms.items.push(Draft.of(Item { set_id, quantity: 1 })) }
   })
+
+  // The sheet waits for the sets' names, so that it can open with the focus on a quantity.
+  choices = @loaded else return
 
   <dialog.Sheet side={:right} aria-label="New booking" on.close={@started = none}>
     <form
@@ -41,7 +46,7 @@ pub view NewBookingSheet(start: Start, is_manager: Bool) {
     >
       <h2>"New booking"</h2>
       if is_manager { <CatererField chosen_id={edit @caterer_id}/> }
-      <OrderFields order={edit @draft}/>
+      <OrderFields order={edit @draft} choices={choices}/>
       <footer>
         <button type="button" on.click={@started = none}>"Cancel"</button>
         <button class="primary">"Book"</button>
@@ -67,7 +72,10 @@ view CatererField(edit chosen_id: Text) {
 }
 
 pub view ChangeBookingSheet(booking: BookingPage, on.close) {
+  live loaded = Server.quotes.choices()
   var draft = Draft.of(booking.order)
+
+  choices = @loaded else return
 
   <dialog.Sheet side={:right} aria-label="Change this booking" on.close={on.close()}>
     <form
@@ -79,7 +87,7 @@ pub view ChangeBookingSheet(booking: BookingPage, on.close) {
       }
     >
       <h2>"Change this booking"</h2>
-      <OrderFields order={edit @draft} saved={booking.snapshot}/>
+      <OrderFields order={edit @draft} choices={choices} saved={copy booking.snapshot}/>
       <footer>
         <button type="button" on.click={on.close()}>"Leave as it is"</button>
         <button class="primary">"Save"</button>

@@ -1,11 +1,11 @@
 // A booking's pieces, part by part, and what has become of them so far.
-import extra/data_table { Column, column }
+import extra/data_table { Column }
 import ../../src/booking { Stage }
 import ../../src/booking_page { BookingPage, PackingRow }
 
 pub view PackingList(booking: BookingPage) {
   live columns =
-    [column("part", "Part"), column("needed", "Booked")] + columns_at(booking.snapshot.stage)
+    [unsorted("part", "Part"), unsorted("needed", "Booked")] + columns_at(booking.snapshot.stage)
   live table = data_table.table(booking.packing, row => row.part_id, @columns, is_paged: false)
 
   <data_table.Table table={@table} label="Pieces" class="pieces" cards={false}>
@@ -15,15 +15,20 @@ pub view PackingList(booking: BookingPage) {
   </data_table.Table>
 }
 
+// The parts stay in the order of the booking's sets, which is the order to pack them in.
+pub fn unsorted(field: Str, label: Str) -> Column {
+  data_table.column(field, label, sortable: false)
+}
+
 fn columns_at(stage: Stage) -> List<Column> {
   match stage {
-    :booked => [column("gets", "Will get")]
-    :out => [column("gets", "Went out")]
+    :booked => [unsorted("gets", "Will get")]
+    :out => [unsorted("gets", "Went out")]
     :returned => [
-      column("gets", "Went out"),
-      column("returned", "Back whole"),
-      column("broken", "Broken"),
-      column("missing", "Missing"),
+      unsorted("gets", "Out"),
+      unsorted("returned", "Whole"),
+      unsorted("broken", "Broken"),
+      unsorted("missing", "Missing"),
     ]
     :canceled => []
   }

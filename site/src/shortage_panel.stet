@@ -5,11 +5,11 @@ import ../../src/bookings { BookingRow }
 import ../../src/shortages { Consequences }
 import ./status_badge { pieces_in }
 
-pub view ShortagePanel(booking: BookingRow, is_manager: Bool) {
+pub view ShortagePanel(booking: BookingRow, others: List<BookingRow>, is_manager: Bool) {
   <div class="shortage">
     <h2>"Short of {pieces_in(booking.short)}"</h2>
     if is_manager {
-      <ManagersChoice id={booking.id}/>
+      <ManagersChoice id={booking.id} others={others}/>
     } else {
       <p>
         "There's less to go round than when you booked. The manager decides who gets what remains. You can also change this to fewer sets, or to other days."
@@ -18,7 +18,7 @@ pub view ShortagePanel(booking: BookingRow, is_manager: Bool) {
   </div>
 }
 
-view ManagersChoice(id: Text) {
+view ManagersChoice(id: Text, others: List<BookingRow>) {
   live outcome = Server.shortages.if_served_first(id)
 
   if @outcome is some(outcome) {
@@ -27,21 +27,22 @@ view ManagersChoice(id: Text) {
         "No other booking is ahead of it for those pieces, so they'd have to be found, washed or brought back in time."
       </p>
     } else {
-      <ServeFirst outcome={outcome}/>
+      <ServeFirst outcome={outcome} others={others}/>
     }
     <p class="muted">"You can also change it, cancel it, or hand over what there is."</p>
   }
 }
 
-view ServeFirst(outcome: Consequences) {
+view ServeFirst(outcome: Consequences, others: List<BookingRow>) {
   live decision = calls.deciding_on(outcome)
 
-  <p>"Served first, it would get {pieces_in(outcome.gains)} more."</p>
+  <p>"Served first, it would gain {pieces_in(outcome.gains)}, and:"</p>
   <ul>
     for loser in outcome.losers {
+      other = others.first_where(row => row.id == loser.id) else continue
       <li>
-        <a href="/bookings/{loser.id}">"{loser.caterer}, {days.short(loser.pickup)}"</a>
-        " would lose {pieces_in(loser.loses)}"
+        <a href="/bookings/{loser.id}">{other.client}</a>
+        " ({other.caterer}, {days.short(other.pickup)}) would lose {pieces_in(loser.loses)}"
       </li>
     }
   </ul>

@@ -1,0 +1,91 @@
+#!/usr/bin/env python3
+"""Fills the built server with two years of bookings, makes the largest one allowed, and restarts it."""
+import datetime
+import http.cookiejar
+import json
+import os
+import subprocess
+import time
+import urllib.request
+import uuid
+
+URL = os.environ["URL"].rstrip("/")
+LOGIN = {"email": "meg@example.com", "password": "a-long-enough-password"}
+browser = urllib.request.build_opener(
+    urllib.request.ProxyHandler({}), urllib.request.HTTPCookieProcessor(http.cookiejar.CookieJar())
+)
+
+
+def start():
+    settings = {"ADMIN_EMAIL": LOGIN["email"], "ADMIN_PASSWORD": LOGIN["password"]}
+    return subprocess.Popen(
+        [os.environ["PROGRAM"]], env=os.environ | settings, stderr=subprocess.DEVNULL
+    )
+
+
+def wait_until_up():
+    for _ in range(300):
+        try:
+            return browser.open(f"{URL}/healthz").close()
+        except OSError:
+            time.sleep(0.1)
+    raise SystemExit("the server didn't start")
+
+
+def call(route, **arguments):
+    headers = {"Content-Type": "application/json", "Origin": URL, "Idempotency-Key": str(uuid.uuid4())}
+    request = urllib.request.Request(f"{URL}/_calls/{route}", json.dumps(arguments).encode(), headers)
+    try:
+        with browser.open(request) as reply:
+            return json.loads(reply.read() or "null")
+    except urllib.error.HTTPError as refusal:
+        raise SystemExit(f"{route}: {refusal.code} {refusal.read().decode()}")
+
+
+def timed(route, **arguments):
+    began = time.monotonic()
+    result = call(route, **arguments)
+    print(f"{route}: {(time.monotonic() - began) * 1000:.0f} ms")
+    return result
+
+
+def order(set_ids, days_ahead, length):
+    pickup = datetime.date.today() + datetime.timedelta(days_ahead)
+    items = [{"set_id": set_id, "quantity": 1} for set_id in set_ids]
+    terms = {"pickup": str(pickup), "due": str(pickup + datetime.timedelta(length)), "items": items}
+    return {"terms": terms, "client": f"Client {days_ahead}"}
+
+
+def add_largest_set(number):
+    parts = [call("stock/add", name=f"Part {number}.{i}", wash_days=14, owned=999) for i in range(20)]
+    contents = [{"part_id": part_id, "count": 999} for part_id in parts]
+    return call("catalog/add", details={"name": f"Set {number}", "category": "Large", "contents": contents})
+
+
+def fill():
+    call("account/sign_in", **LOGIN)
+    call("sample/load")
+    usual = ["chafer", "coffee", "plates", "guest_linen"]
+    for number in range(999):
+        call("orders/book", order=order(usual, 2 + number % 700, 1))
+    timed("orders/book", order=order(usual, 2, 1))
+    timed("grid/show")
+    timed("bookings/current")
+    timed("orders/book", order=order([add_largest_set(number) for number in range(40)], 2, 30))
+
+
+def check():
+    bookings = timed("bookings/current")
+    assert len(bookings) == 1001 and not any(booking["short"] for booking in bookings)
+    large = [row for row in timed("grid/show")["rows"] if row["category"] == "Large"]
+    assert [row["cells"][5]["sets"] for row in large] == [0] * 40
+
+
+for stage in (fill, check):
+    server = start()
+    try:
+        wait_until_up()
+        stage()
+    finally:
+        server.kill()
+        server.wait()

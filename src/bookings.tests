@@ -49,12 +49,17 @@ test "a booking's page adds up the parts that its sets share" {
 test "a booking that's never collected lets go of its pieces after its return day" {
   play(() => {
     (_, ann) = (stocked(), joined("ann"))
-    _ = ann.send(Server.orders.book(order_of([(7, "coffee")], 1, 1)))
+    id = ann.send(Server.orders.book(order_of([(7, "coffee")], 1, 1)))
     next_day = Server.orders.book(order_of([(7, "coffee")], 2, 2))
     expect ann.send(next_day) fails e and e.message.starts_with("Urn runs out")
     wait(24h)
     _ = ann.send(next_day)
     expect ann.send(Server.bookings.current()).map(row => row.status)
       == [:not_collected, :to_collect]
+
+    tab = ann.open_tab("/bookings/{id}")
+    expect tab.has_text(css("main"), "no longer holds anything") and not tab.is_visible("Will get")
+    for button in ["Cancel booking", "Cancel it", "Bookings", "Finished"] { tab.click(button) }
+    expect column_of(tab, 2) == ["Mon 1 Mar 2027"] and column_of(tab, 5) == ["Canceled"]
   })
 }

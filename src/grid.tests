@@ -37,8 +37,7 @@ test "selecting a run of days shows what can be booked for all of them, part by 
     _ = ann.send(Server.orders.book(order_of([(10, "cold")], 3, 3)))
     _ = ann.send(chafers(3, 4, 4))
     tab = ann.open_tab("/")
-    tab.click(cell_at("chafer", "2027-03-02"))
-    for _ in 0..2 { tab.press("shift+right") }
+    tab.drag(cell_at("chafer", "2027-03-02"), cell_at("chafer", "2027-03-04"))
 
     expect tab.texts(css(".selection hgroup > *"))
       == ["Chafing dish: 12 free", "Tue 2 Mar to Thu 4 Mar"]

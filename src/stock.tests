@@ -1,7 +1,10 @@
 import test_tabs { css }
 import server/scenarios
 import ./account { signed_in }
+import ./catalog { stocked }
+import ./loans { hand_out }
 import ./main { play }
+import ./orders { chafers }
 
 with scenarios
 
@@ -64,5 +67,24 @@ test "a part's page records what happened to its pieces, and shows where they ar
     tab.type("Days to wash", "3")
     tab.click("Save")
     expect manager.send(Server.stock.list())[0].wash_days == 3
+  })
+}
+
+test "the stock table and its bar show a part's pieces in all five places" with test_tabs {
+  play(() => {
+    manager = stocked()
+    hand_out(manager, manager.send(chafers(4, 1, 1)))
+    for (step, count) in [(Step.lost, 5), (:found, 3), (:broke, 1)] {
+      manager.send(Server.stock.correct("lid", step, count))
+    }
+
+    tab = manager.open_tab("/stock")
+    tab.type("Search", "lid")
+    expect tab.texts(css("tbody td"))[..8] == ["Lid", "Overnight", "18", "8", "4", "3", "1", "2"]
+    piece_width = tab.bounding_box(css(".counts-bar")).width / 18.0
+    drawn = ["shelved", "out", "washing", "broken", "missing"].map(
+      place => (tab.bounding_box(css(".place-{place}")).width / piece_width).round()
+    )
+    expect drawn == [8.0, 4.0, 3.0, 1.0, 2.0]
   })
 }

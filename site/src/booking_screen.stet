@@ -27,6 +27,15 @@ view BookingScreen(id: Text) at "/bookings/{id}" in Shell {
     </hgroup>
     <BookingButtons booking={@booking} is_manager={@is_manager}/>
   </header>
+  if @row.status is :not_collected {
+    <p class="alert warning">
+      "This wasn't collected, so it no longer holds anything. Change its days, or cancel it."
+    </p>
+  } else if @row.status is :overdue {
+    <p class="alert warning">
+      "Nobody can book these pieces until they're counted in, or the manager sets a new return day."
+    </p>
+  }
   if not @row.short.is_empty() {
     <ShortagePanel booking={@row} others={@current} is_manager={@is_manager}/>
   }

@@ -1,11 +1,11 @@
 // A booking's pieces, part by part, and what has become of them so far.
 import extra/data_table { Column }
-import ../../src/booking { Stage }
 import ../../src/booking_page { BookingPage, PackingRow }
+import ../../src/bookings { Status }
 
 pub view PackingList(booking: BookingPage) {
   live columns =
-    [unsorted("part", "Part"), unsorted("needed", "Booked")] + columns_at(booking.snapshot.stage)
+    [unsorted("part", "Part"), unsorted("needed", "Booked")] + columns_at(booking.row.status)
   live table = data_table.table(booking.packing, row => row.part_id, @columns, is_paged: false)
 
   <data_table.Table table={@table} label="Pieces" class="pieces" cards={false}>
@@ -20,17 +20,17 @@ pub fn unsorted(field: Str, label: Str) -> Column {
   data_table.column(field, label, sortable: false)
 }
 
-fn columns_at(stage: Stage) -> List<Column> {
-  match stage {
-    :booked => [unsorted("gets", "Will get")]
-    :out => [unsorted("gets", "Went out")]
+fn columns_at(status: Status) -> List<Column> {
+  match status {
+    :booked | :to_collect => [unsorted("gets", "Will get")]
+    :out | :due_back | :overdue => [unsorted("gets", "Went out")]
     :returned => [
       unsorted("gets", "Out"),
       unsorted("returned", "Whole"),
       unsorted("broken", "Broken"),
       unsorted("missing", "Missing"),
     ]
-    :canceled => []
+    :not_collected | :canceled => []
   }
 }
 

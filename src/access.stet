@@ -17,6 +17,7 @@ pub fn booking(db: State, user: User, id: Str) -> Booking {
   claim succeeds
     == (db.bookings.row(id) is some(row)
       and (row.caterer_id == user.id or user.role >= Role.manager.rank()))
+  claim if succeeds { db.bookings.row(id) is some(row) and identical(result, row) }
 
   if db.bookings.get(id) is some(saved) and may_act_for(user, saved.caterer_id) { return saved }
   fail calls.not_found("There's no such booking.")

@@ -20,15 +20,14 @@ test "each route keeps users apart" with scenarios {
     :shared("/_calls/account/join"),
     :shared("/_calls/reset/*"),
 
-    // How much is left is everyone's business. A test below shows that these give away no more.
+    // How much is left is everyone's business. A test below shows that these don't name a client.
     :shared_reply("/_calls/grid/show"),
     :shared_reply("/_calls/quotes/quote"),
   ])
 }
 
 // The test above lets a `:shared` route send anything. This one plays a scene twice, changing only
-// a secret, and fails if any route then sends an outsider something different. Copy it for each
-// thing that your app hides, such as a private title or a bid.
+// a secret, and fails if any route then sends an outsider something different.
 test "only a manager can tell what a caterer's email address is" with scenarios {
   set_time_limit(5m)
   two_worlds.run(play, worlds => {

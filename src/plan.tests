@@ -120,6 +120,7 @@ fn Week.check_shortages_show(self) {
 }
 
 // From here on, everyone is on time and nothing is lost, though what's overdue never comes back.
+// A wash that's already late is only shelved in the evening.
 fn Week.check_promises_are_kept(edit self) {
   promised = Map.of(@current(), row => (row.id, page_of(@caterer, row.id).packing))
   for _ in 0..5 {

@@ -95,7 +95,7 @@ view Verdict(quote: Quote, is_new: Bool, ...div) {
         if is_new {
           "Every part is free from pickup through washing."
         } else {
-          "This takes nothing from other bookings."
+          "Whatever this adds is free through washing."
         }
       </p>
     }

@@ -21,3 +21,16 @@ The brief is silent on these. Each says what the app does until the owner decide
 10. A visitor sees nothing but the sign-in form.
 
 ## Other rules
+- Time is counted in whole days, in the storeroom's time zone. That's UTC until the manager sets hers at the desk.
+- Each part takes 1 to 14 days to wash. With 1, a piece that's back on Saturday is free on Sunday. The manager can shelve a load early.
+- A cell of the grid is what can be picked up and returned that day, leaving time to wash it. So linen can show 0 on a day when it's on the shelf.
+- A pickup is at most two years ahead, and a return at most 30 days after the pickup, or after today if that's later. A booking has up to 40 different sets, and a set up to 20 different parts.
+- A change is only checked for what it adds, so a short booking can always be cut. It keeps its turn. The manager can't overbook either.
+- A booking keeps each set's contents as they were when that set was added to it. A retired set stays in the bookings that have it.
+- A booking is handed over on one of its own days, with its share of each part, which may be less than whole sets if it's short.
+- Once it's out, only its return day, client and note can change. Once it's overdue, only the manager can change that day.
+- A booking that isn't collected by its return day lets go of its pieces, and stays listed until it's changed or canceled.
+- A return is counted once. Whatever isn't back is missing. If it turns up, the manager records it as found on the part's page, and the booking keeps the count that was made.
+- Pieces that are found or repaired go through the wash. New ones go straight to the shelf.
+- The manager can book for a caterer. The booking and its client are then that caterer's.
+- A shortage shows on the screens of the manager and of the caterer who is short. No mail is sent about it.

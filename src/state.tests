@@ -17,11 +17,11 @@ fn sample_state() -> State {
 
 const anns = lids_for("ann", 6, 5, 6)
 
-fn lid(counts: Counts) -> Part { Part { name: "Lid", wash_days: 2, counts } }
+pub fn lid(counts: Counts) -> Part { Part { name: "Lid", wash_days: 2, counts } }
 
 fn client_of(owner: Str) -> Private<Client> { Private(owner, Client { name: "Wedding", note: "" }) }
 
-fn lids_for(caterer_id: Str, quantity: Quantity, pickup: Int, due: Int) -> Booking {
+pub fn lids_for(caterer_id: Str, quantity: Quantity, pickup: Int, due: Int) -> Booking {
   Booking {
     caterer_id,
     pickup: Date.from_day_number(pickup),

@@ -35,6 +35,21 @@ pub fn check_may_reschedule(user: User, saved: Booking, today: Date) {
 pub fn bookings(db: State, user: User, is_open: Bool) -> List<(Text, Booking)> {
   claim user.role >= Role.manager.rank() or every found in result { found.1.caterer_id == user.id }
 
+  // The manager gets every booking, and a caterer gets all of their own.
+  claim every id: Text {
+    if db.bookings.row(id) is some(row)
+        and (row.stage is :booked | :out) == is_open
+        and (row.caterer_id == user.id or user.role >= Role.manager.rank()) {
+      any found in result { found.0 == id }
+    }
+  }
+
+  // Each comes once, as it's saved, and in the right list.
+  claim result.all_distinct(found => found.0)
+  claim every (id, found) in result {
+    identical(db.bookings.row(id), some(found)) and (found.stage is :booked | :out) == is_open
+  }
+
   if is_manager(user) {
     return db.bookings.all_with_key(it => it.open, is_open).to_list()
   }
@@ -43,8 +58,11 @@ pub fn bookings(db: State, user: User, is_open: Bool) -> List<(Text, Booking)> {
 }
 
 pub fn client(db: State, user: User, booking_id: Str) -> Client {
+  claim succeeds
+    == (db.clients.row(booking_id) is some(row)
+      and (row.owner == user.id or user.role >= Role.manager.rank()))
   claim if succeeds {
-    db.clients.row(booking_id)?.owner == user.id or user.role >= Role.manager.rank()
+    db.clients.row(booking_id) is some(row) and row.read(private_rows.read_as(row.owner)) == result
   }
 
   if db.clients.get(booking_id) is some(stored)

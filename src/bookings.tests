@@ -1,9 +1,12 @@
 import test_tabs { BrowserTab, css }
 import server/scenarios { wait }
 import ./account { joined }
+import ./booking_page { cancel }
 import ./catalog { stocked }
+import ./loans { hand_out, returning }
 import ./main { play }
 import ./orders { chafers, order_of }
+import ./quotes
 
 with scenarios, test_tabs
 
@@ -32,6 +35,32 @@ test "a caterer lists only their own bookings, and the manager lists everyone's"
     office = manager.open_tab("/bookings")
     expect column_of(office, 1) == ["Museum", "Golf club", "Rotary"]
     expect column_of(office, 2) == ["ann", "bo", "ann"]
+  })
+}
+
+test "at each stage, a booking is in just one list, for its caterer and for the manager" {
+  play(() => {
+    (manager, ann, bo) = (stocked(), joined("ann"), joined("bo"))
+    _ = (ann.send(chafers(1, 1, 1, "Booked")), bo.send(chafers(1, 1, 1, "Golf club")))
+    cancel(ann, ann.send(chafers(1, 1, 1, "Canceled")))
+    (out, back) = (ann.send(chafers(1, 1, 1, "Out")), ann.send(chafers(1, 1, 1, "Returned")))
+    for id in [out, copy back] { hand_out(manager, id) }
+    manager.send(returning(manager, back))
+
+    for (person, open, over, offered) in [
+      (ann, "Booked, Out", "Canceled, Returned", "Booked, Canceled, Out, Returned"),
+      (bo, "Golf club", "", "Golf club"),
+      (
+        manager,
+        "Booked, Golf club, Out",
+        "Canceled, Returned",
+        "Booked, Canceled, Golf club, Out, Returned",
+      ),
+    ] {
+      expect person.send(Server.bookings.current()).map(row => row.client).join(", ") == open
+      expect person.send(Server.bookings.finished()).map(row => row.client).join(", ") == over
+      expect person.send(Server.quotes.choices()).clients.join(", ") == offered
+    }
   })
 }
 

@@ -1,16 +1,19 @@
-import calls { Edit }
+import calls { Edit, Seen }
 import server/access_test { Customer }
-import server/scenarios { anonymous }
+import server/scenarios { TestClient, anonymous }
 import server/two_worlds
 import ./account { joined, signed_in }
-import ./booking_page { cancel }
+import ./booking_page { cancel, change, page_of }
 import ./catalog { stocked }
 import ./loans { hand_out, returning }
 import ./main { play }
+import ./order { Order }
 import ./orders { chafers, order_of }
 import ./people { invited }
 import ./quotes
+import ./shortages { short_list }
 import ./stock
+import ./bookings
 
 // This fails if a caterer can see or change what's another's, or use what's only for a manager. It
 // finds each export by itself.
@@ -20,7 +23,7 @@ test "each route keeps users apart" with scenarios {
     :shared("/_calls/account/join"),
     :shared("/_calls/reset/*"),
 
-    // How much is left is everyone's business. A test below shows that these don't name a client.
+    // How much is left is everyone's business. The tests below show that these tell no more.
     :shared_reply("/_calls/grid/show"),
     :shared_reply("/_calls/quotes/quote"),
   ])
@@ -57,6 +60,68 @@ test "a caterer can't tell who another's client is, even when they're refused ov
     _ = bo.send(chafers(2, 6, 6, "Golf club"))
     expect bo.send(chafers(2, 6, 6, "Golf club")) fails e and e.kind is :invalid
   })
+}
+
+test "a caterer can't tell what another's note says, whether it's new or changed" with scenarios {
+  set_time_limit(5m)
+  is_new = each(true, false)
+  two_worlds.run(play, worlds => {
+    (manager, ann, bo) = (stocked(), joined("ann"), joined("bo"))
+    (golf, plain) = (bo.send(chafers(3, 6, 6, "Golf club")), order_of([(15, "chafer")], 6, 6))
+    (first, second) =
+      (Order { ..plain, note: "Gate code 4711" }, Order { ..plain, note: "Pays late" })
+    if is_new {
+      _ = worlds.secretly_either(
+        owner: ann,
+        outsiders: [bo, anonymous()],
+        () => ann.post_call(Server.orders.book(first)),
+        () => ann.post_call(Server.orders.book(plain)),
+      )
+    } else {
+      id = ann.send(Server.orders.book(plain))
+      _ = worlds.secretly_either(
+        owner: ann,
+        outsiders: [bo, anonymous()],
+        () => ann.post_call(Server.orders.change(id, Edit.of(plain, first))),
+        () => ann.post_call(Server.orders.change(id, Edit.of(plain, second))),
+      )
+    }
+
+    lose_to_the_other_booking(manager, bo, golf)
+  })
+}
+
+test "a caterer can't tell which of the others made a booking, even when it leaves them short"
+    with scenarios {
+  set_time_limit(5m)
+  two_worlds.run(play, worlds => {
+    (manager, ann, bo, cy) = (stocked(), joined("ann"), joined("bo"), joined("cy"))
+    golf = bo.send(chafers(3, 6, 6, "Golf club"))
+    _ = worlds.secretly_either(
+      owner: manager,
+      outsiders: [bo, anonymous()],
+      () => ann.post_call(chafers(15, 6, 6)),
+      () => cy.post_call(chafers(15, 6, 6)),
+    )
+
+    lose_to_the_other_booking(manager, bo, golf)
+  })
+}
+
+// Bo has three of Saturday's lids, and one other booking has the rest. This is each way in which
+// that booking can affect him.
+fn lose_to_the_other_booking(manager: TestClient, bo: TestClient, golf: Str) {
+  more = order_of([(4, "chafer")], 6, 6, "Golf club")
+  expect bo.send(Server.orders.book(more)) fails e and e.message.contains("0 free")
+  expect change(bo, golf, more) fails e and e.message.contains("3 free")
+  expect bo.send(Server.quotes.quote(more.terms, golf))?.problems.size == 1
+
+  other = manager.send(Server.bookings.current()).first_where(row => row.id != golf)?.id else never
+  expect page_of(bo, other) fails e and e.kind is :not_found
+  manager.send(Server.stock.correct("lid", :lost, 2))
+  outcome = manager.send(Server.shortages.if_served_first(other))
+  manager.send(Server.shortages.serve_first(Seen.of(outcome)))
+  expect short_list(bo) == ["Golf club: 2 Lid"]
 }
 
 // The access test sends each booking many times over, so there has to be enough for them all.

@@ -49,6 +49,24 @@ test "a caterer grows a booking into what's left, and then cancels it" {
   })
 }
 
+test "a note is saved and changed with its booking, and a refused change leaves it alone" {
+  play(() => {
+    (manager, ann) = (stocked(), joined("ann"))
+    order = Order { ..order_of([(10, "chafer")], 6, 6), note: "Gate code 4711" }
+    id = ann.send(Server.orders.book(order))
+    tab = ann.open_tab("/bookings/{id}")
+    expect tab.texts(css(".note")) == ["Gate code 4711"]
+    tab.click("Change")
+    tab.type("Note", "Side door")
+    tab.click("Save")
+    expect tab.texts(css(".note")) == ["Side door"]
+
+    too_many = Order { ..order_of([(19, "chafer")], 6, 6, "Gala"), note: "Front door" }
+    expect change(ann, id, too_many) fails e and e.message.starts_with("Lid runs out")
+    expect page_of(manager, id).order == Order { ..order, note: "Side door" }
+  })
+}
+
 test "a refused change leaves the booking as it was, and a canceled one can't be revived" {
   play(() => {
     (_, ann, bo) = (stocked(), joined("ann"), joined("bo"))

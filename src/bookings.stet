@@ -5,7 +5,7 @@ import server/backend { Now, User }
 import ./access
 import ./account
 import ./allotment { Allotment, Shortage }
-import ./booking { Booking }
+import ./booking { Booking, Client }
 import ./history
 import ./plan { Plan }
 import ./state { State }
@@ -38,28 +38,33 @@ pub BookingRow is fields.Fields
 export query current(user: User, now: Now, db: State) -> List<BookingRow> {
   today = storeroom.today(db, now)
   allotted = Allotment(Plan(db, today))
-  access.bookings(db, user, is_open: true)
-    .map(((id, booking)) => { row(db, user, today, id, booking, allotted.shortages_of(id)) })
+  with_clients(db, user, is_open: true)
+    .map(((id, booking, client)) => row(db, today, id, booking, client, allotted.shortages_of(id)))
 }
 
 // A finished booking looks the same on any day. Without `now`, this long list is only worked out
 // again when something is saved.
 export query finished(user: User, db: State) -> List<BookingRow> {
-  access.bookings(db, user, is_open: false)
-    .map(((id, booking)) => row(db, user, booking.due, id, booking))
+  with_clients(db, user, is_open: false)
+    .map(((id, booking, client)) => row(db, booking.due, id, booking, client))
+}
+
+fn with_clients(db: State, user: User, is_open: Bool) -> List<(Text, Booking, Client)> {
+  access.bookings(db, user, is_open)
+    .map(((id, booking)) => (id, booking, access.client(db, user, id)))
 }
 
 pub fn row(
   db: State,
-  user: User,
   today: Date,
   id: Str,
   booking: Booking,
+  client: Client,
   short: List<Shortage> = [],
 ) -> BookingRow {
   BookingRow {
     id,
-    client: access.client(db, user, id).name,
+    client: client.name,
     caterer: account.name_of(db, booking.caterer_id),
     pickup: booking.pickup,
     due: booking.due,

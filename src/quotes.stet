@@ -18,7 +18,8 @@ export query choices(user: User, db: State) -> Choices {
     .to_list()
     .map(((id, set)) => SetChoice { id, name: set.name, is_retired: set.is_retired })
   visible = access.bookings(db, user, is_open: true) + access.bookings(db, user, is_open: false)
-  clients = Map.of(visible, ((id, _)) => (Text(access.client(db, user, id).name), true))
+  names = visible.map(((id, _)) => Text(access.client(db, user, id).name))
+  clients = Map.of(names, name => (copy name, true))
   Choices { sets: sets.sorted_by(set => set.name), clients: clients.keys().sorted() }
 }
 

@@ -9,7 +9,7 @@ pub State is saved_state.Stored {
 
   fn rules(before: State, after: State, edit tx: saved_state.Tx) {
     State { names, parts, sets, wash, moves, bookings, clients, loans, events, zone } = after
-    is_manager = roles.is_manager(tx.role)
+    (is_manager, today) = (roles.is_manager(tx.role), storeroom.today(before, tx.now))
 
     only_own_name = names.all_changes(before.names, (member_id, _, _) => member_id == tx.user_id)
     tx.guard_rule("only a manager can set someone else's name", only_own_name or is_manager)
@@ -26,11 +26,17 @@ pub State is saved_state.Stored {
 
     only_own_bookings = bookings.all_changes(
       before.bookings,
-      (_, was, now) => caterer_may(tx.user_id, was, now),
+      (_, was, now) => caterer_may(tx.user_id, today, was, now),
     )
       and clients.all_changes(
         before.clients,
-        (id, _, _) => bookings.get(id)?.caterer_id == tx.user_id,
+        (id, _, _) => bookings.get(id) is some(booking)
+          and booking.caterer_id == tx.user_id
+          and booking.stage.is_open(),
+      )
+      and events.all_changes(
+        before.events,
+        (key, _, _) => bookings.get(key.0)?.caterer_id == tx.user_id,
       )
     kept_bookings = tx.keeps_rule(
       "a caterer only makes, changes and cancels their own bookings",
@@ -50,13 +56,28 @@ pub State is saved_state.Stored {
     kept_stages = tx.keeps_rule("a booking goes through its stages in order", stages_in_order)
     proved require kept_stages
 
+    joins_at_the_back = bookings.all_changes(before.bookings, (_, was, now) => {
+      was is not none or (now is some(booking) and booking.turn >= before.bookings.size())
+    })
+
+    kept_turns = tx.keeps_rule("a new booking goes last in turn", joins_at_the_back)
+    proved require kept_turns
+    proved require if before.has_valid_turns() and not tx.skips_proof {
+      nobody_jumps_the_queue(before, after)
+    }
+
+    terms_are_settled =
+      bookings.all_changes(before.bookings, (_, was, now) => keeps_what_is_settled(was, now))
+    kept_terms = tx.keeps_rule("what's settled about a booking stays so", terms_are_settled)
+    proved require kept_terms
+
     history_is_fixed = moves.all_old_rows(before.moves, _ => false)
       and events.all_old_rows(before.events, _ => false)
     kept_history = tx.keeps_rule("history is never rewritten", history_is_fixed)
     proved require kept_history
 
     nothing_overbooked = bookings.all_changes(before.bookings, (id, _, _) => {
-      overbooking.takes_only_what_is_free(before, after, id, storeroom.today(after, tx.now))
+      overbooking.takes_only_what_is_free(before, after, id, today)
     })
 
     tx.guard_rule("a booking only takes pieces that are free", nothing_overbooked)
@@ -86,19 +107,64 @@ pub State is saved_state.Stored {
     )
     kept_loans = checks.keeps_rule("what's counted as out is on a loan", loans_add_up)
     proved require kept_loans
+
+    // A new booking's turn is the number of bookings, so every saved turn has to stay below that.
+    next_turn = after.bookings.size()
+    turns_are_taken = next_turn >= before.bookings.size()
+      and after.bookings.all_changes(before.bookings, (_, was, now) => {
+        now is some(booking)
+          and (booking.turn < next_turn
+            or (was is some(previous) and booking.turn <= previous.turn))
+      })
+
+    kept_turns = checks.keeps_rule("no turn is after the next booking's", turns_are_taken)
+    proved require kept_turns
+    proved require if checks.have_passed() { turns_are_taken }
+    proved require if before.has_valid_turns() and checks.have_passed() { after.has_valid_turns() }
+  }
+}
+
+spec fn State.has_valid_turns(self) -> Bool {
+  every id: Text {
+    if @bookings.row(id) is some(booking) { booking.turn < @bookings.count_in(:all) }
+  }
+}
+
+pub proof fn new_state_is_valid() { claim State {}.has_valid_turns() }
+
+// Whether each new booking is behind all of those that were made before it.
+spec fn nobody_jumps_the_queue(before: State, after: State) -> Bool {
+  every id: Text {
+    if before.bookings.row(id) is none and after.bookings.row(id) is some(added) {
+      every other_id: Text {
+        if before.bookings.row(other_id) is some(other) { other.turn < added.turn }
+      }
+    }
   }
 }
 
 // Even with a booking of their own, a caterer can't change its turn, give it away, or say that it's
-// out or back.
-fn caterer_may(user_id: Str, was: Booking?, now: Booking?) -> Bool {
+// out or back. Nor can they touch a loan that's overdue.
+fn caterer_may(user_id: Str, today: Date, was: Booking?, now: Booking?) -> Bool {
   booking = now else return false
   if booking.caterer_id != user_id { return false }
   previous = was else return true
   previous.caterer_id == user_id
     and previous.stage.is_open()
     and booking.turn == previous.turn
+    and not (previous.stage is :out and previous.due < today)
     and (booking.stage == previous.stage or booking.stage is :canceled)
+}
+
+// Whoever changes it, a booking stays with its caterer. Going to another stage changes nothing
+// else, only the return day changes while it's out, and nothing does once it's over.
+fn keeps_what_is_settled(was: Booking?, now: Booking?) -> Bool {
+  (some(previous), some(booking)) = (was, now) else return true
+  match (previous.stage, booking.stage) {
+    (:booked, :booked) => booking.caterer_id == previous.caterer_id
+    (:out, :out) => booking == Booking { ..previous, due: booking.due }
+    else => booking == Booking { ..previous, stage: booking.stage }
+  }
 }
 
 // A stage is none before its booking is made, and would be again if that were removed.

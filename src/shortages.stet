@@ -23,7 +23,7 @@ export mutation serve_first(_: Staff, edit db: State, edit tx: Tx, seen: Seen<Co
   id = seen.value.id
   saved = loans.booking_at(db, id, :booked)
   seen.check_unchanged(consequences(db, storeroom.today(db, tx.now), id))
-  turns = db.bookings.all_with_key(it => it.open, true).map(row => row.value().turn)
+  turns = db.bookings.all_with_key(it => it.open, true).values().map(open => open.turn)
   db.bookings.put(id, Booking { ..saved, turn: (turns.min() else 0) - 1 })
   history.record(edit db, edit tx, id, "Put first for whatever runs short")
   for loser in seen.value.losers {

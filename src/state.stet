@@ -2,6 +2,7 @@
 // the reply is sent. rules.stet has the rules that each change has to follow.
 part rules
 
+import time { Date }
 import server/members
 import server/private_rows { Private }
 import server/saved_state

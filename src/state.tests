@@ -1,21 +1,37 @@
 // These tests break each rule on purpose. The mutations never do, so nothing else would notice if
 // a rule were weakened or removed.
-import time { Date }
 import ./booking { Line }
 import ./counts { Counts }
 import ./equipment { Portion, Quantity }
 
 // It's day 0. There are ten lids, which take two days to wash, and Ann has six for days 5 and 6.
+// There are ten pans too. She has three of those out until tomorrow, and one that's overdue.
 fn sample_state() -> State {
   var sample = State {}
   sample.parts.insert("lid", lid(Counts { owned: 10, shelved: 10 }))
   sample.bookings.insert("first", anns)
   sample.clients.insert("first", client_of("ann"))
   sample.events.insert(("first", "1"), Event { at: Moment.epoch(), user_id: "ann", text: "Booked" })
+  sample.parts.insert("pan", pan(Counts { owned: 10, shelved: 6, out: 4 }))
+  sample.bookings.insert("lent", lent)
+  sample.loans.insert(("lent", "pan"), Loan { part_id: "pan", taken: 3, out: 3 })
+  sample.bookings.insert("overdue", overdue)
+  sample.loans.insert(("overdue", "pan"), Loan { part_id: "pan", taken: 1, out: 1 })
+  sample.bookings.insert("dropped", dropped)
   sample
 }
 
-const anns = lids_for("ann", 6, 5, 6)
+const anns = Booking { ..lids_for("ann", 6, 5, 6), turn: 0 }
+const lent = Booking { ..lids_for("ann", 1, 0, 1), lines: [pans(3)], turn: 1, stage: :out }
+const overdue = Booking { ..lids_for("ann", 1, -2, -1), lines: [pans(1)], turn: 2, stage: :out }
+const dropped = Booking { ..anns, turn: 3, stage: :canceled }
+const next_turn = 4
+
+fn pan(counts: Counts) -> Part { Part { name: "Pan", wash_days: 1, counts } }
+
+fn pans(quantity: Quantity) -> Line {
+  Line { set_id: "pans", quantity, contents: [Portion { part_id: "pan", count: 1 }] }
+}
 
 pub fn lid(counts: Counts) -> Part { Part { name: "Lid", wash_days: 2, counts } }
 
@@ -27,7 +43,7 @@ pub fn lids_for(caterer_id: Str, quantity: Quantity, pickup: Int, due: Int) -> B
     pickup: Date.from_day_number(pickup),
     due: Date.from_day_number(due),
     lines: [Line { set_id: "lids", quantity, contents: [Portion { part_id: "lid", count: 1 }] }],
-    turn: 0,
+    turn: next_turn,
   }
 }
 
@@ -63,9 +79,52 @@ test "a caterer only makes, changes and cancels their own bookings" {
     ("bo", "second", lids_for("ann", 1, 5, 6)),
     ("ann", "first", Booking { ..anns, turn: -1 }),
     ("ann", "first", Booking { ..anns, stage: :out }),
+    ("ann", "lent", Booking { ..lent, stage: :returned }),
+    ("ann", "overdue", Booking { ..overdue, due: Date.from_day_number(2) }),
   )
   expect broken_by(user_id, db => db.bookings.put(id, forbidden)).contains("their own bookings")
   expect broken_by("bo", db => db.clients.remove("first")).contains("their own bookings")
+}
+
+test "a caterer can't add to another's history, or rename a client once the booking is over" {
+  line = Event { at: Moment.epoch(), user_id: "ann", text: "Canceled" }
+  expect broken_by("ann", db => db.events.put(("first", "2"), line)) == ""
+  expect broken_by("bo", db => db.events.put(("first", "2"), line)).contains("their own bookings")
+  expect broken_by("ann", db => db.clients.put("lent", client_of("ann"))) == ""
+  expect broken_by("ann", db => db.clients.put("dropped", client_of("ann"))).contains("their own")
+}
+
+test "a new booking goes last in turn, and can't save a place behind the next one" {
+  user_id = each("bo", "meg")
+  (turn, expected) = each(
+    (-1, "a new booking goes last in turn"),
+    (next_turn - 1, "a new booking goes last in turn"),
+    (next_turn, ""),
+    (next_turn + 1, "no turn is after the next booking's"),
+  )
+  booking = Booking { ..lids_for("bo", 1, 5, 6), turn }
+  expect broken_by(user_id, db => db.bookings.put("second", booking)) == expected
+}
+
+test "once a booking is out, only its return day changes" {
+  user_id = each("ann", "meg")
+  longer = Booking { ..lent, due: Date.from_day_number(3) }
+  expect broken_by(user_id, db => db.bookings.put("lent", longer)) == ""
+  forbidden = each(
+    Booking { ..lent, lines: [pans(4)] },
+    Booking { ..lent, lines: [Line { ..pans(3), set_id: "trays" }] },
+    Booking { ..lent, pickup: Date.from_day_number(1) },
+  )
+  expect broken_by(user_id, db => db.bookings.put("lent", forbidden)).contains("what's settled")
+}
+
+test "not even the manager gives a booking away, or changes one that's over" {
+  (id, forbidden) = each(
+    ("first", Booking { ..anns, caterer_id: "bo" }),
+    ("first", Booking { ..anns, lines: [pans(1)], stage: :canceled }),
+    ("dropped", Booking { ..dropped, due: Date.from_day_number(7) }),
+  )
+  expect broken_by("meg", db => db.bookings.put(id, forbidden)).contains("what's settled")
 }
 
 test "a client belongs to its booking's caterer" {

@@ -24,6 +24,10 @@ pub data Booking {
 
 // How many pieces the lines take together, by part.
 pub fn pieces_for(lines: [Line]) -> Map<Text, Int> {
+  claim every line in lines {
+    every portion in line.contents { result.has(portion.part_id) }
+  }
+
   var needed = Map<Text, Int>()
   for line in lines {
     for portion in line.contents {

@@ -49,6 +49,12 @@ export query show(user: User, now: Now, db: State, id: Text) -> BookingPage {
 }
 
 pub fn packing_list(db: State, allotted: Allotment, id: Str, booking: Booking) -> List<PackingRow> {
+  claim every line in booking.lines {
+    every portion in line.contents {
+      any row in result { row.part_id == portion.part_id }
+    }
+  }
+
   pieces_for(booking.lines).map((part_id, needed) => {
     share = needed - allotted.short_by(id, part_id)
     row = PackingRow { part_id, part: db.part_name(part_id), needed, gets: share }

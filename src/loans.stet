@@ -26,7 +26,19 @@ export mutation hand_over(_: Staff, edit db: State, edit tx: Tx, seen: Seen<Hand
   seen.check_unchanged(Handover { snapshot: Snapshot(id, saved), packing })
   if packing.all(row => row.gets == 0) { fail calls.invalid("There's nothing left to hand over.") }
 
-  for row in packing { lend(edit db, edit tx, id, row.part_id, row.gets) }
+  for done, row in packing {
+    invariant every earlier in packing[..done] { db.loans.row((id, earlier.part_id)) is not none }
+    invariant every key: (Text, Text) {
+      identical(db.loans.row(key), (old db).loans.row(key))
+        or (key.0 == id
+          and db.loans.row(key) is some(loan)
+          and loan.part_id == key.1
+          and loan.out == loan.taken)
+    }
+
+    lend(edit db, edit tx, id, row.part_id, row.gets)
+  }
+
   db.bookings.put(id, Booking { ..saved, stage: :out })
   (taken, needed) = (packing.sum(row => row.gets), packing.sum(row => row.needed))
   history.record(edit db, edit tx, id, "Handed over {taken} of {needed} pieces")
@@ -70,13 +82,32 @@ export mutation count_return(
   id: Text,
   tallies: List<Tally>,
 ) {
+  claim if succeeds { db.bookings.row(id)?.stage == :returned }
+
   saved = booking_at(db, id, :out)
   lent = db.loans.all().under(id).values()
   if tallies.map(tally => tally.part_id).sorted() != lent.map(loan => loan.part_id).sorted() {
     fail calls.invalid("Count each part that went out, once.")
   }
 
-  for tally in tallies { take_back(edit db, edit tx, id, tally) }
+  prove every loan in lent {
+    any tally in tallies { tally.part_id == loan.part_id }
+  }
+
+  for done, tally in tallies {
+    invariant every earlier in tallies[..done] { db.loans.row((id, earlier.part_id))?.out == 0 }
+    invariant every key: (Text, Text) {
+      identical(db.loans.row(key), (old db).loans.row(key))
+        or (key.0 == id
+          and db.loans.row(key) is some(loan)
+          and (old db).loans.row(key) is some(was)
+          and loan.part_id == was.part_id
+          and loan.out == 0)
+    }
+
+    take_back(edit db, edit tx, id, tally)
+  }
+
   db.bookings.put(id, Booking { ..saved, stage: :returned })
   (back, broken) = (tallies.sum(tally => tally.back), tallies.sum(tally => tally.broken))
   missing = lent.sum(loan => loan.out) - back

@@ -71,6 +71,9 @@ pub State is saved_state.Stored {
     kept_terms = tx.keeps_rule("what's settled about a booking stays so", terms_are_settled)
     proved require kept_terms
 
+    // `invariants` guards this one. Here it's proved without the help of that guard.
+    proved require if before.has_valid_loans() and not tx.skips_proof { after.has_valid_loans() }
+
     history_is_fixed = moves.all_old_rows(before.moves, _ => false)
       and events.all_old_rows(before.events, _ => false)
     kept_history = tx.keeps_rule("history is never rewritten", history_is_fixed)
@@ -108,6 +111,9 @@ pub State is saved_state.Stored {
     kept_loans = checks.keeps_rule("what's counted as out is on a loan", loans_add_up)
     proved require kept_loans
 
+    checks.guard_rule("a booking's loans match its stage", loans_match_stages(before, after))
+    proved require if before.has_valid_loans() and checks.have_passed() { after.has_valid_loans() }
+
     // A new booking's turn is the number of bookings, so every saved turn has to stay below that.
     next_turn = after.bookings.size()
     turns_are_taken = next_turn >= before.bookings.size()
@@ -130,7 +136,9 @@ spec fn State.has_valid_turns(self) -> Bool {
   }
 }
 
-pub proof fn new_state_is_valid() { claim State {}.has_valid_turns() }
+pub proof fn new_state_is_valid() {
+  claim State {}.has_valid_turns() and State {}.has_valid_loans()
+}
 
 // Whether each new booking is behind all of those that were made before it.
 spec fn nobody_jumps_the_queue(before: State, after: State) -> Bool {

@@ -1,6 +1,7 @@
 // What the server saves. Rows are held in memory, and each change is synced to a log on disk before
 // the reply is sent. rules.stet has the rules that each change has to follow.
 part rules
+part loan_rules
 
 import time { Date }
 import server/members

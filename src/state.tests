@@ -1,7 +1,7 @@
 // These tests break each rule on purpose. The mutations never do, so nothing else would notice if
 // a rule were weakened or removed.
 import ./booking { Line }
-import ./counts { Counts }
+import ./counts { Count, Counts }
 import ./equipment { Portion, Quantity }
 
 // It's day 0. There are ten lids, which take two days to wash, and Ann has six for days 5 and 6.
@@ -154,4 +154,44 @@ test "the counts agree with the wash and the loans" {
   expect broken_by("meg", db => db.parts.put("lid", washing)).contains("in the wash")
   out = lid(Counts { owned: 10, shelved: 9, out: 1 })
   expect broken_by("meg", db => db.parts.put("lid", out)).contains("on a loan")
+}
+
+test "a booking isn't returned while any of its pieces are out, and they aren't back before it is" {
+  back = Booking { ..lent, stage: :returned }
+  expect broken_by("meg", db => {
+    db.bookings.put("lent", back)
+    lose_lent_pans(edit db, 3)
+  }) == ""
+
+  expect broken_by("meg", db => {
+    db.bookings.put("lent", back)
+    lose_lent_pans(edit db, each(0, 2))
+  }).contains("loans match its stage")
+
+  expect broken_by("meg", db => lose_lent_pans(edit db, each(1, 3)))
+    .contains("loans match its stage")
+}
+
+fn lose_lent_pans(edit db: State, missing: Count) {
+  db.loans.put(("lent", "pan"), Loan { part_id: "pan", taken: 3, out: 3 - missing, missing })
+  db.parts.put("pan", pan(Counts { owned: 10, shelved: 6, out: 4 - missing, missing }))
+}
+
+test "a booking goes out together with a loan of each of its parts" {
+  out = Booking { ..anns, stage: :out }
+  expect broken_by("meg", db => {
+    db.bookings.put("first", out)
+    lend_lids(edit db, ("first", "lid"))
+  }) == ""
+
+  expect broken_by("meg", db => db.bookings.put("first", out)).contains("loans match its stage")
+
+  key: (Text, Text) =
+    each(("first", "lid"), ("dropped", "lid"), ("nothing", "lid"), ("lent", "urn"))
+  expect broken_by("meg", db => lend_lids(edit db, key)).contains("loans match its stage")
+}
+
+fn lend_lids(edit db: State, key: (Text, Text)) {
+  db.loans.put(key, Loan { part_id: "lid", taken: 6, out: 6 })
+  db.parts.put("lid", lid(Counts { owned: 10, shelved: 4, out: 6 }))
 }

@@ -1,0 +1,57 @@
+// How a booking's stage and its loans agree. The plan only looks for loans under bookings that are
+// out, so pieces on any other loan would be offered as free.
+part of state
+
+// A booking has a loan for each of its parts once it's handed over, and none before. All of a loan
+// is out while its booking is, and none of it afterward.
+spec fn State.has_valid_loans(self) -> Bool {
+  (every key: (Text, Text) {
+    if @loans.row(key) is some(loan) {
+      loan.part_id == key.1
+        and @bookings.row(key.0) is some(booking)
+        and ((booking.stage is :out and loan.out == loan.taken)
+          or (booking.stage is :returned and loan.out == 0))
+    }
+  })
+    and every id: Text {
+      if @bookings.row(id) is some(booking) and booking.stage is :out | :returned {
+        every line in booking.lines {
+          every portion in line.contents { @loans.row((id, portion.part_id)) is not none }
+        }
+      }
+    }
+}
+
+// This can be broken by saving a loan, or by saving its booking.
+inline fn loans_match_stages(before: State, after: State) -> Bool {
+  after.loans.all_changes(before.loans, (key, _, now) => {
+    now is some(loan)
+      and loan.part_id == key.1
+      and after.bookings.get(key.0) is some(booking)
+      and suits(loan, booking.stage)
+  })
+    and after.bookings.all_changes(before.bookings, (id, _, now) => {
+      now is some(booking)
+        and after.loans.all().under(id).values().all(loan => suits(loan, booking.stage))
+    })
+    and after.bookings.all_changes(before.bookings, (id, _, now) => {
+      now is some(booking)
+        and (booking.stage is :booked | :canceled or after.has_lent_each_part(id, booking))
+    })
+}
+
+fn suits(loan: Loan, stage: Stage) -> Bool {
+  match stage {
+    :out => loan.out == loan.taken
+    :returned => loan.out == 0
+    :booked | :canceled => false
+  }
+}
+
+fn State.has_lent_each_part(self, id: Str, booking: Booking) -> Bool {
+  claim result == every line in booking.lines {
+    every portion in line.contents { @loans.row((id, portion.part_id)) is not none }
+  }
+
+  booking.lines.all(line => line.contents.all(portion => @loans.has((id, portion.part_id))))
+}

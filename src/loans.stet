@@ -105,6 +105,10 @@ export mutation count_return(
           and loan.out == 0)
     }
 
+    invariant every part_id: Text {
+      db.parts.row(part_id)?.counts.shelved == (old db).parts.row(part_id)?.counts.shelved
+    }
+
     take_back(edit db, edit tx, id, tally)
   }
 

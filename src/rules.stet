@@ -74,6 +74,18 @@ pub State is saved_state.Stored {
     // `invariants` guards this one. Here it's proved without the help of that guard.
     proved require if before.has_valid_loans() and not tx.skips_proof { after.has_valid_loans() }
 
+    is_clean = only_shelves_what_is_clean(before, after)
+    kept_clean = tx.keeps_rule("nothing reaches the shelf unwashed", is_clean)
+    proved require kept_clean
+
+    has_time = allows_time_to_wash(before, after, today)
+    kept_time = tx.keeps_rule("a load is due after its part's washing time", has_time)
+    proved require kept_time
+
+    is_accounted_for = accounts_for_what_is_owned(before, after)
+    kept_owned = tx.keeps_rule("only buying and giving up change what's owned", is_accounted_for)
+    proved require kept_owned
+
     history_is_fixed = moves.all_old_rows(before.moves, _ => false)
       and events.all_old_rows(before.events, _ => false)
     kept_history = tx.keeps_rule("history is never rewritten", history_is_fixed)

@@ -72,6 +72,23 @@ export mutation load(_: Staff, edit db: State, edit tx: Tx) {
   }
 
   for part in SamplePart.all {
+    invariant db.moves.has_same_origin((old db).moves)
+    invariant every key: (Text, Text) {
+      (old db).moves.row(key) is none or db.moves.row(key) is not none
+    }
+
+    invariant every id: Text {
+      if db.parts.row(id) is some(added) and added.counts.owned > 0 {
+        any key: (Text, Text) {
+          key.0 == id
+            and (old db).moves.row(key) is none
+            and db.moves.row(key) is some(move)
+            and move.step is :bought
+            and move.count == added.counts.owned
+        }
+      }
+    }
+
     db.parts.insert(part.name, Part { name: part.title, wash_days: part.wash_days })
     pieces.move(edit db, edit tx, part.name, :bought, part.owned)
   }

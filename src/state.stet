@@ -2,13 +2,16 @@
 // the reply is sent. rules.stet has the rules that each change has to follow.
 part rules
 part loan_rules
+part stock_rules
 
 import time { Date }
 import server/members
 import server/private_rows { Private }
 import server/saved_state
 import server/store
+import ../share/days
 import ./booking { Booking, BookingIndexes, Client, Event, Loan, Stage }
+import ./counts { Counts }
 import ./equipment { EquipmentSet, Move, Part, PartIndexes, SetIndexes, WashLoad }
 import ./overbooking
 import ./roles { Role }

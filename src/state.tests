@@ -1,7 +1,7 @@
 // These tests break each rule on purpose. The mutations never do, so nothing else would notice if
 // a rule were weakened or removed.
 import ./booking { Line }
-import ./counts { Count, Counts }
+import ./counts { Count, Step }
 import ./equipment { Portion, Quantity }
 
 // It's day 0. There are ten lids, which take two days to wash, and Ann has six for days 5 and 6.
@@ -18,6 +18,8 @@ fn sample_state() -> State {
   sample.bookings.insert("overdue", overdue)
   sample.loans.insert(("overdue", "pan"), Loan { part_id: "pan", taken: 1, out: 1 })
   sample.bookings.insert("dropped", dropped)
+  sample.parts.insert("urn", urn(urns))
+  sample.wash.insert("load", two_urns(1))
   sample
 }
 
@@ -26,6 +28,13 @@ const lent = Booking { ..lids_for("ann", 1, 0, 1), lines: [pans(3)], turn: 1, st
 const overdue = Booking { ..lids_for("ann", 1, -2, -1), lines: [pans(1)], turn: 2, stage: :out }
 const dropped = Booking { ..anns, turn: 3, stage: :canceled }
 const next_turn = 4
+const urns = Counts { owned: 8, shelved: 2, washing: 2, broken: 2, missing: 2 }
+
+fn urn(counts: Counts) -> Part { Part { name: "Urn", wash_days: 2, counts } }
+
+fn two_urns(ready: Int) -> WashLoad {
+  WashLoad { part_id: "urn", count: 2, ready: Date.from_day_number(ready) }
+}
 
 fn pan(counts: Counts) -> Part { Part { name: "Pan", wash_days: 1, counts } }
 
@@ -194,4 +203,57 @@ test "a booking goes out together with a loan of each of its parts" {
 fn lend_lids(edit db: State, key: (Text, Text)) {
   db.loans.put(key, Loan { part_id: "lid", taken: 6, out: 6 })
   db.parts.put("lid", lid(Counts { owned: 10, shelved: 4, out: 6 }))
+}
+
+test "nothing reaches the shelf from a loan, or from being broken or missing" {
+  expect broken_by("meg", db => {
+    db.bookings.put("lent", Booking { ..lent, stage: :returned })
+    db.loans.put(("lent", "pan"), Loan { part_id: "pan", taken: 3, out: 0, returned: 3 })
+    db.parts.put("pan", pan(Counts { owned: 10, shelved: 9, out: 1 }))
+  }).contains("unwashed")
+
+  dirty = each(Counts { ..urns, shelved: 3, broken: 1 }, Counts { ..urns, shelved: 3, missing: 1 })
+  expect broken_by("meg", db => db.parts.put("urn", urn(dirty))).contains("unwashed")
+}
+
+test "a load can be shelved, but nothing can slip in with it" {
+  (counts, expected) = each(
+    (Counts { ..urns, shelved: 4, washing: 0 }, ""),
+    (Counts { ..urns, shelved: 5, washing: 0, missing: 1 }, "nothing reaches the shelf unwashed"),
+  )
+  expect broken_by("meg", db => {
+    db.wash.remove("load")
+    db.parts.put("urn", urn(counts))
+  }) == expected
+}
+
+test "a load is due after its part's washing time, and that day doesn't change" {
+  ready = each(1, 2, 3)
+  expect broken_by("meg", db => {
+    db.wash.put("found", two_urns(ready))
+    db.parts.put("urn", urn(Counts { ..urns, washing: 4, missing: 0 }))
+  }) == if ready == 2 { "" } else { "a load is due after its part's washing time" }
+
+  expect broken_by("meg", db => db.wash.put("load", two_urns(0))).contains("washing time")
+}
+
+test "the number owned changes by just what's recorded as bought or given up" {
+  (more, fewer) =
+    (Counts { ..urns, owned: 10, shelved: 4 }, Counts { ..urns, owned: 6, missing: 0 })
+  (counts, part_id, step, count, is_allowed) = each(
+    (more, "urn", Step.bought, 2, true),
+    (more, "urn", Step.bought, 1, false),
+    (more, "urn", Step.found, 2, false),
+    (more, "lid", Step.bought, 2, false),
+    (urns, "urn", Step.bought, 2, false),
+    (fewer, "urn", Step.written_off, 2, true),
+    (fewer, "urn", Step.lost, 2, false),
+  )
+  expect broken_by("meg", db => {
+    db.parts.put("urn", urn(counts))
+    db.moves.put((part_id, "1"), Move { at: Moment.epoch(), step, count, booking_id: none })
+  }) == if is_allowed { "" } else { "only buying and giving up change what's owned" }
+
+  expect broken_by("meg", db => db.parts.put("urn", urn(fewer))).contains("what's owned")
+  expect broken_by("meg", db => db.parts.remove("lid")).contains("what's owned")
 }

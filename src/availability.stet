@@ -1,6 +1,9 @@
 // The arithmetic of one part's pieces over time. A day here is a number, from `Date.day_number`.
 import ./counts { Count }
 
+// Later than any date.
+pub const forever = Int.max_value()
+
 // Pieces that are spoken for from one day up to, but not including, another.
 pub data Hold { count: Count = 0, from: Int = 0, until: Int = 0 }
 

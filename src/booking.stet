@@ -3,6 +3,7 @@ import time { Date }
 import server/store
 import ./counts { Count }
 import ./equipment { Contents, Quantity }
+import ./free_pieces { asked_for }
 
 pub type Stage = booked | out | returned | canceled
 
@@ -24,6 +25,7 @@ pub data Booking {
 
 // How many pieces the lines take together, by part.
 pub fn pieces_for(lines: [Line]) -> Map<Text, Int> {
+  claim every part_id: Text { (result.get(part_id) else 0) == asked_for(lines, part_id) }
   claim every line in lines {
     every portion in line.contents { result.has(portion.part_id) }
   }

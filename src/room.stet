@@ -12,7 +12,12 @@ pub data Room { id: Text, others: Plan, had: Map<Text, Hold> }
 // `id` needn't be that of a saved booking.
 pub fn Room.new(db: State, today: Date, id: Str) -> Room {
   others = Plan(db, today, leaving_out: id)
-  had = if db.bookings.get(id) is some(saved) { others.holds_of(db, id, saved) } else { Map() }
+  had = if db.bookings.get(id) is some(saved) {
+    others.holds_of(db, today, id, saved)
+  } else {
+    Map()
+  }
+
   Room { id, others, had }
 }
 

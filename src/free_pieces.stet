@@ -6,6 +6,26 @@ import ./booking { Booking, Line }
 import ./equipment { Part, WashLoad }
 import ./state { State }
 
+// Whether booking `id` can be saved as `wanted`: every part is free from pickup through washing,
+// apart from what that booking already holds.
+pub spec fn is_free_for(db: State, today: Date, id: Text, wanted: Booking) -> Bool {
+  every part_id: Text { has_enough_of(db, today, id, wanted, part_id) }
+}
+
+pub spec fn has_enough_of(
+  db: State,
+  today: Date,
+  id: Text,
+  wanted: Booking,
+  part_id: Text,
+) -> Bool {
+  needed = taken_by(db, id, wanted, part_id)
+  every day in max(today.day_number(), wanted.pickup.day_number())..clean_on(db, wanted, part_id) {
+    needed <= free_for(db, today, id, part_id, day)
+      or needed <= held_by(db, today, id, part_id, day)
+  }
+}
+
 // How many pieces of a part the lines take together.
 pub spec fn asked_for(lines: [Line], part_id: Str) -> Int {
   claim result >= 0

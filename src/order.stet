@@ -29,8 +29,29 @@ pub fn Terms.new(booking: Booking) -> Terms {
   Terms { pickup: booking.pickup, due: booking.due, items }
 }
 
+pub spec fn Terms.are_those_of(self, booking: Booking) -> Bool {
+  booking.pickup == @pickup
+    and booking.due == @due
+    and booking.lines.size == @items.size
+    and every i, line in booking.lines {
+      line.set_id == @items[i].set_id and line.quantity == @items[i].quantity
+    }
+}
+
 // Bookings are never removed, so their number is a turn after all the others.
 pub fn Terms.new_booking(self, db: State, today: Date, caterer_id: Str) -> Booking {
+  claim succeeds
+    == (today <= @pickup <= days.plus(today, 731)
+      and @pickup <= @due <= days.plus(@pickup, 30)
+      and every item in @items { db.sets.row(item.set_id)?.is_retired == false })
+  claim if succeeds {
+    @are_those_of(result) and result.caterer_id == caterer_id and result.stage is :booked
+  }
+
+  claim if succeeds {
+    every line in result.lines { db.sets.row(line.set_id)?.contents == line.contents }
+  }
+
   @check_pickup(today)
   @check_due(today)
   lines = @items.map(item => item.line(db))
@@ -38,6 +59,8 @@ pub fn Terms.new_booking(self, db: State, today: Date, caterer_id: Str) -> Booki
 }
 
 pub fn Terms.applied_to(self, saved: Booking, db: State, today: Date) -> Booking {
+  claim if succeeds { @are_those_of(result) and today <= result.due }
+
   if saved.stage is :out and (@pickup != saved.pickup or @items != Terms(saved).items) {
     fail calls.invalid("This has been picked up, so only its return day can change.")
   }

@@ -6,6 +6,7 @@ import server/backend { Staff, Tx, User }
 import server/private_rows { Private }
 import ./access
 import ./booking { Booking, Client }
+import ./free_pieces { is_free_for }
 import ./history
 import ./order { Order, Snapshot, Terms }
 import ./room { Room }
@@ -38,6 +39,12 @@ export mutation change(
   id: Text,
   edited: Edit<Order>,
 ) -> Order {
+  claim if succeeds {
+    db.bookings.row(id) is some(row) and result.terms.are_those_of(row)
+  }
+
+  claim if fails { identical(db, old db) }
+
   (saved, client) = (access.booking(db, user, id), access.client(db, user, id))
   if not saved.stage.is_open() {
     fail calls.invalid("This booking has been {saved.stage.name}, so it can't be changed.")
@@ -70,6 +77,23 @@ export mutation cancel(user: User, edit db: State, edit tx: Tx, seen: Seen<Snaps
 }
 
 fn add(edit db: State, edit tx: Tx, caterer_id: Str, order: Order) -> Text {
+  spec day = storeroom.today(old db, old tx.now)
+
+  // What's saved is what was ordered.
+  claim if succeeds {
+    db.bookings.row(result) is some(saved)
+      and saved.caterer_id == caterer_id
+      and order.terms.are_those_of(saved)
+  }
+
+  // A valid order is only refused if one of its parts isn't free.
+  claim if fails and order.terms.new_booking(old db, day, caterer_id) returns asked {
+    any new_id: Text { not is_free_for(old db, day, new_id, asked) }
+  }
+
+  // A refusal reserves nothing, even before the store discards its change.
+  claim if fails { identical(db, old db) }
+
   (id, today) = (tx.new_id(), storeroom.today(db, tx.now))
   wanted = order.terms.new_booking(db, today, caterer_id)
   check_is_free(db, today, id, wanted)
@@ -80,6 +104,8 @@ fn add(edit db: State, edit tx: Tx, caterer_id: Str, order: Order) -> Text {
 }
 
 fn check_is_free(db: State, today: Date, id: Str, wanted: Booking) {
+  claim succeeds == is_free_for(db, today, id, wanted)
+
   if Room(db, today, id).lacks(db, wanted).first() is some(lack) {
     fail calls.invalid("{room.explain(lack)} Nothing was saved.")
   }

@@ -1,16 +1,28 @@
 // What one booking may take: whatever the others leave, and whatever it already has.
 import time { Date }
 import ../share/days
-import ./availability { Hold }
+import ./availability { Hold, forever }
 import ./booking { Booking }
 import ./counts { Count }
-import ./plan { Lack, Plan }
+import ./free_pieces { free_for, has_enough_of, held_by, is_free_for }
+import ./plan { Lack, Plan, count_in }
 import ./state { State }
 
-pub data Room { id: Text, others: Plan, had: Map<Text, Hold> }
+pub data Room { id: Text, today: Date, others: Plan, had: Map<Text, Hold> }
+
+pub spec fn Room.is_in(self, db: State) -> Bool {
+  @others.is_of(db, @today) and every part_id: Text {
+    every day in @today.day_number()..forever {
+      @others.spare(part_id, day) == free_for(db, @today, @id, part_id, day)
+        and count_in(@had, part_id, day) == held_by(db, @today, @id, part_id, day)
+    }
+  }
+}
 
 // `id` needn't be that of a saved booking.
 pub fn Room.new(db: State, today: Date, id: Str) -> Room {
+  claim result.is_in(db) and result.id == id and identical(result.today, today)
+
   others = Plan(db, today, leaving_out: id)
   had = if db.bookings.get(id) is some(saved) {
     others.holds_of(db, today, id, saved)
@@ -18,7 +30,7 @@ pub fn Room.new(db: State, today: Date, id: Str) -> Room {
     Map()
   }
 
-  Room { id, others, had }
+  Room { id, today, others, had }
 }
 
 pub fn Room.pieces(self, part_id: Str, pickup: Date, due: Date) -> Count {
@@ -29,9 +41,18 @@ pub fn Room.pieces(self, part_id: Str, pickup: Date, due: Date) -> Count {
 
 // The parts that there aren't enough of for the booking to become `wanted`.
 pub fn Room.lacks(self, db: State, wanted: Booking) -> List<Lack> {
+  proved require @is_in(db)
+  claim result.is_empty() == is_free_for(db, @today, @id, wanted)
+
   var found = List<Lack>()
-  for part_id, needed in plan.pieces_of(db, @id, wanted) {
+  pieces = plan.pieces_of(db, @id, wanted)
+  for part_id, needed in pieces {
+    invariant found.is_empty() == every other_id: Text {
+      _rest.has(other_id) or has_enough_of(db, @today, @id, wanted, other_id)
+    }
+
     lack = @others.parts[part_id].lack(needed, wanted.pickup, wanted.due, @had_of(part_id))
+    prove (lack is none) == has_enough_of(db, @today, @id, wanted, part_id)
     found.push(lack else continue)
   }
 

@@ -6,6 +6,7 @@ import ./account
 import ./allotment { Allotment }
 import ./booking { Booking, Loan, pieces_for }
 import ./bookings { BookingRow }
+import ./free_pieces { asked_for }
 import ./order { Order, Snapshot, Terms }
 import ./plan { Plan }
 import ./state { State }
@@ -49,6 +50,11 @@ export query show(user: User, now: Now, db: State, id: Text) -> BookingPage {
 }
 
 pub fn packing_list(db: State, allotted: Allotment, id: Str, booking: Booking) -> List<PackingRow> {
+  claim every row in result {
+    row.needed == asked_for(booking.lines, row.part_id)
+      and (row.gets <= row.needed or db.loans.row((id, row.part_id)) is not none)
+  }
+
   claim every line in booking.lines {
     every portion in line.contents {
       any row in result { row.part_id == portion.part_id }

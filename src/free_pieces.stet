@@ -2,9 +2,26 @@
 // accepting a booking are stated with these functions. None of them runs, and they call none of the
 // code that they judge. A `day` is a number from `Date.day_number`, and isn't before today.
 import time { Date }
+import ./availability { forever }
 import ./booking { Booking, Line }
 import ./equipment { Part, WashLoad }
 import ./state { State }
+
+// The brief's first rule, for any change at all. On each day from its pickup on, a booking that the
+// change saves holds no more of a part than it did, or else no more than the rest now leave free.
+pub spec fn overbooks_nothing(before: State, after: State, today: Date) -> Bool {
+  every id: Text {
+    if after.bookings.row(id) is some(saved)
+        and not identical(before.bookings.row(id), some(saved)) {
+      every part_id: Text {
+        every day in max(today.day_number(), saved.pickup.day_number())..forever {
+          held_by(after, today, id, part_id, day) <= held_by(before, today, id, part_id, day)
+            or held_by(after, today, id, part_id, day) <= free_for(after, today, id, part_id, day)
+        }
+      }
+    }
+  }
+}
 
 // Whether booking `id` can be saved as `wanted`: every part is free from pickup through washing,
 // apart from what that booking already holds.
@@ -153,5 +170,35 @@ pub proof fn only_open_bookings_count(db: State, today: Date, open: [(Text, Book
   } by {
     others_hold_no_less(db, open, db, db.bookings.entries(), today, id, part_id, day)
     others_hold_no_less(db, db.bookings.entries(), db, open, today, id, part_id, day)
+  }
+}
+
+// Saving one booking doesn't change what the others leave for it.
+pub proof fn saving_what_is_free(before: State, after: State, today: Date, id: Text) {
+  require identical(
+    (after.parts, after.wash, after.loans),
+    (before.parts, before.wash, before.loans),
+  )
+  require after.bookings.differs_only_at(before.bookings, id)
+  require after.bookings.row(id) is some(saved)
+    and today <= saved.due
+    and is_free_for(before, today, id, saved)
+  claim overbooks_nothing(before, after, today)
+
+  prove every part_id: Text {
+    every day: Int {
+      free_for(before, today, id, part_id, day) <= free_for(after, today, id, part_id, day)
+    }
+  } by {
+    others_hold_no_less(
+      after,
+      after.bookings.entries(),
+      before,
+      before.bookings.entries(),
+      today,
+      id,
+      part_id,
+      day,
+    )
   }
 }

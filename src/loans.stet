@@ -7,6 +7,7 @@ import ./allotment { Allotment }
 import ./booking { Booking, Loan, Stage }
 import ./booking_page { PackingRow }
 import ./counts { Count }
+import ./free_pieces { asked_for }
 import ./history
 import ./order { Snapshot }
 import ./pieces
@@ -33,7 +34,12 @@ export mutation hand_over(_: Staff, edit db: State, edit tx: Tx, seen: Seen<Hand
         or (key.0 == id
           and db.loans.row(key) is some(loan)
           and loan.part_id == key.1
-          and loan.out == loan.taken)
+          and loan.out == loan.taken
+          and loan.out <= asked_for(saved.lines, key.1))
+    }
+
+    invariant every part_id: Text {
+      db.parts.row(part_id)?.wash_days == (old db).parts.row(part_id)?.wash_days
     }
 
     lend(edit db, edit tx, id, row.part_id, row.gets)

@@ -60,6 +60,7 @@ pub fn Terms.new_booking(self, db: State, today: Date, caterer_id: Str) -> Booki
 
 pub fn Terms.applied_to(self, saved: Booking, db: State, today: Date) -> Booking {
   claim if succeeds { @are_those_of(result) and today <= result.due }
+  claim if succeeds and saved.stage is :out { result == Booking { ..saved, due: @due } }
 
   if saved.stage is :out and (@pickup != saved.pickup or @items != Terms(saved).items) {
     fail calls.invalid("This has been picked up, so only its return day can change.")

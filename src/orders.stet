@@ -61,6 +61,10 @@ export mutation change(
   }
 
   db.clients.put(id, Private(saved.caterer_id, Client { name: order.client, note: order.note }))
+  if order.terms != Terms(saved) {
+    proof free_pieces.saving_what_is_free(old db, db, storeroom.today(old db, tx.now), id)
+  }
+
   order
 }
 
@@ -100,6 +104,7 @@ fn add(edit db: State, edit tx: Tx, caterer_id: Str, order: Order) -> Text {
   db.bookings.insert(id, wanted)
   db.clients.put(id, Private(caterer_id, Client { name: order.client, note: order.note }))
   history.record(edit db, edit tx, id, "Booked {history.terms_of(db, wanted)}")
+  proof free_pieces.saving_what_is_free(old db, db, today, id)
   id
 }
 

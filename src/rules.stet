@@ -74,6 +74,15 @@ pub State is saved_state.Stored {
     // `invariants` guards this one. Here it's proved without the help of that guard.
     proved require if before.has_valid_loans() and not tx.skips_proof { after.has_valid_loans() }
 
+    // The rule about free pieces only looks at a booking when its own row changes.
+    loans_are_fixed = loans.all_changes(before.loans, (key, was, now) => {
+      stays_out = before.bookings.get(key.0)?.stage == :out and bookings.get(key.0)?.stage == :out
+      not stays_out or now?.taken == was?.taken
+    })
+
+    kept_loans = tx.keeps_rule("a booking that's out has what it was handed", loans_are_fixed)
+    proved require kept_loans
+
     is_clean = only_shelves_what_is_clean(before, after)
     kept_clean = tx.keeps_rule("nothing reaches the shelf unwashed", is_clean)
     proved require kept_clean
@@ -91,11 +100,15 @@ pub State is saved_state.Stored {
     kept_history = tx.keeps_rule("history is never rewritten", history_is_fixed)
     proved require kept_history
 
+    // This is both counted again and proved. The count isn't proved to agree with the proof.
     nothing_overbooked = bookings.all_changes(before.bookings, (id, _, _) => {
       overbooking.takes_only_what_is_free(before, after, id, today)
     })
 
     tx.guard_rule("a booking only takes pieces that are free", nothing_overbooked)
+    proved require if before.has_valid_loans() and not tx.skips_proof {
+      free_pieces.overbooks_nothing(before, after, today)
+    }
   }
 
   // How the tables agree with one another. A release also tests these on the rows that it starts
@@ -137,6 +150,8 @@ pub State is saved_state.Stored {
 
     kept_turns = checks.keeps_rule("no turn is after the next booking's", turns_are_taken)
     proved require kept_turns
+
+    // The second line is only proved of a start with the help of the first.
     proved require if checks.have_passed() { turns_are_taken }
     proved require if before.has_valid_turns() and checks.have_passed() { after.has_valid_turns() }
   }

@@ -13,6 +13,7 @@ import ../share/days
 import ./booking { Booking, BookingIndexes, Client, Event, Loan, Stage }
 import ./counts { Counts }
 import ./equipment { EquipmentSet, Move, Part, PartIndexes, SetIndexes, WashLoad }
+import ./free_pieces
 import ./overbooking
 import ./roles { Role }
 import ./storeroom

@@ -195,9 +195,24 @@ test "a booking goes out together with a loan of each of its parts" {
 
   expect broken_by("meg", db => db.bookings.put("first", out)).contains("loans match its stage")
 
-  key: (Text, Text) =
-    each(("first", "lid"), ("dropped", "lid"), ("nothing", "lid"), ("lent", "urn"))
-  expect broken_by("meg", db => lend_lids(edit db, key)).contains("loans match its stage")
+  id: Text = each("first", "dropped", "nothing")
+  expect broken_by("meg", db => lend_lids(edit db, (id, "lid"))).contains("loans match its stage")
+}
+
+test "a loan is saved under its own part" {
+  expect broken_by("meg", db => {
+    db.bookings.put("first", Booking { ..anns, stage: :out })
+    db.loans.put(("first", "lid"), Loan { part_id: "lid", taken: 0, out: 0 })
+    lend_lids(edit db, ("first", "urn"))
+  }).contains("loans match its stage")
+}
+
+test "nothing is added to a booking that's out" {
+  expect broken_by("meg", db => lend_lids(edit db, ("lent", "lid"))).contains("what it was handed")
+  expect broken_by("meg", db => {
+    db.loans.put(("lent", "pan"), Loan { part_id: "pan", taken: 4, out: 4 })
+    db.parts.put("pan", pan(Counts { owned: 10, shelved: 5, out: 5 }))
+  }).contains("what it was handed")
 }
 
 fn lend_lids(edit db: State, key: (Text, Text)) {

@@ -36,7 +36,7 @@ pub fn shelve_everything(manager: TestClient) {
   manager.send(Server.washing.shelve(manager.send(Server.washing.list()).map(load => load.id)))
 }
 
-fn lids(manager: TestClient) -> Counts { manager.send(Server.stock.one("lid")).counts }
+pub fn lids(manager: TestClient) -> Counts { manager.send(Server.stock.one("lid")).counts }
 
 test "Saturday's missing lids show at once which Sunday booking is short" {
   play(() => {

@@ -1,0 +1,148 @@
+// Two people who act at the same moment, on what they both saw a moment before. Either may win, but
+// the other has to be refused and leave no trace. The sample has 18 lids and 22 water pans.
+import calls { Edit, ExportCall, Seen }
+import tasks
+import server/scenarios { Reply, TestClient }
+import ./account { joined }
+import ./booking_page { page_of }
+import ./catalog { stocked }
+import ./counts { Counts }
+import ./grid
+import ./loans { hand_out, handing_over, lids, returning }
+import ./main { play }
+import ./order { Order }
+import ./orders { chafers, march, order_of }
+import ./people { invited }
+import ./washing
+
+with scenarios
+
+data Race { is_won_by_first: Bool, refusal: Reply }
+
+// Each call is started first in turn, and the tasks then run in many orders.
+fn race<A: Owned, B: Owned>(
+  one: TestClient,
+  first: ExportCall<A>,
+  other: TestClient,
+  second: ExportCall<B>,
+) -> Race {
+  place = each(0, 1)
+  replies = simulate(only: [], () => {
+    tasks.map_index(2, i => if i == place { one.post_call(first) } else { other.post_call(second) })
+  })
+
+  [refusal] = replies.filter(reply => reply.status() >= 300) else panic("just one is refused")
+  Race { is_won_by_first: replies[place].status() < 300, refusal }
+}
+
+fn changing(person: TestClient, id: Str, order: Order) -> ExportCall<Order> {
+  Server.orders.change(id, Edit.of(page_of(person, id).order, order))
+}
+
+fn sets_left(person: TestClient, set_id: Str, day: Int) -> Int {
+  rows = person.send(Server.grid.show(march(day))).rows
+  (rows.first_where(row => row.id == set_id) else panic("it's in the sample")).cells[0].sets
+}
+
+test "two different sets race for the part that they share" {
+  set_time_limit(2m)
+  play(() => {
+    (_, ann, bo) = (stocked(), joined("ann"), joined("bo"))
+    end = race(ann, chafers(12, 6, 6), bo, Server.orders.book(order_of([(11, "cold")], 5, 6)))
+    expect end.refusal.contains("Water pan runs out on Sat 6 Mar")
+    expect [5, 6].map(day => sets_left(ann, "chafer", day))
+      == if end.is_won_by_first { [18, 6] } else { [11, 11] }
+  })
+}
+
+test "a change races a new booking for the last pieces" {
+  set_time_limit(2m)
+  play(() => {
+    (_, ann, bo) = (stocked(), joined("ann"), joined("bo"))
+    id = ann.send(chafers(10, 6, 6))
+    (was, more) = (page_of(ann, id).order, order_of([(16, "chafer")], 6, 6, "Gala"))
+    end = race(ann, changing(ann, id, more), bo, chafers(5, 6, 6))
+    (reason, saved, left) = if end.is_won_by_first {
+      ("5 needed, 2 free", more, 2)
+    } else {
+      ("16 needed, 13 free", was, 3)
+    }
+
+    expect end.refusal.contains(reason)
+    expect page_of(ann, id).order == saved and sets_left(ann, "chafer", 6) == left
+  })
+}
+
+test "a longer loan races another booking's move to the same day" {
+  set_time_limit(2m)
+  play(() => {
+    (manager, ann, bo) = (stocked(), joined("ann"), joined("bo"))
+    (lent, later) = (ann.send(chafers(12, 1, 1)), bo.send(chafers(10, 3, 3)))
+    hand_out(manager, lent)
+    longer = changing(ann, lent, order_of([(12, "chafer")], 1, 2))
+    end = race(ann, longer, bo, changing(bo, later, order_of([(10, "chafer")], 2, 2)))
+    expect end.refusal.contains("Lid runs out on Tue 2 Mar")
+    expect [2, 3].map(day => sets_left(ann, "chafer", day))
+      == if end.is_won_by_first { [6, 8] } else { [8, 18] }
+  })
+}
+
+test "a handover races a change, and what's out is always what the booking says" {
+  set_time_limit(2m)
+  play(() => {
+    (manager, ann) = (stocked(), joined("ann"))
+    id = ann.send(chafers(10, 1, 1))
+    fewer = changing(ann, id, order_of([(4, "chafer")], 1, 1))
+    end = race(manager, handing_over(manager, id), ann, fewer)
+    (reason, booked, out) = if end.is_won_by_first {
+      ("only its return day", 10, 10)
+    } else {
+      ("changed_elsewhere", 4, 0)
+    }
+
+    expect end.refusal.contains(reason)
+    expect page_of(ann, id).row.sets == "{booked} × Chafing dish"
+    expect page_of(ann, id).row.status == if out > 0 { :due_back } else { :to_collect }
+    expect lids(manager) == Counts { owned: 18, shelved: 18 - out, out }
+    expect sets_left(ann, "chafer", 1) == 18 - booked
+  })
+}
+
+test "a handover races a cancellation, and no piece leaves with a canceled booking" {
+  set_time_limit(2m)
+  play(() => {
+    (manager, ann) = (stocked(), joined("ann"))
+    id = ann.send(chafers(10, 1, 1))
+    canceling = Server.orders.cancel(Seen.of(page_of(ann, id).snapshot))
+    end = race(manager, handing_over(manager, id), ann, canceling)
+    (stage, out) = if end.is_won_by_first { ("out", 10) } else { ("canceled", 0) }
+    expect end.refusal.contains("This booking is already {stage}")
+    expect page_of(ann, id).snapshot.stage.name == stage
+    expect lids(manager) == Counts { owned: 18, shelved: 18 - out, out }
+    expect sets_left(ann, "chafer", 1) == 18 - out
+  })
+}
+
+test "two managers who do the same job at once only do it once" {
+  set_time_limit(2m)
+  play(() => {
+    (manager, (deputy, _)) = (stocked(), invited("max", :manager))
+    id = deputy.send(chafers(5, 1, 1))
+    (job, reason, counts) = match each(0, 1, 2) {
+      0 => (handing_over(manager, id), "already out", Counts { owned: 18, shelved: 13, out: 5 })
+      1 => {
+        hand_out(manager, id)
+        (returning(manager, id), "already returned", Counts { owned: 18, shelved: 13, washing: 5 })
+      }
+      else => {
+        hand_out(manager, id)
+        manager.send(returning(manager, id))
+        loads = manager.send(Server.washing.list()).map(load => load.id)
+        (Server.washing.shelve(loads), "already shelved", Counts { owned: 18, shelved: 18 })
+      }
+    }
+
+    expect race(manager, job, deputy, job).refusal.contains(reason)
+    expect lids(manager) == counts
+  })
+}

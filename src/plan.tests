@@ -1,20 +1,22 @@
 // Random weeks in a busy, careless storeroom. They test what people would be hurt by, without
 // repeating how the plan is worked out: a grid that misleads, and a promise that can't be kept.
-import calls { CallError, Seen }
+import calls { CallError, Edit, Seen }
 import random
 import server/scenarios { TestClient, wait }
 import ./account { joined }
 import ./booking_page { cancel, change, page_of }
 import ./bookings { BookingRow }
-import ./catalog { stocked }
+import ./catalog { SetDetails, stocked }
 import ./counts { Step }
+import ./equipment { Portion }
 import ./grid
 import ./loans { Tally, hand_out, returning }
 import ./main { play }
-import ./order { Order, Terms }
+import ./order { Item, Order, Terms }
 import ./orders { march, order_of }
+import ./quotes
 import ./shortages
-import ./stock
+import ./stock { PartDetails }
 import ./washing
 
 test "the grid predicts every answer, and every share that's shown can be handed over"
@@ -22,27 +24,40 @@ test "the grid predicts every answer, and every share that's shown can be handed
   set_time_limit(5m)
   seed = each(0..12)
   play(() => {
-    var week = Week { manager: stocked(), caterer: joined("ann"), dice: random.new(u64(seed)) }
-    for _ in 0..70 {
+    var week = Week {
+      manager: stocked(),
+      caterers: Map.of(["ann", "bo", "cy"], name => (Text(name), joined(name))),
+      dice: random.new(u64(seed)),
+    }
+
+    for _ in 0..110 {
       week.take_a_step()
       week.check_shortages_show()
+      week.check_each_sees_their_own()
     }
 
     week.check_promises_are_kept()
   })
 }
 
-// `today` counts from March 1.
-data Week { manager: TestClient, caterer: TestClient, dice: random.Rng, today: Int = 1 }
+// `caterers` is by name, and `today` counts from March 1.
+data Week { manager: TestClient, caterers: Map<Text, TestClient>, dice: random.Rng, today: Int = 1 }
+
+// Most of these share a part with another.
+const set_ids: List<Text> = ["chafer", "soup", "cold", "coffee", "juice", "guest_linen"]
+const scarce_parts: List<Text> = ["lid", "water_pan", "urn", "tap"]
 
 fn Week.pick<T: Copy + Owned>(edit self, choices: [T]) -> T { choices[@dice.below(choices.size)] }
 
 fn Week.take_a_step(edit self) {
-  match @dice.below(12) {
-    0..=3 => @book()
-    4 => @next_day()
-    5 => @shelve_what_is_due()
-    6 => allowing_refusal(() => @correct_stock())
+  match @dice.below(18) {
+    0..=4 => @book()
+    5 => @next_day()
+    6 => @shelve_what_is_due()
+    7 => allowing_refusal(() => @correct_stock())
+    8 => @change_a_washing_time()
+    9 => @change_a_set()
+    10 | 11 => @change_an_order()
     else => allowing_refusal(() => @act_on_a_booking())
   }
 }
@@ -52,23 +67,102 @@ fn allowing_refusal(step: fn() fails CallError) {
   step() catch e { expect e.kind is :invalid }
 }
 
+// Takes up to three sets, working out from the grid how many of each there's room for.
 fn Week.book(edit self) {
-  set_id = @pick<Text>(["chafer", "soup", "cold", "coffee", "juice", "guest_linen"])
+  caterer = @pick(@caterers.values())
   first = @dice.below(4)
   last = first + @dice.below(3)
-  before = @caterer.send(Server.grid.show())
-  row = before.rows.first_where(it => it.id == set_id) else never
-  most = row.cells[first..last + 1].map(cell => cell.sets).min() else never
+  (pickup, due) = (march(@today + first), march(@today + last))
+  before = caterer.send(Server.grid.show())
+  var rows = before.rows.filter(row => set_ids.has(row.id))
+  @dice.shuffle(edit rows)
+  rows.truncate(1 + @dice.below(3))
 
-  too_many = order_of([(most + 1, set_id)], @today + first, @today + last)
-  expect @caterer.send(Server.orders.book(too_many)) fails e and e.message.contains("runs out")
-  expect @caterer.send(Server.grid.show()) == before
-  if most == 0 { return }
+  var items = List<Item>(), taken = Map<Text, Int>()
+  for row in rows {
+    most = row.parts
+        .map(part => {
+          free = part.free[first..last + 1].min() else never
+          (free - (taken.get(part.id) else 0)) / part.per_set
+        })
+        .min()
+      else never
+    if items.is_empty() {
+      expect row.cells[first..last + 1].map(cell => cell.sets).min() == most
+    }
 
-  quantity = @pick([most, most.ceil_div(2)])
-  _ = @caterer.send(
-    Server.orders.book(order_of([(quantity, set_id)], @today + first, @today + last))
-  )
+    too_many = Terms { pickup, due, items: items + [Item { set_id: row.id, quantity: most + 1 }] }
+    expect caterer.send(Server.quotes.quote(too_many))?.most.last()?.sets == most
+    expect caterer.send(Server.orders.book(Order { terms: too_many, client: "Gala" })) fails e
+      and e.message.contains("runs out")
+    expect caterer.send(Server.grid.show()) == before
+    if most == 0 { continue }
+
+    quantity = @pick([most, most.ceil_div(2), most.ceil_div(4)])
+    items.push(Item { set_id: row.id, quantity })
+    for part in row.parts { taken.get_or_insert(part.id, 0) += quantity * part.per_set }
+  }
+
+  if items.is_empty() { return }
+  _ = caterer.send(Server.orders.book(Order {
+    terms: Terms { pickup, due, items },
+    client: "Gala",
+  }))
+}
+
+// The form's quote has to foretell the answer, and no change may be the start of a shortage.
+fn Week.change_an_order(edit self) {
+  before = @current()
+  waiting = before.filter(row => row.status is :booked | :to_collect)
+  if waiting.is_empty() { return }
+  row = @pick(waiting)
+  caterer = copy @caterers[row.caterer]
+  order = page_of(caterer, row.id).order
+  changed = Order { ..order, terms: @vary(order.terms) }
+  quote = caterer.send(Server.quotes.quote(changed.terms, row.id)) else panic("it has terms")
+  if quote.problems.first() is some(problem) {
+    expect problem.contains("runs out")
+    expect change(caterer, row.id, changed) fails e and e.message.starts_with(problem)
+    expect @current() == before
+    return
+  }
+
+  change(caterer, row.id, changed)
+  expect page_of(caterer, row.id).order == changed
+  expect short_parts(@current()).all(part_id => short_parts(before).has(part_id))
+}
+
+fn Week.vary(edit self, terms: Terms) -> Terms {
+  if @dice.below(3) == 0 {
+    pickup = @today + @dice.below(4)
+    return Terms { ..terms, pickup: march(pickup), due: march(pickup + @dice.below(3)) }
+  }
+
+  // This adds a set, drops one, or changes how many there are.
+  set_id = if @dice.below(3) == 0 { @pick(set_ids) } else { @pick(terms.items).set_id }
+  had = terms.items.first_where(item => item.set_id == set_id)?.quantity else 0
+  var items = terms.items.filter(item => item.set_id != set_id)
+  quantity = @pick([0, had / 2, had + 1, had + 3])
+  if quantity > 0 or items.is_empty() { items.push(Item { set_id, quantity: max(quantity, 1) }) }
+  Terms { ..terms, items }
+}
+
+fn Week.change_a_washing_time(edit self) {
+  part_id = @pick(scarce_parts)
+  was = @manager.send(Server.stock.one(part_id)).details
+  now = PartDetails { ..was, wash_days: 1 + @dice.below(4) }
+  _ = @manager.send(Server.stock.update(part_id, Edit.of(was, now)))
+}
+
+// This adds a part to a set, drops one, or changes how many it takes. No booking may notice.
+fn Week.change_a_set(edit self) {
+  (before, part_id, count) = (@current(), @pick(scarce_parts), @dice.below(3))
+  set = @pick(@manager.send(Server.catalog.list()).filter(it => set_ids.has(it.id)))
+  var contents = set.details.contents.filter(portion => portion.part_id != part_id)
+  if count > 0 { contents.push(Portion { part_id, count }) }
+  now = SetDetails { ..set.details, contents }
+  _ = @manager.send(Server.catalog.update(set.id, Edit.of(set.details, now)))
+  expect @current() == before
 }
 
 fn Week.next_day(edit self) {
@@ -82,7 +176,7 @@ fn Week.shelve_what_is_due(self) {
 }
 
 fn Week.correct_stock(edit self) {
-  part_id = @pick<Text>(["lid", "water_pan", "urn", "tap"])
+  part_id = @pick(scarce_parts)
   step = @pick([Step.lost, :broke, :found, :repaired])
   @manager.send(Server.stock.correct(part_id, step, 1 + @dice.below(3)))
 }
@@ -93,12 +187,12 @@ fn Week.act_on_a_booking(edit self) {
   row = @pick(rows)
   match (@dice.below(4), row.status) {
     (0, _) => {
-      order = page_of(@caterer, row.id).order
+      order = page_of(@caterers[row.caterer], row.id).order
       terms = Terms { ..order.terms, due: march(@today + @dice.below(5)) }
       change(@manager, row.id, Order { ..order, terms })
     }
     (_, :to_collect) => hand_out(@manager, row.id)
-    (1, :booked) | (_, :not_collected) => cancel(@caterer, row.id)
+    (1, :booked) | (_, :not_collected) => cancel(@caterers[row.caterer], row.id)
     (_, :booked) => {
       outcome = @manager.send(Server.shortages.if_served_first(row.id))
       @manager.send(Server.shortages.serve_first(Seen.of(outcome)))
@@ -113,23 +207,36 @@ fn Week.act_on_a_booking(edit self) {
 
 fn Week.current(self) -> List<BookingRow> { @manager.send(Server.bookings.current()) }
 
+fn short_parts(rows: [BookingRow]) -> List<Text> {
+  rows.flat_map(row => row.short.map(shortage => shortage.part_id))
+}
+
+// A part that's no longer in any set has no cell to show its shortage in.
 fn Week.check_shortages_show(self) {
-  is_flagged =
-    @caterer.send(Server.grid.show()).rows.any(row => row.cells.any(cell => cell.is_short))
-  expect is_flagged == @current().any(row => not row.short.is_empty())
+  short = short_parts(@current())
+  for row in @caterers["ann"].send(Server.grid.show()).rows {
+    expect row.cells.any(cell => cell.is_short) == row.parts.any(part => short.has(part.id))
+  }
+}
+
+fn Week.check_each_sees_their_own(self) {
+  rows = @current()
+  for name, caterer in @caterers {
+    expect caterer.send(Server.bookings.current()) == rows.filter(row => row.caterer == name)
+  }
 }
 
 // From here on, everyone is on time and nothing is lost, though what's overdue never comes back.
 // A wash that's already late is only shelved in the evening.
 fn Week.check_promises_are_kept(edit self) {
-  promised = Map.of(@current(), row => (row.id, page_of(@caterer, row.id).packing))
+  promised = Map.of(@current(), row => (row.id, page_of(@caterers[row.caterer], row.id).packing))
   for _ in 0..5 {
     loads = @manager.send(Server.washing.list()).filter(load => load.ready == march(@today))
     @manager.send(Server.washing.shelve(loads.map(load => load.id)))
     for row in @current() {
       if row.status is not :to_collect or promised[row.id].all(it => it.gets == 0) { continue }
       hand_out(@manager, row.id)
-      expect page_of(@caterer, row.id).packing == promised[row.id]
+      expect page_of(@caterers[row.caterer], row.id).packing == promised[row.id]
     }
 
     for row in @current().filter(it => it.status is :due_back) {

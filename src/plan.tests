@@ -1,5 +1,6 @@
 // Random weeks in a busy, careless storeroom. They test what people would be hurt by, without
 // repeating how the plan is worked out: a grid that misleads, and a promise that can't be kept.
+// Each step is also written in a ledger, whose figures the server's have to match.
 import calls { CallError, Edit, Seen }
 import random
 import server/scenarios { TestClient, wait }
@@ -10,6 +11,7 @@ import ./catalog { SetDetails, stocked }
 import ./counts { Step }
 import ./equipment { Portion }
 import ./grid
+import ./ledger { Bin, Ledger }
 import ./loans { Tally, hand_out, returning }
 import ./main { play }
 import ./order { Item, Order, Terms }
@@ -24,14 +26,10 @@ test "the grid predicts every answer, and every share that's shown can be handed
   set_time_limit(5m)
   seed = each(0..12)
   play(() => {
-    var week = Week {
-      manager: stocked(),
-      caterers: Map.of(["ann", "bo", "cy"], name => (Text(name), joined(name))),
-      dice: random.new(u64(seed)),
-    }
-
+    var week = Week(u64(seed))
     for _ in 0..110 {
       week.take_a_step()
+      week.check_against_the_ledger()
       week.check_shortages_show()
       week.check_each_sees_their_own()
     }
@@ -41,7 +39,25 @@ test "the grid predicts every answer, and every share that's shown can be handed
 }
 
 // `caterers` is by name, and `today` counts from March 1.
-data Week { manager: TestClient, caterers: Map<Text, TestClient>, dice: random.Rng, today: Int = 1 }
+data Week {
+  manager: TestClient,
+  caterers: Map<Text, TestClient>,
+  dice: random.Rng,
+  ledger: Ledger,
+  today: Int = 1,
+}
+
+fn Week.new(seed: u64) -> Week {
+  manager = stocked()
+  caterers = Map.of(["ann", "bo", "cy"], name => (Text(name), joined(name)))
+  bins = Map.of(manager.send(Server.stock.list()), part => {
+    (part.id, Bin { owned: part.counts.owned, wash_days: part.wash_days })
+  })
+
+  sets: Map<Text, List<Portion>> =
+    Map.of(manager.send(Server.catalog.list()), set => (set.id, set.details.contents))
+  Week { manager, caterers, dice: random.new(seed), ledger: Ledger { today: march(1), bins, sets } }
+}
 
 // Most of these share a part with another.
 const set_ids: List<Text> = ["chafer", "soup", "cold", "coffee", "juice", "guest_linen"]
@@ -104,10 +120,8 @@ fn Week.book(edit self) {
   }
 
   if items.is_empty() { return }
-  _ = caterer.send(Server.orders.book(Order {
-    terms: Terms { pickup, due, items },
-    client: "Gala",
-  }))
+  terms = Terms { pickup, due, items }
+  @ledger.book(caterer.send(Server.orders.book(Order { terms, client: "Gala" })), terms)
 }
 
 // The form's quote has to foretell the answer, and no change may be the start of a shortage.
@@ -128,6 +142,7 @@ fn Week.change_an_order(edit self) {
   }
 
   change(caterer, row.id, changed)
+  @ledger.change(row.id, changed.terms)
   expect page_of(caterer, row.id).order == changed
   expect short_parts(@current()).all(part_id => short_parts(before).has(part_id))
 }
@@ -152,6 +167,7 @@ fn Week.change_a_washing_time(edit self) {
   was = @manager.send(Server.stock.one(part_id)).details
   now = PartDetails { ..was, wash_days: 1 + @dice.below(4) }
   _ = @manager.send(Server.stock.update(part_id, Edit.of(was, now)))
+  @ledger.bins[part_id].wash_days = now.wash_days
 }
 
 // This adds a part to a set, drops one, or changes how many it takes. No booking may notice.
@@ -162,23 +178,28 @@ fn Week.change_a_set(edit self) {
   if count > 0 { contents.push(Portion { part_id, count }) }
   now = SetDetails { ..set.details, contents }
   _ = @manager.send(Server.catalog.update(set.id, Edit.of(set.details, now)))
+  @ledger.sets[set.id] = contents
   expect @current() == before
 }
 
 fn Week.next_day(edit self) {
   wait(24h)
   @today += 1
+  @ledger.today = march(@today)
 }
 
-fn Week.shelve_what_is_due(self) {
+fn Week.shelve_what_is_due(edit self) {
   due = @manager.send(Server.washing.list()).filter(load => load.ready <= march(@today))
   @manager.send(Server.washing.shelve(due.map(load => load.id)))
+  @ledger.shelve_what_is_due()
 }
 
 fn Week.correct_stock(edit self) {
   part_id = @pick(scarce_parts)
   step = @pick([Step.lost, :broke, :found, :repaired])
-  @manager.send(Server.stock.correct(part_id, step, 1 + @dice.below(3)))
+  count = 1 + @dice.below(3)
+  @manager.send(Server.stock.correct(part_id, step, count))
+  @ledger.correct(part_id, step, count)
 }
 
 fn Week.act_on_a_booking(edit self) {
@@ -190,22 +211,50 @@ fn Week.act_on_a_booking(edit self) {
       order = page_of(@caterers[row.caterer], row.id).order
       terms = Terms { ..order.terms, due: march(@today + @dice.below(5)) }
       change(@manager, row.id, Order { ..order, terms })
+      @ledger.change(row.id, terms)
     }
-    (_, :to_collect) => hand_out(@manager, row.id)
-    (1, :booked) | (_, :not_collected) => cancel(@caterers[row.caterer], row.id)
+    (_, :to_collect) => {
+      hand_out(@manager, row.id)
+      @ledger.hand_over(row.id)
+    }
+    (1, :booked) | (_, :not_collected) => {
+      cancel(@caterers[row.caterer], row.id)
+      @ledger.cancel(row.id)
+    }
     (_, :booked) => {
       outcome = @manager.send(Server.shortages.if_served_first(row.id))
       @manager.send(Server.shortages.serve_first(Seen.of(outcome)))
+      @ledger.serve_first(row.id)
     }
     else => {
       lent = @pick(page_of(@manager, row.id).packing)
       tally = Tally { part_id: lent.part_id, back: lent.gets * 3 / 4, broken: lent.gets / 4 }
       @manager.send(returning(@manager, row.id, [tally]))
+      @ledger.count_return(row.id, tally)
     }
   }
 }
 
 fn Week.current(self) -> List<BookingRow> { @manager.send(Server.bookings.current()) }
+
+fn Week.check_against_the_ledger(self) {
+  for part in @manager.send(Server.stock.list()) { expect part.counts == @ledger.counts(part.id) }
+
+  for row in @manager.send(Server.grid.show()).rows {
+    for part in row.parts { expect part.free == @ledger.bookable(part.id) }
+    for day, cell in row.cells {
+      scarcest = row.parts.min_by(part => part.free[day] / part.per_set) else never
+      expect cell.sets == scarcest.free[day] / scarcest.per_set
+      expect cell.is_short or cell.part == scarcest.name
+    }
+  }
+
+  expect @current().map(row => row.id).sorted() == @ledger.entries.map(entry => entry.id).sorted()
+  for entry in @ledger.entries {
+    packing = page_of(@manager, entry.id).packing
+    expect Map.of(packing, row => (row.part_id, row.gets)) == @ledger.gets(entry.id)
+  }
+}
 
 fn short_parts(rows: [BookingRow]) -> List<Text> {
   rows.flat_map(row => row.short.map(shortage => shortage.part_id))

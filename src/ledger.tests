@@ -1,0 +1,180 @@
+// The manager's Monday arithmetic, done slowly on paper from what people did. It's written from
+// NOTES.md, and shares no code with the server. The random weeks in plan.tests keep one, and
+// compare it with the server after each step.
+import time { Date }
+import ./counts { Counts }
+import ./equipment { Portion }
+import ./loans { Tally }
+import ./order { Terms }
+
+pub data Ledger {
+  today: Date,
+  bins: Map<Text, Bin>,  // by part
+  sets: Map<Text, List<Portion>>,
+  loads: List<Load> = [],
+  entries: List<Entry> = [],  // the open bookings, in turn
+}
+
+// The pieces that are out or washing are those of the entries and the loads.
+pub data Bin { owned: Int, wash_days: Int, broken: Int = 0, missing: Int = 0 }
+
+pub data Load { part_id: Text, count: Int, ready: Int }
+
+// `sets` has each set's contents as they were when it was added, and `lent` what was handed over.
+pub data Entry {
+  id: Text,
+  terms: Terms,
+  sets: Map<Text, List<Portion>>,
+  lent: Map<Text, Int>? = none,
+}
+
+// ## What people do
+
+fn Ledger.place_of(self, id: Str) -> Int {
+  @entries.find_where(entry => entry.id == id) else panic("it's open")
+}
+
+pub fn Ledger.book(edit self, id: Str, terms: Terms) {
+  @entries.push(Entry { id, terms, sets: Map() })
+  @change(id, terms)
+}
+
+pub fn Ledger.change(edit self, id: Str, terms: Terms) {
+  place = @place_of(id)
+  @entries[place].sets = Map.of(terms.items, item => {
+    (item.set_id, copy (@entries[place].sets.get(item.set_id) else @sets[item.set_id]))
+  })
+
+  @entries[place].terms = terms
+}
+
+pub fn Ledger.cancel(edit self, id: Str) { @entries.retain(entry => entry.id != id) }
+
+pub fn Ledger.serve_first(edit self, id: Str) {
+  entry = @entries.remove(@place_of(id))
+  @entries.insert(0, entry)
+}
+
+pub fn Ledger.hand_over(edit self, id: Str) {
+  lent = @gets(id)
+  @entries[@place_of(id)].lent = lent
+}
+
+// Every part but the tally's comes back whole.
+pub fn Ledger.count_return(edit self, id: Str, tally: Tally) {
+  for part_id, lent in @gets(id) {
+    (back, broken) = if part_id == tally.part_id {
+      (Int(tally.back), Int(tally.broken))
+    } else {
+      (lent, 0)
+    }
+
+    @bins[part_id].missing += lent - back
+    @bins[part_id].broken += broken
+    @wash(part_id, back - broken)
+  }
+
+  @cancel(id)
+}
+
+pub fn Ledger.correct(edit self, part_id: Str, step: counts.Step, count: Int) {
+  is_back = step is :found | :repaired
+  away = if is_back { -count } else { count }
+  if step is :lost | :found {
+    @bins[part_id].missing += away
+  } else {
+    @bins[part_id].broken += away
+  }
+
+  if is_back { @wash(part_id, count) }
+}
+
+fn Ledger.wash(edit self, part_id: Str, count: Int) {
+  @loads.push(Load { part_id, count, ready: @today.day_number() + @bins[part_id].wash_days })
+}
+
+pub fn Ledger.shelve_what_is_due(edit self) {
+  today = @today.day_number()
+  @loads.retain(load => load.ready > today)
+}
+
+// ## What they should then see
+
+pub fn Ledger.counts(self, part_id: Str) -> Counts {
+  Bin { owned, broken, missing, .. } = @bins[part_id]
+  out = @entries.sum(entry => entry.lent?.get(part_id) else 0)
+  washing = @loads.sum(load => if load.part_id == part_id { load.count } else { 0 })
+  Counts { owned, shelved: owned - out - washing - broken - missing, out, washing, broken, missing }
+}
+
+// How many pieces could be picked up and returned on each of the next two weeks' days.
+pub fn Ledger.bookable(self, part_id: Str) -> List<Int> {
+  var left = @on_hand(part_id)
+  for entry in @waiting() {
+    for day in @days_of(entry, part_id) { left[day] -= entry.needs().get(part_id) else 0 }
+  }
+
+  List.filled_by(14, day => max(left[day..day + @bins[part_id].wash_days].min() else 0, 0))
+}
+
+// What a booking has been handed, or else its share, by part.
+pub fn Ledger.gets(self, id: Str) -> Map<Text, Int> {
+  entry = @entries[@place_of(id)]
+  copy entry.lent else Map.of(entry.needs().keys(), part_id => (copy part_id, @share(id, part_id)))
+}
+
+fn Ledger.share(self, id: Str, part_id: Str) -> Int {
+  var left = @on_hand(part_id)
+  for entry in @waiting() {
+    needed = entry.needs().get(part_id) else continue
+    days = @days_of(entry, part_id)
+    share = (days.map(day => left[day]).min() else needed).clamp(0, needed)
+    if entry.id == id { return share }
+    for day in days { left[day] -= share }
+  }
+
+  panic("it's waiting for that part")
+}
+
+fn Entry.needs(self) -> Map<Text, Int> {
+  var needed = Map<Text, Int>()
+  for item in @terms.items {
+    for portion in @sets[item.set_id] {
+      needed[portion.part_id] = (needed.get(portion.part_id) else 0) + item.quantity * portion.count
+    }
+  }
+
+  needed
+}
+
+fn Ledger.waiting(self) -> List<Entry> { @entries.filter(entry => entry.lent is none) }
+
+// From here on, a day is a number of days from today.
+const all_days: List<Int> = List.filled_by(28, day => day)
+
+// The clean pieces that would be in the storeroom on each day, if nothing more went out.
+fn Ledger.on_hand(self, part_id: Str) -> List<Int> {
+  bin = @bins[part_id]
+  var left = all_days.map(_ => bin.owned - bin.broken - bin.missing)
+  for load in @loads.filter(it => it.part_id == part_id) {
+    ready = load.ready - @today.day_number()
+    for day in 0..(if ready < 0 { 1 } else { ready }) { left[day] -= load.count }
+  }
+
+  for entry in @entries {
+    lent = entry.lent?.get(part_id) else continue
+    for day in @days_of(entry, part_id) { left[day] -= lent }
+  }
+
+  left
+}
+
+fn Ledger.days_of(self, entry: Entry, part_id: Str) -> List<Int> {
+  pickup = entry.terms.pickup.day_number() - @today.day_number()
+  due = entry.terms.due.day_number() - @today.day_number()
+  if due < 0 {
+    return if entry.lent is none { [] } else { all_days }
+  }
+
+  all_days.filter(day => pickup <= day < due + @bins[part_id].wash_days)
+}

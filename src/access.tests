@@ -136,6 +136,10 @@ fn play_stocked(scene: fn()) {
   })
 }
 
+// Even a reply that has nobody's own data in it, such as the grid, isn't for a visitor.
+const members_only: Text =
+  "/_calls/* except /_calls/account/join /_calls/account/sign_in /_calls/reset/* /_calls/sign_out"
+
 // This is called for each of two users, on one server. If the test can't make an export work, it
 // prints a line to add here, and a release waits for that.
 fn set_up_users(name: Str) -> Customer {
@@ -159,7 +163,7 @@ fn set_up_users(name: Str) -> Customer {
       "/_calls/sample/*", "/_calls/shortages/*", "/_calls/stock/*", "/_calls/storeroom/set_zone",
       "/_calls/washing/*",
     ],
-    refused: [(signed_out, "/_calls/account/my_name")],
+    refused: [(signed_out, members_only), (anonymous(), members_only)],
     leavers: [(leaver, admin.new_call(Server.people.set_disabled(leaver_id, true)))],
   }
 }

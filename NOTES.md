@@ -4,6 +4,7 @@
 The brief is silent on these. Each says what the app does until the owner decides.
 
 - **Who is short before the manager has decided?** Whoever booked last. She can put any booking first, change it, cancel it, or hand over what there is.
+- **Does a booking keep its turn however much it's changed?** Yes, even if it's moved to other days or was never collected. So a caterer could book one small thing early, and later turn it into an order that's served ahead of others in a shortage. It still gets only what's free when it's changed.
 - **Can pieces on an overdue loan be promised to someone else?** No, not for any day, until they're back or the manager gives the loan a new return day.
 - **Does washing end by itself?** No. A load can be booked from the day that it's due, but can't go out until the manager has shelved it. A load that's late is expected tomorrow.
 - **Can anyone sign up?** No. The manager invites each caterer, since a stranger could otherwise reserve the whole storeroom. One account is one caterer.
@@ -11,10 +12,10 @@ The brief is silent on these. Each says what the app does until the owner decide
 ## Rules that always hold
 1. A booking is accepted only if every part is free from pickup through washing. So is whatever a change adds to one.
 2. A refusal reserves nothing, even when two people ask at once.
-3. Every piece owned is counted as exactly one of shelved, out, washing, broken or missing.
-4. The pieces counted as out are those on loans, and the pieces counted as washing are those in the wash.
-5. Nothing goes from a loan back to the shelf without passing through washing.
-6. When there's too little to go round, no piece is allotted to two bookings at once.
+3. Every piece owned is counted as exactly one of shelved, out, washing, broken or missing. The number owned changes only when pieces are bought or given up.
+4. The pieces counted as out are those on loans, and the pieces counted as washing are those in the wash. A booking has pieces out only while it's out itself.
+5. Nothing that was out, broken or missing gets back to the shelf without passing through washing.
+6. When there's too little to go round, no piece is allotted to two bookings at once. A new booking goes last in turn.
 7. A caterer sees only their own bookings and clients. Of the others' bookings, they see only how much is left.
 8. A caterer can make, change and cancel only their own bookings.
 9. The manager sees every booking. Only she changes the stock and the catalog, hands over, counts returns, and decides who is served first.
@@ -23,6 +24,7 @@ The brief is silent on these. Each says what the app does until the owner decide
 ## Other rules
 - Time is counted in whole days, in the storeroom's time zone. That's UTC until the manager sets hers at the desk.
 - Each part takes 1 to 14 days to wash. With 1, a piece that's back on Saturday is free on Sunday. The manager can shelve a load early.
+- A new washing time applies at once to every open booking, even if that leaves one short. Loads that are already in the wash keep their day.
 - A cell of the grid is what can be picked up and returned that day, leaving time to wash it. So linen can show 0 on a day when it's on the shelf.
 - A pickup is at most two years ahead, and a return at most 30 days after the pickup, or after today if that's later. A booking has up to 40 different sets, and a set up to 20 different parts.
 - A change is only checked for what it adds, so a short booking can always be cut. It keeps its turn. The manager can't overbook either.

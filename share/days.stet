@@ -19,7 +19,9 @@ pub fn span(first: Date, last: Date) -> Text {
 // The calendar ends in the year 9999, and so does this.
 pub fn plus(day: Date, count: Int) -> Date {
   // The rules and the code both call this, so only this claim would notice a slip in it.
-  claim if 0 <= count <= 1000 and day.year < 9990 { result.day_number() == day.day_number() + count }
+  claim if 0 <= count <= 1000 and day.year < 9990 {
+    result.day_number() == day.day_number() + count
+  }
 
   day.plus_days(count) else day
 }

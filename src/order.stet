@@ -60,6 +60,12 @@ pub fn Terms.new_booking(self, db: State, today: Date, caterer_id: Str) -> Booki
 
 pub fn Terms.applied_to(self, saved: Booking, db: State, today: Date) -> Booking {
   claim if succeeds { @are_those_of(result) and today <= result.due }
+  claim if succeeds {
+    result.caterer_id == saved.caterer_id
+      and result.turn == saved.turn
+      and result.stage == saved.stage
+  }
+
   claim if succeeds and saved.stage is :out { result == Booking { ..saved, due: @due } }
 
   if saved.stage is :out and (@pickup != saved.pickup or @items != Terms(saved).items) {

@@ -1,5 +1,5 @@
 import test_tabs { becomes_true, css }
-import server/scenarios { TestClient }
+import server/scenarios { TestClient, wait }
 import ./account { joined }
 import ./booking_page { cancel, change, page_of }
 import ./bookings { column_of }
@@ -66,5 +66,39 @@ test "a short booking can shrink but not grow, and gets what another gives up" {
       and e.message.starts_with("Lid runs out")
     cancel(ann, rotary)
     expect short_list(ann).is_empty()
+  })
+}
+
+test "an old booking that's changed doesn't get ahead of someone who asked for those pieces first" {
+  // She adds sets, moves to his day, stays on into it, or revives one that she never collected.
+  early = each(
+    order_of([(1, "chafer")], 6, 6, "Gala"),
+    order_of([(9, "chafer")], 9, 9, "Gala"),
+    order_of([(9, "chafer")], 5, 5, "Gala"),
+    order_of([(1, "coffee")], 1, 1, "Gala"),
+  )
+  play(() => {
+    (manager, ann, bo) = (stocked(), joined("ann"), joined("bo"))
+    (gala, _) = (ann.send(Server.orders.book(early)), bo.send(chafers(9, 6, 6, "Brunch")))
+    wait(24h)
+    change(ann, gala, order_of([(9, "chafer")], 5, 6, "Gala"))
+    manager.send(Server.stock.correct("lid", :lost, 3))
+    expect short_list(manager) == ["Gala: 3 Lid"]
+  })
+}
+
+test "a booking keeps its turn when it gives back sets or days, or swaps sets for the same pieces" {
+  less = each(
+    order_of([(8, "chafer")], 5, 7, "Gala"),
+    order_of([(9, "chafer")], 6, 6, "Gala"),
+    order_of([(9, "chafer")], 5, 7, "Renamed"),
+  )
+  play(() => {
+    (manager, ann, bo) = (stocked(), joined("ann"), joined("bo"))
+    gala = ann.send(Server.orders.book(order_of([(9, "split_chafer")], 5, 7, "Gala")))
+    _ = bo.send(chafers(9, 6, 6, "Brunch"))
+    change(ann, gala, less)
+    manager.send(Server.stock.correct("lid", :lost, 3))
+    expect short_list(ann).is_empty() and short_list(bo).size == 1
   })
 }

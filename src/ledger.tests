@@ -36,11 +36,21 @@ fn Ledger.place_of(self, id: Str) -> Int {
 
 pub fn Ledger.book(edit self, id: Str, terms: Terms) {
   @entries.push(Entry { id, terms, sets: Map() })
-  @change(id, terms)
+  @write_terms(@entries.size - 1, terms)
 }
 
+// Whoever asked last for a piece is last in turn.
 pub fn Ledger.change(edit self, id: Str, terms: Terms) {
   place = @place_of(id)
+  before = @entries[place].pieces_by_day()
+  @write_terms(place, terms)
+  if @entries[place].pieces_by_day().any((key, count) => count > (before.get(key) else 0)) {
+    entry = @entries.remove(place)
+    @entries.push(entry)
+  }
+}
+
+fn Ledger.write_terms(edit self, place: Int, terms: Terms) {
   @entries[place].sets = Map.of(terms.items, item => {
     (item.set_id, copy (@entries[place].sets.get(item.set_id) else @sets[item.set_id]))
   })
@@ -145,6 +155,17 @@ fn Entry.needs(self) -> Map<Text, Int> {
   }
 
   needed
+}
+
+fn Entry.pieces_by_day(self) -> Map<(Text, Int), Int> {
+  var pieces = Map<(Text, Int), Int>()
+  for part_id, count in @needs() {
+    for day in @terms.pickup.day_number()..=@terms.due.day_number() {
+      pieces[(part_id, day)] = count
+    }
+  }
+
+  pieces
 }
 
 fn Ledger.waiting(self) -> List<Entry> { @entries.filter(entry => entry.lent is none) }

@@ -167,15 +167,33 @@ pub proof fn new_state_is_valid() {
   claim State {}.has_valid_turns() and State {}.has_valid_loans()
 }
 
-// Whether each new booking is behind all of those that were made before it.
+// Whether each booking that now asks for a piece on a day when it didn't, as a new one does, is
+// behind all of the others that were there.
 spec fn nobody_jumps_the_queue(before: State, after: State) -> Bool {
   every id: Text {
-    if before.bookings.row(id) is none and after.bookings.row(id) is some(added) {
+    if after.bookings.row(id) is some(saved)
+        and has_asked_for_more(before.bookings.row(id), saved) {
       every other_id: Text {
-        if before.bookings.row(other_id) is some(other) { other.turn < added.turn }
+        if other_id != id and before.bookings.row(other_id) is some(other) {
+          other.turn < saved.turn
+        }
       }
     }
   }
+}
+
+spec fn has_asked_for_more(was: Booking?, now: Booking) -> Bool {
+  previous = was else return true
+  now.stage is :booked and any part_id: Text {
+    any day: Int {
+      asked_on(now, part_id, day) > asked_on(previous, part_id, day)
+    }
+  }
+}
+
+spec fn asked_on(booking: Booking, part_id: Text, day: Int) -> Int {
+  is_booked = booking.pickup.day_number() <= day <= booking.due.day_number()
+  if is_booked { free_pieces.asked_for(booking.lines, part_id) } else { 0 }
 }
 
 // Even with a booking of their own, a caterer can't change its turn, give it away, or say that it's

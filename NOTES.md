@@ -3,8 +3,8 @@
 ## Open questions
 The brief is silent on these. Each says what the app does until the owner decides.
 
-- **Who is short before the manager has decided?** Whoever booked last. She can put any booking first, change it, cancel it, or hand over what there is.
-- **Does a booking keep its turn however much it's changed?** Yes, even if it's moved to other days or was never collected. So a caterer could book one small thing early, and later turn it into an order that's served ahead of others in a shortage. It still gets only what's free when it's changed.
+- **Who is short before the manager has decided?** Whoever last booked, or last added to a booking. She can put any booking first, change it, cancel it, or hand over what there is.
+- **Should a booking that adds a day or a piece lose its turn for everything?** It does, even if the manager had put it first, or made the change herself. Otherwise any old booking would be a way to get ahead of those who asked first. The form warns of this, and suggests a second booking for the extra. The alternative is a turn for each addition, which is fairer to early bookers and harder to explain.
 - **Can pieces on an overdue loan be promised to someone else?** No, not for any day, until they're back or the manager gives the loan a new return day.
 - **Does washing end by itself?** No. A load can be booked from the day that it's due, but can't go out until the manager has shelved it. A load that's late is expected tomorrow.
 - **Can anyone sign up?** No. The manager invites each caterer, since a stranger could otherwise reserve the whole storeroom. One account is one caterer.
@@ -15,7 +15,7 @@ The brief is silent on these. Each says what the app does until the owner decide
 3. Every piece owned is counted as exactly one of shelved, out, washing, broken or missing. The number owned changes only when pieces are bought or given up.
 4. The pieces counted as out are those on loans, and the pieces counted as washing are those in the wash. A booking has pieces out only while it's out itself.
 5. Nothing that was out, broken or missing gets back to the shelf without passing through washing.
-6. When there's too little to go round, no piece is allotted to two bookings at once. A new booking goes last in turn.
+6. When there's too little to go round, no piece is allotted to two bookings at once. A booking goes last in turn when it's made, and whenever it adds a day or a piece before it's handed over.
 7. A caterer sees only their own bookings and clients. Of the others' bookings, they see only how much is left.
 8. A caterer can make, change and cancel only their own bookings.
 9. The manager sees every booking. Only she changes the stock and the catalog, hands over, counts returns, and decides who is served first.
@@ -27,7 +27,7 @@ The brief is silent on these. Each says what the app does until the owner decide
 - A new washing time applies at once to every open booking, even if that leaves one short. Loads that are already in the wash keep their day.
 - A cell of the grid is what can be picked up and returned that day, leaving time to wash it. So linen can show 0 on a day when it's on the shelf.
 - A pickup is at most two years ahead, and a return at most 30 days after the pickup, or after today if that's later. A booking has up to 40 different sets, and a set up to 20 different parts.
-- A change is only checked for what it adds, so a short booking can always be cut. It keeps its turn. The manager can't overbook either.
+- A change is only checked for what it adds, so a short booking can always be cut. A cut keeps its turn. The manager can't overbook either.
 - A booking keeps each set's contents as they were when that set was added to it. A retired set stays in the bookings that have it.
 - A booking is handed over on one of its own days, with its share of each part, which may be less than whole sets if it's short.
 - Once it's out, only its return day, client and note can change. Once it's overdue, only the manager can change that day.

@@ -40,6 +40,19 @@ pub fn pieces_for(lines: [Line]) -> Map<Text, Int> {
   needed
 }
 
+// Whether this has a day that the other doesn't, or takes more of any part.
+pub fn Booking.asks_for_more_than(self, other: Booking) -> Bool {
+  claim result
+    == (@pickup < other.pickup
+      or @due > other.due
+      or any part_id: Text { asked_for(@lines, part_id) > asked_for(other.lines, part_id) })
+
+  had = pieces_for(other.lines)
+  @pickup < other.pickup
+    or @due > other.due
+    or pieces_for(@lines).any((part_id, count) => count > (had.get(part_id) else 0))
+}
+
 // The Bool in each key says whether the booking is open.
 pub data BookingIndexes { open: store.Index<Bool>, caterer: store.Index<(Text, Bool)> }
 

@@ -34,13 +34,17 @@ test "a caterer grows a booking into what's left, and then cancels it" {
     expect tab.is_visible("Up to 13, limited by Lid")
     tab.click("Save")
     expect tab.is_visible("Lid runs out on Sat 6 Mar: 14 needed, 13 free. Nothing was saved.")
+    tab.type("How many of Chafing dish", "9")
+    expect not tab.has_text(css(".verdict"), "last in turn")
     tab.type("How many of Chafing dish", "13")
+    expect tab.has_text(css(".verdict"), "puts the whole booking last in turn")
     tab.click("Save")
 
     tab.click("Cancel booking")
     tab.click("Cancel it")
     expect tab.texts(css(".history p")) == [
       "Canceled",
+      "Put last for whatever runs short, as it asked for more",
       "Changed to 13 × Chafing dish (Sat 6 Mar)",
       "Booked 10 × Chafing dish (Sat 6 Mar)",
     ]

@@ -38,7 +38,6 @@ pub spec fn Terms.are_those_of(self, booking: Booking) -> Bool {
     }
 }
 
-// Bookings are never removed, so their number is a turn after all the others.
 pub fn Terms.new_booking(self, db: State, today: Date, caterer_id: Str) -> Booking {
   claim succeeds
     == (today <= @pickup <= days.plus(today, 731)
@@ -55,15 +54,17 @@ pub fn Terms.new_booking(self, db: State, today: Date, caterer_id: Str) -> Booki
   @check_pickup(today)
   @check_due(today)
   lines = @items.map(item => item.line(db))
-  Booking { caterer_id, pickup: @pickup, due: @due, lines, turn: db.bookings.size() }
+  Booking { caterer_id, pickup: @pickup, due: @due, lines, turn: db.next_turn() }
 }
 
 pub fn Terms.applied_to(self, saved: Booking, db: State, today: Date) -> Booking {
   claim if succeeds { @are_those_of(result) and today <= result.due }
   claim if succeeds {
-    result.caterer_id == saved.caterer_id
-      and result.turn == saved.turn
-      and result.stage == saved.stage
+    result.caterer_id == saved.caterer_id and result.stage == saved.stage
+  }
+
+  claim if succeeds and saved.stage is :booked {
+    result.turn == if result.asks_for_more_than(saved) { db.next_turn() } else { saved.turn }
   }
 
   claim if succeeds and saved.stage is :out { result == Booking { ..saved, due: @due } }
@@ -75,7 +76,11 @@ pub fn Terms.applied_to(self, saved: Booking, db: State, today: Date) -> Booking
   if @pickup != saved.pickup { @check_pickup(today) }
   @check_due(today)
   lines = @items.map(item => item.line(db, saved.lines.first_where(it => it.set_id == item.set_id)))
-  Booking { ..saved, pickup: @pickup, due: @due, lines }
+  var wanted = Booking { ..saved, pickup: @pickup, due: @due, lines }
+
+  // Otherwise any old booking would be a way to get ahead of those who asked first.
+  if saved.stage is :booked and wanted.asks_for_more_than(saved) { wanted.turn = db.next_turn() }
+  wanted
 }
 
 fn Terms.check_pickup(self, today: Date) {

@@ -58,6 +58,10 @@ export mutation change(
     check_is_free(db, today, id, wanted)
     db.bookings.put(id, wanted)
     history.record(edit db, edit tx, id, "Changed to {history.terms_of(db, wanted)}")
+    if wanted.turn != saved.turn {
+      db.turns_retaken += 1
+      history.record(edit db, edit tx, id, "Put last for whatever runs short, as it asked for more")
+    }
   }
 
   db.clients.put(id, Private(saved.caterer_id, Client { name: order.client, note: order.note }))

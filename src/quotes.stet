@@ -27,7 +27,7 @@ export query choices(user: User, db: State) -> Choices {
 pub data Most { key set_id: Text, sets: Int, part: Text }
 
 // With no `problems`, the order would be accepted now.
-pub data Quote { problems: List<Text>, most: List<Most> = [] }
+pub data Quote { problems: List<Text>, most: List<Most> = [], loses_turn: Bool = false }
 
 // There are no terms, and so no quote, while the form is incomplete. A new booking has no id.
 export query quote(user: User, now: Now, db: State, typed: Terms?, id: Text? = none) -> Quote? {
@@ -38,12 +38,13 @@ export query quote(user: User, now: Now, db: State, typed: Terms?, id: Text? = n
 }
 
 fn quote_for(user: User, db: State, today: Date, terms: Terms, id: Text?) -> Quote {
-  wanted = if id is some(saved_id) {
+  (wanted, loses_turn) = if id is some(saved_id) {
     saved = access.booking(db, user, saved_id)
     access.check_may_reschedule(user, saved, today)
-    terms.applied_to(saved, db, today)
+    changed = terms.applied_to(saved, db, today)
+    (copy changed, changed.turn != saved.turn)
   } else {
-    terms.new_booking(db, today, user.id)
+    (terms.new_booking(db, today, user.id), false)
   }
 
   free = Room(db, today, id else "")
@@ -54,6 +55,7 @@ fn quote_for(user: User, db: State, today: Date, terms: Terms, id: Text?) -> Quo
     } else {
       []
     },
+    loses_turn,
   }
 }
 

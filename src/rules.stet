@@ -8,7 +8,20 @@ pub State is saved_state.Stored {
   staff_role = Role.manager.rank()  // The lowest rank for an export that takes `Staff`.
 
   fn rules(before: State, after: State, edit tx: saved_state.Tx) {
-    State { names, parts, sets, wash, moves, bookings, clients, loans, events, zone } = after
+    State {
+      names,
+      parts,
+      sets,
+      wash,
+      moves,
+      bookings,
+      clients,
+      loans,
+      events,
+      zone,
+      turns_retaken: _,
+    } = after
+
     (is_manager, today) = (roles.is_manager(tx.role), storeroom.today(before, tx.now))
 
     only_own_name = names.all_changes(before.names, (member_id, _, _) => member_id == tx.user_id)
@@ -57,10 +70,11 @@ pub State is saved_state.Stored {
     proved require kept_stages
 
     joins_at_the_back = bookings.all_changes(before.bookings, (_, was, now) => {
-      was is not none or (now is some(booking) and booking.turn >= before.bookings.size())
+      booking = now else return true
+      not has_to_go_last(was, booking) or booking.turn >= before.next_turn()
     })
 
-    kept_turns = tx.keeps_rule("a new booking goes last in turn", joins_at_the_back)
+    kept_turns = tx.keeps_rule("a booking that's new or asks for more goes last", joins_at_the_back)
     proved require kept_turns
     proved require if before.has_valid_turns() and not tx.skips_proof {
       nobody_jumps_the_queue(before, after)
@@ -139,9 +153,8 @@ pub State is saved_state.Stored {
     checks.guard_rule("a booking's loans match its stage", loans_match_stages(before, after))
     proved require if before.has_valid_loans() and checks.have_passed() { after.has_valid_loans() }
 
-    // A new booking's turn is the number of bookings, so every saved turn has to stay below that.
-    next_turn = after.bookings.size()
-    turns_are_taken = next_turn >= before.bookings.size()
+    next_turn = after.next_turn()
+    turns_are_taken = next_turn >= before.next_turn()
       and after.bookings.all_changes(before.bookings, (_, was, now) => {
         now is some(booking)
           and (booking.turn < next_turn
@@ -159,7 +172,9 @@ pub State is saved_state.Stored {
 
 spec fn State.has_valid_turns(self) -> Bool {
   every id: Text {
-    if @bookings.row(id) is some(booking) { booking.turn < @bookings.count_in(:all) }
+    if @bookings.row(id) is some(booking) {
+      booking.turn < @bookings.count_in(:all) + @turns_retaken
+    }
   }
 }
 
@@ -196,7 +211,12 @@ spec fn asked_on(booking: Booking, part_id: Text, day: Int) -> Int {
   if is_booked { free_pieces.asked_for(booking.lines, part_id) } else { 0 }
 }
 
-// Even with a booking of their own, a caterer can't change its turn, give it away, or say that it's
+fn has_to_go_last(was: Booking?, now: Booking) -> Bool {
+  previous = was else return true
+  now.stage is :booked and now.asks_for_more_than(previous)
+}
+
+// Even with a booking of their own, a caterer can't choose its turn, give it away, or say that it's
 // out or back. Nor can they touch a loan that's overdue.
 fn caterer_may(user_id: Str, today: Date, was: Booking?, now: Booking?) -> Bool {
   booking = now else return false
@@ -204,7 +224,7 @@ fn caterer_may(user_id: Str, today: Date, was: Booking?, now: Booking?) -> Bool 
   previous = was else return true
   previous.caterer_id == user_id
     and previous.stage.is_open()
-    and booking.turn == previous.turn
+    and (booking.turn == previous.turn or has_to_go_last(was, booking))
     and not (previous.stage is :out and previous.due < today)
     and (booking.stage == previous.stage or booking.stage is :canceled)
 }

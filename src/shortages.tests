@@ -87,7 +87,7 @@ test "an old booking that's changed doesn't get ahead of someone who asked for t
   })
 }
 
-test "a booking keeps its turn when it gives back sets or days, or swaps sets for the same pieces" {
+test "a booking keeps its turn when it gives back sets or days, or drops a part" {
   less = each(
     order_of([(8, "chafer")], 5, 7, "Gala"),
     order_of([(9, "chafer")], 6, 6, "Gala"),

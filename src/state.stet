@@ -35,9 +35,13 @@ pub type State {
   pub loans: store.Table<(Text, Text), Loan> = store.Table(),       // by booking and part
   pub events: store.Table<(Text, Text), Event> = store.Table(),     // by booking, oldest first
   pub zone: Text = "UTC",
+  pub turns_retaken: Int = 0,  // how many times a change has sent its booking to the back
 }
 
 pub State is store.Tables
+
+// Bookings are never removed, so this is after every turn that has been taken.
+pub fn State.next_turn(self) -> Int { @bookings.size() + @turns_retaken }
 
 // Parts and sets are never removed, so every id in a saved row has one.
 pub fn State.part_name(self, id: Str) -> Text { @parts.get(id)?.name else "Unknown part" }

@@ -106,13 +106,25 @@ test "a caterer can't add to another's history, or rename a client once the book
 test "a new booking goes last in turn, and can't save a place behind the next one" {
   user_id = each("bo", "meg")
   (turn, expected) = each(
-    (-1, "a new booking goes last in turn"),
-    (next_turn - 1, "a new booking goes last in turn"),
+    (-1, "a booking that's new or asks for more goes last"),
+    (next_turn - 1, "a booking that's new or asks for more goes last"),
     (next_turn, ""),
     (next_turn + 1, "no turn is after the next booking's"),
   )
   booking = Booking { ..lids_for("bo", 1, 5, 6), turn }
   expect broken_by(user_id, db => db.bookings.put("second", booking)) == expected
+}
+
+test "a booking that asks for more goes last too, whoever changes it" {
+  user_id = each("ann", "meg")
+  more = each(lids_for("ann", 7, 5, 6), lids_for("ann", 6, 4, 6), lids_for("ann", 1, 5, 7))
+  expect broken_by(user_id, db => db.bookings.put("first", Booking { ..more, turn: anns.turn }))
+    .contains("goes last")
+  expect broken_by(user_id, db => db.bookings.put("first", more)).contains("no turn is after")
+  expect broken_by(user_id, db => {
+    db.bookings.put("first", more)
+    db.turns_retaken += 1
+  }) == ""
 }
 
 test "once a booking is out, only its return day changes" {

@@ -100,6 +100,11 @@ view Verdict(quote: Quote, is_new: Bool, ...div) {
       </p>
     }
     for problem in quote.problems { <p>{problem}</p> }
+    if quote.problems.is_empty() and quote.loses_turn {
+      <p>
+        "Adding days or pieces puts the whole booking last in turn, should anything run short. A second booking for the extra would leave this one its place."
+      </p>
+    }
   </div>
 }
 

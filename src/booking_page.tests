@@ -145,3 +145,26 @@ test "the manager books for a caterer, whose booking it then is" {
     expect manager.send(Server.orders.book_for("nobody", order)) fails e and e.kind is :invalid
   })
 }
+
+test "sets that are added to a booking need every part that the catalog now lists" {
+  play(() => {
+    (manager, ann) = (stocked(), joined("ann"))
+    id = ann.send(chafers(1, 6, 6))
+    was = manager.send(Server.catalog.list()).first_where(set => set.id == "chafer")?.details
+      else never
+    with_ladle = SetDetails {
+      ..was,
+      contents: was.contents + [Portion { part_id: "ladle", count: 1 }],
+    }
+
+    _ = manager.send(Server.catalog.update("chafer", Edit.of(was, with_ladle)))
+
+    // There are 14 ladles.
+    expect change(ann, id, order_of([(18, "chafer")], 6, 6)) fails e
+      and e.message.starts_with("Ladle runs out")
+    change(ann, id, order_of([(1, "chafer")], 7, 7))
+    expect page_of(ann, id).packing.map(row => row.needed) == [1, 1, 1, 2]
+    change(ann, id, order_of([(14, "chafer")], 7, 7))
+    expect page_of(ann, id).packing.map(row => row.needed) == [14, 14, 14, 28, 14]
+  })
+}

@@ -20,7 +20,8 @@ pub data Bin { owned: Int, wash_days: Int, broken: Int = 0, missing: Int = 0 }
 
 pub data Load { part_id: Text, count: Int, ready: Int }
 
-// `sets` has each set's contents as they were when it was added, and `lent` what was handed over.
+// `sets` has each set's contents as they were when the last of it was added, and `lent` what was
+// handed over.
 pub data Entry {
   id: Text,
   terms: Terms,
@@ -52,7 +53,9 @@ pub fn Ledger.change(edit self, id: Str, terms: Terms) {
 
 fn Ledger.write_terms(edit self, place: Int, terms: Terms) {
   @entries[place].sets = Map.of(terms.items, item => {
-    (item.set_id, copy (@entries[place].sets.get(item.set_id) else @sets[item.set_id]))
+    had = @entries[place].terms.items.first_where(it => it.set_id == item.set_id)?.quantity else 0
+    promised = if item.quantity <= had { @entries[place].sets.get(item.set_id) } else { none }
+    (item.set_id, copy (promised else @sets[item.set_id]))
   })
 
   @entries[place].terms = terms

@@ -85,6 +85,15 @@ pub State is saved_state.Stored {
     kept_terms = tx.keeps_rule("what's settled about a booking stays so", terms_are_settled)
     proved require kept_terms
 
+    // The rule about free pieces takes a line's contents on trust.
+    sets_are_whole = bookings.all_changes(before.bookings, (_, was, now) => {
+      booking = now else return true
+      booking.lines.all(line => is_on_offer(before, line) or was_promised(was, line))
+    })
+
+    kept_sets = tx.keeps_rule("sets are only added as the catalog has them", sets_are_whole)
+    proved require kept_sets
+
     // `invariants` guards this one. Here it's proved without the help of that guard.
     proved require if before.has_valid_loans() and not tx.skips_proof { after.has_valid_loans() }
 
@@ -238,6 +247,17 @@ fn keeps_what_is_settled(was: Booking?, now: Booking?) -> Bool {
     (:out, :out) => booking == Booking { ..previous, due: booking.due }
     else => booking == Booking { ..previous, stage: booking.stage }
   }
+}
+
+fn is_on_offer(db: State, line: Line) -> Bool {
+  db.sets.get(line.set_id) is some(set) and not set.is_retired and set.contents == line.contents
+}
+
+fn was_promised(was: Booking?, line: Line) -> Bool {
+  previous = was else return false
+  previous.lines.any(had => {
+    had.set_id == line.set_id and had.contents == line.contents and had.quantity >= line.quantity
+  })
 }
 
 // A stage is none before its booking is made, and would be again if that were removed.

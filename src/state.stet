@@ -10,7 +10,7 @@ import server/private_rows { Private }
 import server/saved_state
 import server/store
 import ../share/days
-import ./booking { Booking, BookingIndexes, Client, Event, Loan, Stage }
+import ./booking { Booking, BookingIndexes, Client, Event, Line, Loan, Stage }
 import ./counts { Counts }
 import ./equipment { EquipmentSet, Move, Part, PartIndexes, SetIndexes, WashLoad }
 import ./free_pieces

@@ -1,6 +1,5 @@
 // These tests break each rule on purpose. The mutations never do, so nothing else would notice if
 // a rule were weakened or removed.
-import ./booking { Line }
 import ./counts { Count, Step }
 import ./equipment { Portion, Quantity }
 
@@ -9,6 +8,7 @@ import ./equipment { Portion, Quantity }
 fn sample_state() -> State {
   var sample = State {}
   sample.parts.insert("lid", lid(Counts { owned: 10, shelved: 10 }))
+  sample.sets.insert("lids", lids_set)
   sample.bookings.insert("first", anns)
   sample.clients.insert("first", client_of("ann"))
   sample.events.insert(("first", "1"), Event { at: Moment.epoch(), user_id: "ann", text: "Booked" })
@@ -27,6 +27,7 @@ const anns = Booking { ..lids_for("ann", 6, 5, 6), turn: 0 }
 const lent = Booking { ..lids_for("ann", 1, 0, 1), lines: [pans(3)], turn: 1, stage: :out }
 const overdue = Booking { ..lids_for("ann", 1, -2, -1), lines: [pans(1)], turn: 2, stage: :out }
 const dropped = Booking { ..anns, turn: 3, stage: :canceled }
+const lids_set = EquipmentSet { name: "Lids", category: "Buffet", contents: anns.lines[0].contents }
 const next_turn = 4
 const urns = Counts { owned: 8, shelved: 2, washing: 2, broken: 2, missing: 2 }
 
@@ -146,6 +147,14 @@ test "not even the manager gives a booking away, or changes one that's over" {
     ("dropped", Booking { ..dropped, due: Date.from_day_number(7) }),
   )
   expect broken_by("meg", db => db.bookings.put(id, forbidden)).contains("what's settled")
+}
+
+test "sets are only added as the catalog has them" {
+  wrong =
+    each(Line { ..pans(1), set_id: "lids" }, Line { ..anns.lines[0], quantity: 1, set_id: "wok" })
+  booking = Booking { ..lids_for("ann", 1, 5, 6), lines: [wrong] }
+  expect broken_by(each("ann", "meg"), db => db.bookings.put("second", booking))
+    == "sets are only added as the catalog has them"
 }
 
 test "a client belongs to its booking's caterer" {

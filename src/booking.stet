@@ -9,8 +9,8 @@ pub type Stage = booked | out | returned | canceled
 
 pub fn Stage.is_open(self) -> Bool { self is :booked | :out }
 
-// A line keeps the set's contents as they were when it was booked, so that a change to the catalog
-// can't make a booking take more than it was accepted for.
+// A line keeps the set's contents as they were when it was booked or last raised, so that a change
+// to the catalog can't make a booking take more than it was accepted for.
 pub data Line { set_id: Text, quantity: Quantity, contents: Contents }
 
 // When a part runs short, the booking with the lowest `turn` is served first.

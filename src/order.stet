@@ -98,12 +98,17 @@ fn Terms.check_due(self, today: Date) {
   }
 }
 
-// A set that's already booked keeps its contents, and can stay even if it has since been retired.
+// The sets that are already booked keep their contents, and can stay even if they've since been
+// retired. To have more of them is to book them all afresh.
 fn Item.line(self, db: State, booked: Line? = none) -> Line {
+  if booked is some(line) and @quantity <= line.quantity {
+    return Line { ..line, quantity: @quantity }
+  }
+
   set = db.sets.get(@set_id) else fail calls.invalid("That set isn't in the catalog.")
-  if set.is_retired and @quantity > (booked?.quantity else 0) {
+  if set.is_retired {
     fail calls.invalid("{set.name} has been retired, so no more can be booked.")
   }
 
-  Line { set_id: @set_id, quantity: @quantity, contents: booked?.contents else set.contents }
+  Line { set_id: @set_id, quantity: @quantity, contents: set.contents }
 }

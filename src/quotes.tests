@@ -3,8 +3,10 @@ import server/scenarios { TestClient }
 import ./account { joined }
 import ./catalog { stocked }
 import ./grid { cell_at, week_of }
+import ./loans { hand_out }
 import ./main { play }
 import ./orders { chafers }
+import ./stock
 
 with scenarios, test_tabs
 
@@ -89,5 +91,35 @@ test "a caterer is offered only their own clients" {
     for client in ["Rotary", "Museum", "Rotary"] { _ = ann.send(chafers(1, 6, 6, client)) }
     _ = bo.send(chafers(1, 6, 6, "Golf club"))
     expect ann.send(Server.quotes.choices()).clients == ["Museum", "Rotary"]
+  })
+}
+
+test "a short booking's form says how many sets there are, and isn't green until it's cut to that" {
+  play(() => {
+    (manager, ann, bo) = (stocked(), joined("ann"), joined("bo"))
+    (_, id) = (ann.send(chafers(10, 6, 6)), bo.send(chafers(8, 6, 6)))
+    manager.send(Server.stock.correct("lid", :lost, 3))
+    tab = bo.open_tab("/bookings/{id}")
+    tab.click("Change")
+    tab.type("How many of Chafing dish", "7")
+    expect tab.texts(css(".form-lines small")) == ["Up to 5, limited by Lid"]
+    expect tab.has_text(css(".verdict.warning"), "Lid runs out on Sat 6 Mar: 7 needed, 5 free.")
+    tab.type("How many of Chafing dish", "5")
+    expect tab.count(css(".verdict.success")) == 1
+  })
+}
+
+test "the manager is told if an overdue loan's new day runs into another booking" {
+  play(() => {
+    (manager, ann, bo) = (stocked(), joined("ann"), joined("bo"))
+    (late, _) = (ann.send(chafers(12, 1, 1)), bo.send(chafers(10, 4, 4)))
+    hand_out(manager, late)
+    wait(24h)
+    tab = manager.open_tab("/bookings/{late}")
+    tab.click("Change")
+    tab.type("Return", "2027-03-05")
+    expect tab.has_text(css(".verdict"), "Lid runs out on Thu 4 Mar: 12 needed, 8 free.")
+    tab.type("Return", "2027-03-03")
+    expect tab.count(css(".verdict.success")) == 1
   })
 }

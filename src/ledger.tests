@@ -122,12 +122,17 @@ pub fn Ledger.counts(self, part_id: Str) -> Counts {
 
 // How many pieces could be picked up and returned on each of the next two weeks' days.
 pub fn Ledger.bookable(self, part_id: Str) -> List<Int> {
-  var left = @on_hand(part_id)
-  for entry in @waiting() {
-    for day in @days_of(entry, part_id) { left[day] -= entry.needs().get(part_id) else 0 }
-  }
-
+  left = @unpromised(part_id)
   List.filled_by(14, day => max(left[day..day + @bins[part_id].wash_days].min() else 0, 0))
+}
+
+// Whether there's enough for everyone of each piece that a booking holds, on each of its days.
+pub fn Ledger.has_room_for(self, id: Str) -> Bool {
+  entry = @entries[@place_of(id)]
+  (copy entry.lent else entry.needs()).all((part_id, count) => {
+    left = @unpromised(part_id)
+    count == 0 or @days_of(entry, part_id).all(day => left[day] >= 0)
+  })
 }
 
 // What a booking has been handed, or else its share, by part.
@@ -188,6 +193,16 @@ fn Ledger.on_hand(self, part_id: Str) -> List<Int> {
   for entry in @entries {
     lent = entry.lent?.get(part_id) else continue
     for day in @days_of(entry, part_id) { left[day] -= lent }
+  }
+
+  left
+}
+
+// What would be left on each day if every booking got all that it asked for.
+fn Ledger.unpromised(self, part_id: Str) -> List<Int> {
+  var left = @on_hand(part_id)
+  for entry in @waiting() {
+    for day in @days_of(entry, part_id) { left[day] -= entry.needs().get(part_id) else 0 }
   }
 
   left

@@ -16,7 +16,7 @@ import ./loans { Tally, hand_out, returning }
 import ./main { play }
 import ./order { Item, Order, Terms }
 import ./orders { march, order_of }
-import ./quotes
+import ./quotes { Quote }
 import ./shortages
 import ./stock { PartDetails }
 import ./washing
@@ -143,8 +143,21 @@ fn Week.change_an_order(edit self) {
 
   change(caterer, row.id, changed)
   @ledger.change(row.id, changed.terms)
+  @check_quote_was_honest(row.id, changed.terms, quote)
   expect page_of(caterer, row.id).order == changed
   expect short_parts(@current()).all(part_id => short_parts(before).has(part_id))
+}
+
+// The form warns, and shows a quantity as too high, just when there isn't enough to go round.
+fn Week.check_quote_was_honest(self, id: Str, terms: Terms, quote: Quote) {
+  has_room = @ledger.has_room_for(id)
+  expect quote.warnings.is_empty() == has_room
+
+  // The sets of a booking that's out can't change, so it's given no numbers.
+  if quote.most.is_empty() { return }
+  expect terms.items.all(item => {
+    quote.most.any(most => most.set_id == item.set_id and item.quantity <= most.sets)
+  }) == has_room
 }
 
 fn Week.vary(edit self, terms: Terms) -> Terms {
@@ -210,8 +223,10 @@ fn Week.act_on_a_booking(edit self) {
     (0, _) => {
       order = page_of(@caterers[row.caterer], row.id).order
       terms = Terms { ..order.terms, due: march(@today + @dice.below(5)) }
+      quote = @manager.send(Server.quotes.quote(terms, row.id)) else panic("it has terms")
       change(@manager, row.id, Order { ..order, terms })
       @ledger.change(row.id, terms)
+      @check_quote_was_honest(row.id, terms, quote)
     }
     (_, :to_collect) => {
       hand_out(@manager, row.id)

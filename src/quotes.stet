@@ -26,8 +26,14 @@ export query choices(user: User, db: State) -> Choices {
 // The most of a set that there's room for beside the order's other sets, and what stops it there.
 pub data Most { key set_id: Text, sets: Int, part: Text }
 
-// With no `problems`, the order would be accepted now.
-pub data Quote { problems: List<Text>, most: List<Most> = [], loses_turn: Bool = false }
+// With no `problems`, the order would be accepted now. A booking may keep pieces that have since run
+// short, so `warnings` says where there still wouldn't be enough to go round.
+pub data Quote {
+  problems: List<Text>,
+  warnings: List<Text> = [],
+  most: List<Most> = [],
+  loses_turn: Bool = false,
+}
 
 // There are no terms, and so no quote, while the form is incomplete. A new booking has no id.
 export query quote(user: User, now: Now, db: State, typed: Terms?, id: Text? = none) -> Quote? {

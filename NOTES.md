@@ -27,7 +27,7 @@ The brief is silent on these. Each says what the app does until the owner decide
 - A new washing time applies at once to every open booking, even if that leaves one short. Loads that are already in the wash keep their day.
 - A cell of the grid is what can be picked up and returned that day, leaving time to wash it. So linen can show 0 on a day when it's on the shelf.
 - A pickup is at most two years ahead, and a return at most 30 days after the pickup, or after today if that's later. A booking has up to 40 different sets, and a set up to 20 different parts.
-- A change is only checked for what it adds, so a short booking can always be cut. A cut keeps its turn. The manager can't overbook either.
+- A change is only checked for what it adds, so a short booking can always be cut. A cut keeps its turn. The manager can't overbook either, though she can give an overdue loan a day that leaves others short. The form warns if there still wouldn't be enough to go round.
 - A booking keeps each set's contents as they were when that set was added to it. Raising the number books them all with the parts that the catalog now lists. A retired set stays in the bookings that have it, even if they move to other days.
 - A booking is handed over on one of its own days, with its share of each part, which may be less than whole sets if it's short.
 - Once it's out, only its return day, client and note can change. Once it's overdue, only the manager can change that day.

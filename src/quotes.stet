@@ -26,8 +26,8 @@ export query choices(user: User, db: State) -> Choices {
 // The most of a set that there's room for beside the order's other sets, and what stops it there.
 pub data Most { key set_id: Text, sets: Int, part: Text }
 
-// With no `problems`, the order would be accepted now. A booking may keep pieces that have since run
-// short, so `warnings` says where there still wouldn't be enough to go round.
+// With no `problems`, the order would be accepted now. A booking may keep pieces that have since
+// run short, so `warnings` says where there still wouldn't be enough to go round.
 pub data Quote {
   problems: List<Text>,
   warnings: List<Text> = [],
@@ -56,6 +56,7 @@ fn quote_for(user: User, db: State, today: Date, terms: Terms, id: Text?) -> Quo
   free = Room(db, today, id else "")
   Quote {
     problems: free.lacks(db, wanted).map(lack => room.explain(lack)),
+    warnings: free.shortfalls(db, wanted).map(lack => room.explain(lack)),
     most: if wanted.stage is :booked {
       wanted.lines.map(line => most_of(line, wanted, free))
     } else {

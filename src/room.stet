@@ -33,10 +33,11 @@ pub fn Room.new(db: State, today: Date, id: Str) -> Room {
   Room { id, today, others, had }
 }
 
+// How many pieces the others leave for a run of days, whatever this booking already has.
 pub fn Room.pieces(self, part_id: Str, pickup: Date, due: Date) -> Count {
   outlook = @others.parts[part_id]
   (from, until) = outlook.days_held(pickup, due)
-  outlook.left.limit(from, until, @had_of(part_id)).count
+  outlook.left.limit(from, until).count
 }
 
 // The parts that there aren't enough of for the booking to become `wanted`.
@@ -54,6 +55,19 @@ pub fn Room.lacks(self, db: State, wanted: Booking) -> List<Lack> {
     lack = @others.parts[part_id].lack(needed, wanted.pickup, wanted.due, @had_of(part_id))
     prove (lack is none) == has_enough_of(db, @today, @id, wanted, part_id)
     found.push(lack else continue)
+  }
+
+  found
+}
+
+// The parts of which the others leave too few for `wanted`, even if it may keep what it has of
+// them.
+pub fn Room.shortfalls(self, db: State, wanted: Booking) -> List<Lack> {
+  var found = List<Lack>()
+  for part_id, needed in plan.pieces_of(db, @id, wanted) {
+    found.push(
+      @others.parts[part_id].lack(needed, wanted.pickup, wanted.due, Hold {}) else continue
+    )
   }
 
   found

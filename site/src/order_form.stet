@@ -26,7 +26,7 @@ pub view OrderFields(edit order: Draft<Order>, choices: Choices, saved: Snapshot
     <ItemFields items={edit @order.terms.items} sets={choices.sets} most={@quote?.most else []}/>
   }
   if @quote is some(quote) {
-    <Verdict quote={quote} is_new={saved is none} aria-busy={@kept.is_stale}/>
+    <Verdict quote={quote} aria-busy={@kept.is_stale}/>
   }
   <ClientField client={edit @order.client} known={choices.clients}/>
   <label>
@@ -82,25 +82,26 @@ view ItemFields(edit items: Draft<Items>, sets: List<SetChoice>, most: List<Most
   />
 }
 
-view Verdict(quote: Quote, is_new: Bool, ...div) {
+view Verdict(quote: Quote, ...div) {
+  live is_refused = not quote.problems.is_empty()
+
   <div
     role="status"
     class="alert verdict"
-    class.success={quote.problems.is_empty()}
-    class.danger={not quote.problems.is_empty()}
+    class.success={not @is_refused and quote.warnings.is_empty()}
+    class.warning={not @is_refused and not quote.warnings.is_empty()}
+    class.danger={@is_refused}
     ...
   >
-    if quote.problems.is_empty() {
-      <p>
-        if is_new {
-          "Every part is free from pickup through washing."
-        } else {
-          "Whatever this adds is free through washing."
-        }
-      </p>
+    if @is_refused {
+      for problem in quote.problems { <p>{problem}</p> }
+    } else if quote.warnings.is_empty() {
+      <p>"Every part is free from pickup through washing."</p>
+    } else {
+      <p>"This can be saved, but there won't be enough for this booking and the others."</p>
+      for warning in quote.warnings { <p>{warning}</p> }
     }
-    for problem in quote.problems { <p>{problem}</p> }
-    if quote.problems.is_empty() and quote.loses_turn {
+    if quote.loses_turn and not @is_refused {
       <p>
         "Adding days or pieces puts the whole booking last in turn, should anything run short. A second booking for the extra would leave this one its place."
       </p>

@@ -20,3 +20,10 @@ test "what a short booking can't use is left for a later one" {
 }
 
 expect Supply { usable: 0 }.share_out([]).is_empty()
+
+// Every screen shares out each part, and the server stops a request after ten seconds.
+test "two years of a hundred bookings a day are shared out in moments" {
+  wanted = List.filled_by(73_000, i => hold(1, i / 100, i / 100 + 2))
+  shares = Supply { usable: 199 }.share_out(wanted)
+  expect shares.count(share => share.count == 0) == 365
+}

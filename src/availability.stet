@@ -73,7 +73,7 @@ pub fn Supply.share_out(self, wanted: [Hold]) -> List<Hold> {
     result[i].count == wanted[i].count or @is_used_up(result[..i], result[i])
   }
 
-  var left = copy self, shares = List<Hold>()
+  var left = Remainder { supply: copy self }, shares = List<Hold>()
   for request in wanted {
     invariant every day: Int { left.spare_on(day) == @spare_on(day) - held_on(shares, day) }
 
@@ -82,12 +82,8 @@ pub fn Supply.share_out(self, wanted: [Hold]) -> List<Hold> {
       shares[i].count == wanted[i].count or @is_used_up(shares[..i], shares[i])
     }
 
-    var share = copy request
-    if share.from < share.until {
-      share.count = min(share.count, left.limit(share.from, share.until).count)
-    }
-
-    left.holds.push(share)
+    share = Hold { ..request, count: left.most_for(request) }
+    left.deduct(share)
     shares.push(share)
   }
 
@@ -97,4 +93,42 @@ pub fn Supply.share_out(self, wanted: [Hold]) -> List<Hold> {
 // Whether, on one of a share's days, it and those before it have every piece that's free.
 spec fn Supply.is_used_up(self, earlier: [Hold], share: Hold) -> Bool {
   any day in share.from..share.until { held_on(earlier, day) + share.count >= @spare_on(day) }
+}
+
+// What's left of a supply while it's shared out. Each day is counted once and then kept up to date,
+// so a booking costs the same however many are ahead of it.
+data Remainder { supply: Supply, counted: Map<Int, Int> = Map() }
+
+spec fn Remainder.spare_on(self, day: Int) -> Int { @counted.get(day) else @supply.spare_on(day) }
+
+fn Remainder.free_on(self, day: Int) -> Int {
+  claim result == @spare_on(day)
+
+  @counted.get(day) else @supply.free_on(day)
+}
+
+fn Remainder.most_for(self, request: Hold) -> Count {
+  claim result <= request.count
+  claim every day in request.from..request.until { result <= max(0, @spare_on(day)) }
+  claim result == request.count
+    or any day in request.from..request.until { result >= @spare_on(day) }
+
+  var most = request.count
+  for day in request.from..request.until { most = @free_on(day).clamp(0, most) }
+  most
+}
+
+fn Remainder.deduct(edit self, share: Hold) {
+  claim every day: Int {
+    @spare_on(day) == (old self).spare_on(day) - share.count_on(day)
+  }
+
+  for day in share.from..share.until {
+    invariant every other: Int {
+      @spare_on(other)
+        == (old self).spare_on(other) - if other < day { share.count_on(other) } else { 0 }
+    }
+
+    @counted[day] = @free_on(day) - share.count
+  }
 }

@@ -1,6 +1,6 @@
 // Storerooms that are crowded in each way that valid requests can build up. Every screen and every
 // change waits for this work, so it mustn't grow much faster than the rows do. If it does, these
-// run out of the steps that a test is allowed.
+// run out of the steps or the time that a test is allowed.
 import time { Date }
 import ./allotment { Allotment }
 import ./booking { Booking, Line, Loan }

@@ -3,7 +3,7 @@
 // rows, and shares no code with those on purpose, so that one slip can't get past both.
 import time { Date }
 import ./booking { Booking }
-import ./equipment { Part }
+import ./equipment { Part, WashLoad }
 import ./state { State }
 
 // Whether there's enough of each part, on each day that this booking holds more of it than it did.
@@ -11,13 +11,15 @@ pub fn takes_only_what_is_free(before: State, after: State, id: Str, today: Date
   booking = after.bookings.get(id) else return true
   previous = before.bookings.get(id)
   open = after.bookings.all_with_key(it => it.open, true).to_list()
+  wash = after.wash.all().values()
   part_ids = Set.of(booking.lines.flat_map(line => line.contents.map(portion => portion.part_id)))
   for part_id in part_ids {
     part = after.parts.get(part_id) else return false
+    loads = wash.filter(load => load.part_id == part_id)
     for day in max(today, booking.pickup).day_number()..booking.due.day_number() + part.wash_days {
       census = Census { part_id, part, day, today: today.day_number() }
       had = if previous is some(was) { census.held_by(before, id, was) } else { 0 }
-      if census.held_by(after, id, booking) > had and not census.has_enough(after, open) {
+      if census.held_by(after, id, booking) > had and not census.has_enough(after, open, loads) {
         return false
       }
     }
@@ -29,9 +31,9 @@ pub fn takes_only_what_is_free(before: State, after: State, id: Str, today: Date
 // A count of one part on one day, as it looks today.
 data Census { part_id: Text, part: Part, day: Int, today: Int }
 
-fn Census.has_enough(self, db: State, open: [(Text, Booking)]) -> Bool {
+fn Census.has_enough(self, db: State, open: [(Text, Booking)], loads: [WashLoad]) -> Bool {
   held = open.sum(((id, booking)) => @held_by(db, id, booking))
-  held + @in_the_wash(db) + @part.counts.broken + @part.counts.missing <= @part.counts.owned
+  held + @in_the_wash(loads) + @part.counts.broken + @part.counts.missing <= @part.counts.owned
 }
 
 fn Census.held_by(self, db: State, id: Str, booking: Booking) -> Int {
@@ -52,10 +54,10 @@ fn Census.asked_by(self, booking: Booking) -> Int {
   })
 }
 
-fn Census.in_the_wash(self, db: State) -> Int {
-  db.wash.all().values().sum(load => {
+fn Census.in_the_wash(self, loads: [WashLoad]) -> Int {
+  loads.sum(load => {
     ready = load.ready.day_number()
     is_waiting = @day < ready or (ready < @today and @day == @today)
-    if load.part_id == @part_id and is_waiting { load.count } else { 0 }
+    if is_waiting { load.count } else { 0 }
   })
 }

@@ -22,6 +22,7 @@ test "pieces that are broken, missing or in the wash can't be booked" {
   db.parts.put("lid", lid(Counts { owned: 10, shelved: 1, washing: 6, broken: 1, missing: 2 }))
   db.wash.put("late", WashLoad { part_id: "lid", count: 2, ready: Date.from_day_number(4) })
   db.wash.put("fresh", WashLoad { part_id: "lid", count: 4, ready: Date.from_day_number(7) })
+  db.wash.put("other", WashLoad { part_id: "pan", count: 1, ready: Date.from_day_number(9) })
   expect [5, 6, 7].map(day => most_allowed(db, day)) == [1, 3, 7]
 }
 

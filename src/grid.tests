@@ -78,3 +78,12 @@ test "an empty catalog is explained" {
     expect joined("ann").open_tab("/").is_visible("There's nothing to book yet")
   })
 }
+
+test "the shortcut for an earlier week works at the far end of the calendar" {
+  play(() => {
+    tab = stocked().open_tab("/?from=2031-01-01")
+    expect tab.is_visible("Thu 1 Mar to Wed 14 Mar 2029")
+    tab.press("[")
+    expect tab.is_visible("Thu 22 Feb to Wed 7 Mar 2029")
+  })
+}

@@ -87,3 +87,17 @@ test "the shortcut for an earlier week works at the far end of the calendar" {
     expect tab.is_visible("Thu 22 Feb to Wed 7 Mar 2029")
   })
 }
+
+test "the keys for a week do what the buttons do, wherever the grid starts" {
+  set_time_limit(2m)
+  from = each("", "2020-01-01", "2027-03-04", "2029-02-27", "2029-03-01", "9999-12-31", "soon")
+  play(() => {
+    manager = stocked()
+    (keys, buttons) = (manager.open_tab("/?from={from}"), manager.open_tab("/?from={from}"))
+    for key in ["]", "]", "[", "["] {
+      keys.press(key)
+      buttons.click(if key == "]" { "Later week" } else { "Earlier week" })
+      expect keys.texts(css("main > header p")) == buttons.texts(css("main > header p"))
+    }
+  })
+}

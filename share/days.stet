@@ -26,4 +26,9 @@ pub fn plus(day: Date, count: Int) -> Date {
   day.plus_days(count) else day
 }
 
+// The grid starts on the nearest day that a pickup could be.
+pub fn grid_start(asked: Date?, today: Date) -> Date {
+  min(max(asked else today, today), plus(today, max_notice))
+}
+
 pub fn is_weekend(day: Date) -> Bool { day >= plus(day.monday(), 5) }

@@ -34,7 +34,7 @@ const days_shown = 14
 
 export query show(_: User, now: Now, db: State, from: Date? = none) -> Grid {
   today = storeroom.today(db, now)
-  first = min(max(from else today, today), days.plus(today, days.max_notice))
+  first = days.grid_start(from, today)
   shown = first.through(days.plus(first, days_shown - 1))
   current = Plan(db, today)
   offered = db.sets.all().to_list().filter(((_, set)) => not set.is_retired)

@@ -40,8 +40,8 @@ pub view Keys(today: Date, is_manager: Bool, children: view()) {
   var shows_palette = false
 
   fn move_grid(count: Int) {
-    asked = Date.parse(router.query("from") else "") else today
-    router.replace("/?from={days.plus(max(asked, today), count)}")
+    first = days.grid_start(Date.parse(router.query("from") else ""), today)
+    router.replace("/?from={days.plus(first, count)}")
   }
 
   fn run(chosen: Action) {

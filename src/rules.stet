@@ -97,6 +97,15 @@ pub State is saved_state.Stored {
     // `invariants` guards this one. Here it's proved without the help of that guard.
     proved require if before.has_valid_loans() and not tx.skips_proof { after.has_valid_loans() }
 
+    // The rule about free pieces doesn't look at the days before a pickup.
+    goes_out_on_time = bookings.all_changes(before.bookings, (_, was, now) => {
+      booking = now else return true
+      was?.stage != :booked or booking.stage != :out or booking.pickup <= today <= booking.due
+    })
+
+    kept_days = tx.keeps_rule("a booking is handed over on one of its days", goes_out_on_time)
+    proved require kept_days
+
     // The rule about free pieces only looks at a booking when its own row changes.
     loans_are_fixed = loans.all_changes(before.loans, (key, was, now) => {
       stays_out = before.bookings.get(key.0)?.stage == :out and bookings.get(key.0)?.stage == :out

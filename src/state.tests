@@ -59,10 +59,13 @@ pub fn lids_for(caterer_id: Str, quantity: Quantity, pickup: Int, due: Int) -> B
 
 // The name of the rule that stops `user_id` from making this edit, or "" if none does. Meg is the
 // manager.
-fn broken_by(user_id: Str, make_edit: fn(edit State)) -> Text {
+fn broken_by(user_id: Str, make_edit: fn(edit State)) -> Text { broken_on(0, user_id, make_edit) }
+
+fn broken_on(day: Int, user_id: Str, make_edit: fn(edit State)) -> Text {
   before = sample_state()
   role: Role = if user_id == "meg" { :manager } else { :caterer }
-  var after = copy before, tx = saved_state.fake_tx(user_id, Moment.epoch(), role.rank())
+  var after = copy before
+  var tx = saved_state.fake_tx(user_id, Moment.epoch() + 24h * day, role.rank())
   make_edit(edit after)
   saved_state.run_rules(before, after, edit tx)
   if tx.broken_rule is some(rule) { "{rule.text()}" } else { "" }
@@ -207,21 +210,29 @@ fn lose_lent_pans(edit db: State, missing: Count) {
   db.parts.put("pan", pan(Counts { owned: 10, shelved: 6, out: 4 - missing, missing }))
 }
 
+test "a booking is handed over on one of its own days" {
+  expect broken_on(each(4, 7), "meg", db => {
+    db.bookings.put("first", Booking { ..anns, stage: :out })
+    lend_lids(edit db, ("first", "lid"))
+  }) == "a booking is handed over on one of its days"
+}
+
 test "a booking goes out together with a loan of each of its parts" {
   out = Booking { ..anns, stage: :out }
-  expect broken_by("meg", db => {
+  expect broken_on(5, "meg", db => {
     db.bookings.put("first", out)
     lend_lids(edit db, ("first", "lid"))
   }) == ""
 
-  expect broken_by("meg", db => db.bookings.put("first", out)).contains("loans match its stage")
+  expect broken_on(5, "meg", db => db.bookings.put("first", out)).contains("loans match its stage")
 
   id: Text = each("first", "dropped", "nothing")
-  expect broken_by("meg", db => lend_lids(edit db, (id, "lid"))).contains("loans match its stage")
+  expect broken_on(5, "meg", db => lend_lids(edit db, (id, "lid")))
+    .contains("loans match its stage")
 }
 
 test "a loan is saved under its own part" {
-  expect broken_by("meg", db => {
+  expect broken_on(5, "meg", db => {
     db.bookings.put("first", Booking { ..anns, stage: :out })
     db.loans.put(("first", "lid"), Loan { part_id: "lid", taken: 0, out: 0 })
     lend_lids(edit db, ("first", "urn"))

@@ -5,6 +5,9 @@ The brief is silent on these. Each says what the app does until the owner decide
 
 - **Who is short before the manager has decided?** Whoever last booked, or last added to a booking. She can put any booking first, change it, cancel it, or hand over what there is.
 - **Should a booking that adds a day or a piece lose its turn for everything?** It does, even if the manager had put it first, or made the change herself. Otherwise any old booking would be a way to get ahead of those who asked first. The form warns of this, and suggests a second booking for the extra. The alternative is a turn for each addition, which is fairer to early bookers and harder to explain.
+- **Should a short booking keep pieces that make no whole set?** It does, since each part is shared out by itself. With 8 lids left, a booking for 18 chafing dishes still gets up to 18 frames, and a later soup station may get none. The manager can cut the first or put the second first. The alternative is to give each booking whole sets only.
+- **Is there a limit on what one caterer may book?** No. One account can reserve everything for two years. Disabling it leaves its bookings in place, and the manager cancels them one at a time.
+- **Should the time zone be changeable while there are bookings?** It is, at once. If that takes the date back a day, a booking that had just lapsed holds its pieces again, and whoever booked them meanwhile shows as short. The alternative is to refuse at the hours when the two zones' dates differ.
 - **Can pieces on an overdue loan be promised to someone else?** No, not for any day, until they're back or the manager gives the loan a new return day.
 - **Does washing end by itself?** No. A load can be booked from the day that it's due, but can't go out until the manager has shelved it. A load that's late is expected tomorrow.
 - **Can anyone sign up?** No. The manager invites each caterer, since a stranger could otherwise reserve the whole storeroom. One account is one caterer.

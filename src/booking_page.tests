@@ -9,6 +9,7 @@ import ./grid
 import ./main { play }
 import ./orders { chafers, order_of }
 import ./people { invited }
+import ./quotes
 
 with scenarios, test_tabs
 
@@ -160,6 +161,8 @@ test "sets that are added to a booking need every part that the catalog now list
     _ = manager.send(Server.catalog.update("chafer", Edit.of(was, with_ladle)))
 
     // There are 14 ladles.
+    quote = ann.send(Server.quotes.quote(page_of(ann, id).order.terms, id))
+    expect quote?.most.map(most => (most.sets, most.part)) == [(14, "Ladle")]
     expect change(ann, id, order_of([(18, "chafer")], 6, 6)) fails e
       and e.message.starts_with("Ladle runs out")
     change(ann, id, order_of([(1, "chafer")], 7, 7))

@@ -4,7 +4,8 @@ import time { Date }
 import server/backend { Now, User }
 import ./access
 import ./booking { Booking, Line, pieces_for }
-import ./complete_sets { Pile }
+import ./complete_sets { Pile, Yield }
+import ./equipment { Contents }
 import ./order { Terms }
 import ./room { Room }
 import ./state { State }
@@ -58,7 +59,7 @@ fn quote_for(user: User, db: State, today: Date, terms: Terms, id: Text?) -> Quo
     problems: free.lacks(db, wanted).map(lack => room.explain(lack)),
     warnings: free.shortfalls(db, wanted).map(lack => room.explain(lack)),
     most: if wanted.stage is :booked {
-      wanted.lines.map(line => most_of(line, wanted, free))
+      wanted.lines.map(line => most_of(db, line, wanted, free))
     } else {
       []
     },
@@ -66,14 +67,26 @@ fn quote_for(user: User, db: State, today: Date, terms: Terms, id: Text?) -> Quo
   }
 }
 
-fn most_of(line: Line, wanted: Booking, free: Room) -> Most {
+// A line may have older contents than the catalog, and raising it would take the catalog's.
+fn most_of(db: State, line: Line, wanted: Booking, free: Room) -> Most {
+  set = db.sets.get(line.set_id) else panic("sets are never removed")
   for_others = pieces_for(wanted.lines.filter(other => other.set_id != line.set_id))
-  piles = line.contents.map(portion => {
+  kept = sets_left(line.contents, for_others, wanted, free)
+  raised = sets_left(set.contents, for_others, wanted, free)
+  most = max(raised.sets, line.quantity)
+  if kept.sets <= most {
+    return Most { set_id: line.set_id, sets: kept.sets, part: kept.part }
+  }
+
+  Most { set_id: line.set_id, sets: most, part: raised.part }
+}
+
+fn sets_left(contents: Contents, for_others: Map<Text, Int>, wanted: Booking, free: Room) -> Yield {
+  piles = contents.map(portion => {
     id = portion.part_id
     left = free.pieces(id, wanted.pickup, wanted.due) - (for_others.get(id) else 0)
     Pile { part: free.others.parts[id].part.name, free: max(left, 0), per_set: portion.count }
   })
 
-  made = complete_sets.made_from(piles)
-  Most { set_id: line.set_id, sets: made.sets, part: made.part }
+  complete_sets.made_from(piles)
 }

@@ -115,6 +115,14 @@ pub State is saved_state.Stored {
     kept_loans = tx.keeps_rule("a booking that's out has what it was handed", loans_are_fixed)
     proved require kept_loans
 
+    // The rule about free pieces takes both sides of a change to be on the same day.
+    date_holds = zone == before.zone
+      or storeroom.today(after, tx.now) >= today
+      or bookings.count_by(it => it.open, true) == 0
+    kept_date = tx.keeps_rule("the date doesn't go back while a booking is open", date_holds)
+    proved require kept_date
+    proved require tx.skips_proof or revives_nothing(before, after, tx.now)
+
     is_clean = only_shelves_what_is_clean(before, after)
     kept_clean = tx.keeps_rule("nothing reaches the shelf unwashed", is_clean)
     proved require kept_clean
@@ -227,6 +235,20 @@ spec fn has_asked_for_more(was: Booking?, now: Booking) -> Bool {
 spec fn asked_on(booking: Booking, part_id: Text, day: Int) -> Int {
   is_booked = booking.pickup.day_number() <= day <= booking.due.day_number()
   if is_booked { free_pieces.asked_for(booking.lines, part_id) } else { 0 }
+}
+
+// Whether each booking that had lapsed still has, unless the change gave it another return day.
+// Its pieces may have been promised to someone else by now.
+spec fn revives_nothing(before: State, after: State, now: Moment) -> Bool {
+  every id: Text {
+    if before.bookings.row(id) is some(was)
+        and was.stage is :booked
+        and was.due < storeroom.today(before, now)
+        and after.bookings.row(id) is some(saved)
+        and saved.due == was.due {
+      saved.due < storeroom.today(after, now)
+    }
+  }
 }
 
 fn has_to_go_last(was: Booking?, now: Booking) -> Bool {

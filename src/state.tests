@@ -82,6 +82,14 @@ test "only a manager changes the storeroom" {
   expect broken_by("ann", db => db.parts.put("ladle", ladle)).contains("changes the storeroom")
 }
 
+// It's midnight in UTC, so every zone to the west is still on the day before.
+test "the date doesn't go back while a booking is open, even if all of them are past due" {
+  day = each(0, 7)
+  expect broken_on(day, "meg", db => { db.zone = each("Europe/London", "Asia/Tokyo") }) == ""
+  expect broken_on(day, "meg", db => { db.zone = "America/Lima" })
+    == "the date doesn't go back while a booking is open"
+}
+
 test "a caterer only makes, changes and cancels their own bookings" {
   canceled = Booking { ..anns, stage: :canceled }
   expect broken_by(each("ann", "meg"), db => db.bookings.put("first", canceled)) == ""

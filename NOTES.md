@@ -1,7 +1,7 @@
 # Notes
 
 ## Open questions
-None.
+- **What should the manager do if two zones never have the same date?** Those that are 24 hours or more apart never do, such as Kiritimati and Honolulu. She's told to wait all the same. She can get there in two steps, by way of a zone in between, though the desk only offers the zone that her device is on.
 
 ## Rules that always hold
 1. A booking is accepted only if every part is free from pickup through washing. So is whatever a change adds to one.
@@ -12,13 +12,15 @@ None.
 6. No piece is allotted to two bookings at once, and a booking is handed exactly the share that its page shows.
 7. No booking goes without a whole set for the sake of a waiting booking's loose pieces, or without a piece that's left over on all its days.
 8. A booking goes last in turn when it's made, and whenever it adds a day or a piece before it's handed over.
-9. A caterer sees only their own bookings and clients. Of the others' bookings, they see only how much is left.
-10. A caterer can make, change and cancel only their own bookings.
-11. The manager sees every booking. Only she changes the stock and the catalog, hands over, counts returns, and decides who is served first.
-12. A visitor sees nothing but the sign-in form.
+9. No change of time zone brings back a lapsed booking.
+10. A caterer sees only their own bookings and clients. Of the others' bookings, they see only how much is left.
+11. A caterer can make, change and cancel only their own bookings.
+12. The manager sees every booking. Only she changes the stock and the catalog, hands over, counts returns, and decides who is served first.
+13. A visitor sees nothing but the sign-in form.
 
 ## Other rules
 - Time is counted in whole days, in the storeroom's time zone. That's UTC until the manager sets hers at the desk.
+- A change of zone is refused if it would take today's date back while any booking is out or booked, even a lapsed one. She's told to try again when both zones have the same date.
 - Each part takes 1 to 14 days to wash. With 1, a piece that's back on Saturday is free on Sunday.
 - Washing ends when the manager shelves the load, which she can do early. It can be booked from the day that it's due, but can't go out until it's shelved. A load that's late is expected tomorrow.
 - A new washing time applies at once to every open booking, even if that leaves one short. Loads that are already in the wash keep their day.
@@ -35,7 +37,7 @@ None.
 - A booking is handed over on one of its own days, with its share from both rounds.
 - Once it's out, only its return day, client and note can change. Once it's overdue, only the manager can change that day.
 - An overdue loan holds its pieces on every day, until they're back or the manager gives it a new return day.
-- A booking that isn't collected by its return day lets go of its pieces, and stays listed until it's changed or canceled.
+- A booking that isn't collected by its return day has lapsed. It lets go of its pieces, and stays listed until it's changed or canceled.
 - A return is counted once. Whatever isn't back is missing. If it turns up, the manager records it as found on the part's page, and the booking keeps the count that was made.
 - Pieces that are found or repaired go through the wash. New ones go straight to the shelf.
 - Joining is by the manager's invitation, and one account is one caterer.

@@ -1,6 +1,10 @@
-// Which bookings are short, once each part has been shared out among them in turn.
+// Which bookings are short, once the pieces have been shared out among them.
+import time { Date }
+import ./booking { Booking }
 import ./counts { Count }
-import ./plan { Plan }
+import ./plan
+import ./sharing
+import ./state { State }
 
 // How many pieces of a part a booking has to do without.
 pub data Shortage { key part_id: Text, part: Text, count: Count }
@@ -9,16 +13,26 @@ pub data Shortage { key part_id: Text, part: Text, count: Count }
 pub data Allotment { shortages: Map<Text, List<Shortage>> }
 
 // With `first`, it's as if that booking had the first turn.
-pub fn Allotment.new(current: Plan, first: Str = "") -> Allotment {
+pub fn Allotment.new(db: State, today: Date, first: Str = "") -> Allotment {
+  var on_hand = plan.before_bookings(db, today), queue = List<(Text, Booking)>()
+  for (id, booking) in take db.bookings.all_with_key(it => it.open, true).to_list() {
+    if booking.stage is :out {
+      on_hand.add_booking(db, today, id, booking)
+    } else if booking.due >= today {
+      queue.push((id, booking))
+    }
+  }
+
+  queue.sort_by(((id, booking)) => (id != first, booking.turn))
   var shortages = Map<Text, List<Shortage>>()
-  for part_id, outlook in current.parts {
-    queue = outlook.queue.sorted_by(request => (request.booking_id != first, request.turn))
-    shares = outlook.unbooked.share_out(queue.map(request => request.hold))
-    for i, request in queue {
-      count = request.hold.count - shares[i].count
-      if count == 0 { continue }
-      shortage = Shortage { part_id, part: outlook.part.name, count }
-      shortages.get_or_insert(request.booking_id, []).push(shortage)
+  for share in sharing.share_out(on_hand, queue) {
+    short = share.short.filter_map((part_id, count) => {
+      if count == 0 { return none }
+      Shortage { part_id, part: on_hand.parts[part_id].part.name, count }
+    })
+
+    if not short.is_empty() {
+      shortages[share.id] = short.sorted_by(shortage => shortage.part_id)
     }
   }
 

@@ -56,58 +56,21 @@ fn Supply.limit_on(self, day: Int, had: Hold) -> Limit {
   Limit { count: max(@free_on(day), had.count_on(day)), day }
 }
 
-// Serves each request in turn from what those before it have left, and returns what each gets.
-pub fn Supply.share_out(self, wanted: [Hold]) -> List<Hold> {
-  claim result.size == wanted.size
-  claim every i in 0..result.size {
-    result[i].count <= wanted[i].count
-      and result[i].from == wanted[i].from
-      and result[i].until == wanted[i].until
-  }
+// What's left of a supply while it's shared out. Each day from today on is counted once and then
+// kept up to date, so a booking costs the same however many are ahead of it.
+pub data Remainder { supply: Supply, today: Int, counted: List<Int> = [] }
 
-  // No piece is given out twice, or while it's away.
-  claim every day: Int { held_on(result, day) <= max(0, @spare_on(day)) }
-
-  // Nobody is short while there's a piece that they could have.
-  claim every i in 0..result.size {
-    result[i].count == wanted[i].count or @is_used_up(result[..i], result[i])
-  }
-
-  var left = Remainder { supply: copy self }, shares = List<Hold>()
-  for request in wanted {
-    invariant every day: Int { left.spare_on(day) == @spare_on(day) - held_on(shares, day) }
-
-    invariant every day: Int { left.spare_on(day) >= min(0, @spare_on(day)) }
-    invariant every i in 0..shares.size {
-      shares[i].count == wanted[i].count or @is_used_up(shares[..i], shares[i])
-    }
-
-    share = Hold { ..request, count: left.most_for(request) }
-    left.deduct(share)
-    shares.push(share)
-  }
-
-  shares
+pub spec fn Remainder.spare_on(self, day: Int) -> Int {
+  @counted.get(day - @today) else @supply.spare_on(day)
 }
-
-// Whether, on one of a share's days, it and those before it have every piece that's free.
-spec fn Supply.is_used_up(self, earlier: [Hold], share: Hold) -> Bool {
-  any day in share.from..share.until { held_on(earlier, day) + share.count >= @spare_on(day) }
-}
-
-// What's left of a supply while it's shared out. Each day is counted once and then kept up to date,
-// so a booking costs the same however many are ahead of it.
-data Remainder { supply: Supply, counted: Map<Int, Int> = Map() }
-
-spec fn Remainder.spare_on(self, day: Int) -> Int { @counted.get(day) else @supply.spare_on(day) }
 
 fn Remainder.free_on(self, day: Int) -> Int {
   claim result == @spare_on(day)
 
-  @counted.get(day) else @supply.free_on(day)
+  @counted.get(day - @today) else @supply.free_on(day)
 }
 
-fn Remainder.most_for(self, request: Hold) -> Count {
+pub fn Remainder.most_for(self, request: Hold) -> Count {
   claim result <= request.count
   claim every day in request.from..request.until { result <= max(0, @spare_on(day)) }
   claim result == request.count
@@ -118,17 +81,18 @@ fn Remainder.most_for(self, request: Hold) -> Count {
   most
 }
 
-fn Remainder.deduct(edit self, share: Hold) {
+pub fn Remainder.deduct(edit self, share: Hold) {
   claim every day: Int {
     @spare_on(day) == (old self).spare_on(day) - share.count_on(day)
   }
 
+  for day in @today + @counted.size..share.until { @counted.push(@supply.free_on(day)) }
   for day in share.from..share.until {
     invariant every other: Int {
       @spare_on(other)
         == (old self).spare_on(other) - if other < day { share.count_on(other) } else { 0 }
     }
 
-    @counted[day] = @free_on(day) - share.count
+    @counted[day - @today] -= share.count
   }
 }

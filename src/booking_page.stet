@@ -8,7 +8,6 @@ import ./booking { Booking, Loan, pieces_for }
 import ./bookings { BookingRow }
 import ./free_pieces { asked_for }
 import ./order { Order, Snapshot, Terms }
-import ./plan { Plan }
 import ./state { State }
 import ./storeroom
 
@@ -39,7 +38,7 @@ pub data PastEvent { key id: Text, at: Moment, by: Text, text: Text }
 export query show(user: User, now: Now, db: State, id: Text) -> BookingPage {
   (booking, client) = (access.booking(db, user, id), access.client(db, user, id))
   today = storeroom.today(db, now)
-  allotted = Allotment(Plan(db, today))
+  allotted = Allotment(db, today)
   BookingPage {
     row: bookings.row(db, today, id, booking, client, allotted.shortages_of(id)),
     snapshot: Snapshot(id, booking),

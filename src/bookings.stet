@@ -7,7 +7,6 @@ import ./account
 import ./allotment { Allotment, Shortage }
 import ./booking { Booking, Client }
 import ./history
-import ./plan { Plan }
 import ./state { State }
 import ./storeroom
 
@@ -37,7 +36,7 @@ pub BookingRow is fields.Fields
 
 export query current(user: User, now: Now, db: State) -> List<BookingRow> {
   today = storeroom.today(db, now)
-  allotted = Allotment(Plan(db, today))
+  allotted = Allotment(db, today)
   with_clients(db, user, is_open: true)
     .map(((id, booking, client)) => row(db, today, id, booking, client, allotted.shortages_of(id)))
 }

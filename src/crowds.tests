@@ -7,7 +7,6 @@ import ./booking { Booking, Line, Loan }
 import ./counts { Counts }
 import ./equipment { Part, Portion, WashLoad }
 import ./overbooking
-import ./plan { Plan }
 import ./room { Room }
 import ./state { State }
 
@@ -22,7 +21,7 @@ table Crowd      | parts: Int | bookings: Int | days_each: Int | loans: Int | lo
 test "a crowded storeroom is shared out, and takes an order for all of its parts" {
   crowd = each(Crowd.short_bookings, :long_bookings, :many_loans, :piled_up_wash)
   before = crowd.storeroom()
-  expect Allotment(Plan(before, today)).shortages.is_empty()
+  expect Allotment(before, today).shortages.is_empty()
 
   largest = booking_of(crowd.parts, pickup: 0, days: 31)
   expect Room(before, today, "new").lacks(before, largest).is_empty()

@@ -137,21 +137,61 @@ pub fn Ledger.has_room_for(self, id: Str) -> Bool {
 
 // What a booking has been handed, or else its share, by part.
 pub fn Ledger.gets(self, id: Str) -> Map<Text, Int> {
-  entry = @entries[@place_of(id)]
-  copy entry.lent else Map.of(entry.needs().keys(), part_id => (copy part_id, @share(id, part_id)))
+  copy @entries[@place_of(id)].lent else copy @pack()[id].pieces
 }
 
-fn Ledger.share(self, id: Str, part_id: Str) -> Int {
-  var left = @on_hand(part_id)
+// What's put aside for a waiting booking: its whole sets by set, and all of its pieces by part.
+pub data Trolley { sets: Map<Text, Int>, pieces: Map<Text, Int> }
+
+// Packs one set at a time for as long as there's a whole one, and then one piece at a time.
+pub fn Ledger.pack(self) -> Map<Text, Trolley> {
+  var left = Map.of(@bins.keys(), part_id => (copy part_id, @on_hand(part_id)))
+  var trolleys = Map<Text, Trolley>()
   for entry in @waiting() {
-    needed = entry.needs().get(part_id) else continue
-    days = @days_of(entry, part_id)
-    share = (days.map(day => left[day]).min() else needed).clamp(0, needed)
-    if entry.id == id { return share }
-    for day in days { left[day] -= share }
+    var trolley = Trolley {
+      sets: Map.of(entry.terms.items, item => (item.set_id, 0)),
+      pieces: Map.of(entry.needs().keys(), part_id => (copy part_id, 0)),
+    }
+
+    for item in entry.terms.items {
+      while trolley.sets[item.set_id] < item.quantity
+          and @load(edit trolley, edit left, entry, entry.sets[item.set_id]) {
+        trolley.sets[item.set_id] += 1
+      }
+    }
+
+    trolleys[entry.id] = trolley
   }
 
-  panic("it's waiting for that part")
+  for entry in @waiting() {
+    for part_id, needed in entry.needs() {
+      for _ in trolleys[entry.id].pieces[part_id]..needed {
+        _ = @load(edit trolleys[entry.id], edit left, entry, [Portion { part_id, count: 1 }])
+      }
+    }
+  }
+
+  trolleys
+}
+
+// Takes all of these pieces if they're left on each of the booking's days, or else takes none.
+fn Ledger.load(
+  self,
+  edit trolley: Trolley,
+  edit left: Map<Text, List<Int>>,
+  entry: Entry,
+  portions: [Portion],
+) -> Bool {
+  for Portion { part_id, count } in portions {
+    if @days_of(entry, part_id).any(day => left[part_id][day] < count) { return false }
+  }
+
+  for Portion { part_id, count } in portions {
+    for day in @days_of(entry, part_id) { left[part_id][day] -= count }
+    trolley.pieces[part_id] += count
+  }
+
+  true
 }
 
 fn Entry.needs(self) -> Map<Text, Int> {

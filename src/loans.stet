@@ -11,7 +11,6 @@ import ./free_pieces { asked_for }
 import ./history
 import ./order { Snapshot }
 import ./pieces
-import ./plan { Plan }
 import ./state { State }
 import ./storeroom
 
@@ -23,7 +22,7 @@ export mutation hand_over(_: Staff, edit db: State, edit tx: Tx, seen: Seen<Hand
   (id, today) = (seen.value.snapshot.id, storeroom.today(db, tx.now))
   saved = booking_at(db, id, :booked)
   check_can_go_out(saved, today)
-  packing = booking_page.packing_list(db, Allotment(Plan(db, today)), id, saved)
+  packing = booking_page.packing_list(db, Allotment(db, today), id, saved)
   seen.check_unchanged(Handover { snapshot: Snapshot(id, saved), packing })
   if packing.all(row => row.gets == 0) { fail calls.invalid("There's nothing left to hand over.") }
 

@@ -9,15 +9,7 @@ import ./free_pieces { free_for, held_by, held_by_others, in_the_wash, taken_by,
 import ./state { State }
 
 // One part's future.
-pub data Outlook {
-  part: Part,
-  today: Date,
-  unbooked: Supply,           // after the loans and the wash
-  queue: List<Request> = [],  // the bookings that have yet to be collected
-  left: Supply,               // after those too
-}
-
-pub data Request { booking_id: Text, turn: Int, hold: Hold }
+pub data Outlook { part: Part, today: Date, left: Supply }
 
 pub data Plan { parts: Map<Text, Outlook> }
 
@@ -74,7 +66,7 @@ pub fn Plan.new(db: State, today: Date, leaving_out: Str = "") -> Plan {
   plan
 }
 
-fn before_bookings(db: State, today: Date) -> Plan {
+pub fn before_bookings(db: State, today: Date) -> Plan {
   claim result.is_of(db, today)
   claim every part_id: Text {
     every day in today.day_number()..forever {
@@ -106,7 +98,7 @@ fn before_bookings(db: State, today: Date) -> Plan {
   plan
 }
 
-fn Plan.add_booking(edit self, db: State, today: Date, id: Text, booking: Booking) {
+pub fn Plan.add_booking(edit self, db: State, today: Date, id: Text, booking: Booking) {
   proved require @is_of(db, today) and identical(db.bookings.row(id), some(booking))
   claim @is_of(db, today)
   claim every part_id: Text {
@@ -129,30 +121,16 @@ fn Plan.add_booking(edit self, db: State, today: Date, id: Text, booking: Bookin
       }
     }
 
-    edit outlook = @parts[part_id]
-    if booking.stage is :out {
-      outlook.set_aside(hold)
-    } else {
-      outlook.enqueue(Request { booking_id: id, turn: booking.turn, hold })
-    }
+    @parts[part_id].set_aside(hold)
   }
 }
 
 fn Outlook.new(part: Part, today: Date) -> Outlook {
   whole = Supply { usable: part.counts.shelved + part.counts.out + part.counts.washing }
-  Outlook { part, today, unbooked: whole, left: whole }
+  Outlook { part, today, left: whole }
 }
 
-// These pieces are away, so no decision can give them to a booking.
-fn Outlook.set_aside(edit self, hold: Hold) {
-  @unbooked.holds.push(hold)
-  @left.holds.push(hold)
-}
-
-fn Outlook.enqueue(edit self, request: Request) {
-  @queue.push(request)
-  @left.holds.push(request.hold)
-}
+fn Outlook.set_aside(edit self, hold: Hold) { @left.holds.push(hold) }
 
 // A load that's late is expected tomorrow.
 fn wash_hold(load: WashLoad, today: Date) -> Hold {

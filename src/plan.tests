@@ -265,9 +265,11 @@ fn Week.check_against_the_ledger(self) {
   }
 
   expect @current().map(row => row.id).sorted() == @ledger.entries.map(entry => entry.id).sorted()
+  trolleys = @ledger.pack()
   for entry in @ledger.entries {
     packing = page_of(@manager, entry.id).packing
-    expect Map.of(packing, row => (row.part_id, row.gets)) == @ledger.gets(entry.id)
+    expect Map.of(packing, row => (row.part_id, row.gets))
+      == (entry.lent else trolleys[entry.id].pieces)
   }
 }
 

@@ -6,7 +6,6 @@ import ./allotment { Allotment, Shortage }
 import ./booking { Booking }
 import ./history
 import ./loans
-import ./plan { Plan }
 import ./state { State }
 import ./storeroom
 
@@ -32,8 +31,7 @@ export mutation serve_first(_: Staff, edit db: State, edit tx: Tx, seen: Seen<Co
 }
 
 fn consequences(db: State, today: Date, id: Str) -> Consequences {
-  current = Plan(db, today)
-  (before, after) = (Allotment(current), Allotment(current, first: id))
+  (before, after) = (Allotment(db, today), Allotment(db, today, first: id))
   losers = after.shortages
     .map((other_id, _) => Loser { id: other_id, loses: lost_between(before, after, other_id) })
     .filter(loser => not loser.loses.is_empty())

@@ -1,0 +1,96 @@
+// Whole sets first, and then loose pieces. Ann books before Bo, and today is March 1.
+import server/scenarios { TestClient }
+import ./account { joined }
+import ./booking_page { page_of }
+import ./catalog { stocked }
+import ./equipment { Quantity }
+import ./loans { hand_out }
+import ./main { play }
+import ./orders { order_of }
+import ./shortages { short_list }
+import ./stock
+
+with scenarios
+
+pub fn book(caterer: TestClient, client: Str, items: [(Quantity, Str)], day: Int = 1) -> Text {
+  caterer.send(Server.orders.book(order_of(items, day, day, client)))
+}
+
+pub fn lose(manager: TestClient, count: Count, part_ids: [Str]) {
+  for part_id in part_ids { manager.send(Server.stock.correct(part_id, :lost, count)) }
+}
+
+// A booking's share, or what it was handed, as in "18 Frame, 14 Lid".
+pub fn share_of(person: TestClient, id: Str) -> Text {
+  page_of(person, id).packing.map(row => "{row.gets} {row.part}").join(", ")
+}
+
+test "pans that would have no lids go to a later booking's whole sets" {
+  is_in_turn = each(true, false)
+  play(() => {
+    (manager, ann, bo) = (stocked(), joined("ann"), joined("bo"))
+    (a, b) = (book(ann, "A", [(18, "chafer")]), book(bo, "B", [(4, "cold")]))
+    lose(manager, 4, ["lid", "water_pan"])
+    expect short_list(manager) == ["A: 4 Lid", "A: 4 Water pan"]
+
+    for id in if is_in_turn { [a, b] } else { [b, a] } { hand_out(manager, id) }
+    expect share_of(ann, a) == "18 Frame, 14 Water pan, 14 Lid, 36 Burner"
+    expect share_of(bo, b) == "4 Water pan, 4 Full pan, 8 Tongs"
+  })
+}
+
+test "pieces that have gone out aren't shared again" {
+  play(() => {
+    (manager, ann, bo) = (stocked(), joined("ann"), joined("bo"))
+    (a, b) = (book(ann, "A", [(18, "chafer")]), book(bo, "B", [(4, "cold")]))
+    lose(manager, 4, ["lid", "water_pan"])
+    hand_out(manager, b)
+    expect share_of(ann, a) == "18 Frame, 14 Water pan, 14 Lid, 36 Burner"
+
+    manager.send(Server.stock.correct("lid", :bought, 4))
+    expect share_of(ann, a) == "18 Frame, 14 Water pan, 18 Lid, 36 Burner"
+    expect short_list(manager) == ["A: 4 Water pan"]
+  })
+}
+
+test "a booking that gets no whole set still gets its loose pieces" {
+  play(() => {
+    (manager, ann, bo) = (stocked(), joined("ann"), joined("bo"))
+    (_, b) = (book(ann, "A", [(18, "chafer")]), book(bo, "B", [(4, "cold")]))
+    lose(manager, 4, ["water_pan"])
+    expect short_list(manager) == ["B: 4 Water pan"]
+    expect share_of(bo, b) == "0 Water pan, 4 Full pan, 8 Tongs"
+  })
+}
+
+test "one broken plate doesn't cost a whole crate" {
+  play(() => {
+    (manager, ann) = (stocked(), joined("ann"))
+    a = book(ann, "A", [(16, "plates")])
+    manager.send(Server.stock.correct("plate", :broke, 1))
+    expect short_list(ann) == ["A: 1 Plate"]
+    hand_out(manager, a)
+    expect share_of(ann, a) == "399 Plate, 16 Crate"
+  })
+}
+
+test "a booking's sets are made up in the order that it lists them" {
+  items: List<(Quantity, Str)> =
+    each([(10, "chafer"), (8, "split_chafer")], [(8, "split_chafer"), (10, "chafer")])
+  play(() => {
+    (manager, ann) = (stocked(), joined("ann"))
+    _ = book(ann, "A", items)
+    lose(manager, 4, ["lid"])
+    expect short_list(ann) == ["A: 4 Lid"]
+  })
+}
+
+test "a set needs each part through that part's own washing" {
+  play(() => {
+    (manager, ann, bo) = (stocked(), joined("ann"), joined("bo"))
+    (a, _) = (book(ann, "A", [(7, "coffee")], day: 2), book(bo, "B", [(3, "juice")], day: 3))
+    lose(manager, 2, ["urn", "tap"])
+    expect share_of(ann, a) == "5 Urn, 5 Tap, 7 Drip tray, 7 Burner"
+    expect short_list(bo).is_empty()
+  })
+}

@@ -1,16 +1,22 @@
 // Which bookings are short, once the pieces have been shared out among them.
 import time { Date }
-import ./booking { Booking }
+import ./booking { Booking, Line }
 import ./counts { Count }
-import ./plan
-import ./sharing
+import ./plan { Plan }
+import ./sharing { Share }
 import ./state { State }
 
 // How many pieces of a part a booking has to do without.
 pub data Shortage { key part_id: Text, part: Text, count: Count }
 
+// A set that a booking gets too few of.
+pub data ShortSet { key set_id: Text, set: Text, whole: Int, booked: Int }
+
 // This has only the bookings that are short, by id.
-pub data Allotment { shortages: Map<Text, List<Shortage>> }
+pub data Allotment {
+  shortages: Map<Text, List<Shortage>> = Map(),
+  short_sets: Map<Text, List<ShortSet>> = Map(),
+}
 
 // With `first`, it's as if that booking had the first turn.
 pub fn Allotment.new(db: State, today: Date, first: Str = "") -> Allotment {
@@ -24,23 +30,37 @@ pub fn Allotment.new(db: State, today: Date, first: Str = "") -> Allotment {
   }
 
   queue.sort_by(((id, booking)) => (id != first, booking.turn))
-  var shortages = Map<Text, List<Shortage>>()
+  var allotted = Allotment {}
   for share in sharing.share_out(on_hand, queue) {
-    short = share.short.filter_map((part_id, count) => {
-      if count == 0 { return none }
-      Shortage { part_id, part: on_hand.parts[part_id].part.name, count }
-    })
-
-    if not short.is_empty() {
-      shortages[share.id] = short.sorted_by(shortage => shortage.part_id)
-    }
+    if share.lines.all(filled => filled.sets == filled.line.quantity) { continue }
+    allotted.shortages[share.id] = shortages_in(share, on_hand)
+    allotted.short_sets[share.id] = short_sets_in(share, db)
   }
 
-  Allotment { shortages }
+  allotted
+}
+
+fn shortages_in(share: Share, on_hand: Plan) -> List<Shortage> {
+  share.short
+    .map((part_id, count) => Shortage { part_id, part: on_hand.parts[part_id].part.name, count })
+    .filter(shortage => shortage.count > 0)
+    .sorted_by(shortage => shortage.part_id)
+}
+
+fn short_sets_in(share: Share, db: State) -> List<ShortSet> {
+  share.lines.filter_map(filled => {
+    Line { set_id, quantity, .. } = filled.line
+    if filled.sets == quantity { return none }
+    ShortSet { set_id, set: db.set_name(set_id), whole: filled.sets, booked: quantity }
+  })
 }
 
 pub fn Allotment.shortages_of(self, booking_id: Str) -> List<Shortage> {
   @shortages.get(booking_id) else []
+}
+
+pub fn Allotment.short_sets_of(self, booking_id: Str) -> List<ShortSet> {
+  @short_sets.get(booking_id) else []
 }
 
 pub fn Allotment.short_by(self, booking_id: Str, part_id: Str) -> Count {

@@ -40,7 +40,7 @@ export query show(user: User, now: Now, db: State, id: Text) -> BookingPage {
   today = storeroom.today(db, now)
   allotted = Allotment(db, today)
   BookingPage {
-    row: bookings.row(db, today, id, booking, client, allotted.shortages_of(id)),
+    row: bookings.row(db, today, id, booking, client, allotted),
     snapshot: Snapshot(id, booking),
     order: Order { terms: Terms(booking), client: client.name, note: client.note },
     packing: packing_list(db, allotted, id, booking),

@@ -4,7 +4,7 @@ import time { Date }
 import server/backend { Now, User }
 import ./access
 import ./account
-import ./allotment { Allotment, Shortage }
+import ./allotment { Allotment, ShortSet, Shortage }
 import ./booking { Booking, Client }
 import ./history
 import ./state { State }
@@ -30,6 +30,7 @@ pub data BookingRow {
   sets: Text,
   status: Status,
   short: List<Shortage>,
+  short_sets: List<ShortSet>,
 }
 
 pub BookingRow is fields.Fields
@@ -38,7 +39,7 @@ export query current(user: User, now: Now, db: State) -> List<BookingRow> {
   today = storeroom.today(db, now)
   allotted = Allotment(db, today)
   with_clients(db, user, is_open: true)
-    .map(((id, booking, client)) => row(db, today, id, booking, client, allotted.shortages_of(id)))
+    .map(((id, booking, client)) => row(db, today, id, booking, client, allotted))
 }
 
 // A finished booking looks the same on any day. Without `now`, this long list is only worked out
@@ -59,7 +60,7 @@ pub fn row(
   id: Str,
   booking: Booking,
   client: Client,
-  short: List<Shortage> = [],
+  allotted: Allotment = Allotment {},
 ) -> BookingRow {
   BookingRow {
     id,
@@ -69,7 +70,8 @@ pub fn row(
     due: booking.due,
     sets: history.sets_in(db, booking.lines),
     status: status_of(booking, today),
-    short,
+    short: allotted.shortages_of(id),
+    short_sets: allotted.short_sets_of(id),
   }
 }
 

@@ -267,8 +267,15 @@ fn Week.check_against_the_ledger(self) {
   expect @current().map(row => row.id).sorted() == @ledger.entries.map(entry => entry.id).sorted()
   trolleys = @ledger.pack()
   for entry in @ledger.entries {
-    packing = page_of(@manager, entry.id).packing
-    expect Map.of(packing, row => (row.part_id, row.gets))
+    page = page_of(@manager, entry.id)
+    expect page.row.short_sets.map(it => (it.set_id, it.whole, it.booked))
+      == entry.terms.items
+        .map(item => {
+          whole = trolleys.get(entry.id)?.sets.get(item.set_id) else item.quantity
+          (item.set_id, whole, Int(item.quantity))
+        })
+        .filter(((_, whole, booked)) => whole < booked)
+    expect Map.of(page.packing, row => (row.part_id, row.gets))
       == (entry.lent else trolleys[entry.id].pieces)
   }
 }

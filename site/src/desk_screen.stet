@@ -7,7 +7,7 @@ import ../../src/storeroom
 import ../../src/washing
 import ./loan_dialogs { Direction, LoanDialog }
 import ./shell { Shell }
-import ./status_badge { StatusBadge, pieces_in }
+import ./status_badge { StatusBadge, pieces_in, whole_sets_in }
 import ./wash_list { WashList }
 
 view DeskScreen() at "/desk" in Shell {
@@ -77,6 +77,7 @@ view ShortList(rows: List<BookingRow>) {
         <li>
           <div>
             <strong>"{row.client} is short of {pieces_in(row.short)}"</strong>
+            <p class="short-sets">"Whole sets: " <span>{whole_sets_in(row.short_sets)}</span></p>
             <small>"{row.caterer} · {days.span(row.pickup, row.due)}"</small>
           </div>
           <a

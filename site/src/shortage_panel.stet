@@ -3,11 +3,12 @@ import calls
 import ../../share/days
 import ../../src/bookings { BookingRow }
 import ../../src/shortages { Consequences }
-import ./status_badge { pieces_in }
+import ./status_badge { pieces_in, whole_sets_in }
 
 pub view ShortagePanel(booking: BookingRow, others: List<BookingRow>, is_manager: Bool) {
   <div class="shortage">
     <h2>"Short of {pieces_in(booking.short)}"</h2>
+    <p class="short-sets">"Whole sets: " <strong>{whole_sets_in(booking.short_sets)}</strong></p>
     if is_manager {
       <ManagersChoice id={booking.id} others={others}/>
     } else {

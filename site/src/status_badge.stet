@@ -1,5 +1,5 @@
 // Where a booking stands, in a word or two.
-import ../../src/allotment { Shortage }
+import ../../src/allotment { ShortSet, Shortage }
 import ../../src/bookings { BookingRow, Status }
 
 pub table label_of(status: Status) -> Str {
@@ -29,4 +29,8 @@ pub view StatusBadge(booking: BookingRow) {
 
 pub fn pieces_in(shortages: [Shortage]) -> Text {
   shortages.map(shortage => "{shortage.count} × {shortage.part}").join(", ")
+}
+
+pub fn whole_sets_in(short: [ShortSet]) -> Text {
+  short.map(it => "{it.whole} of {it.booked} × {it.set}").join(", ")
 }

@@ -66,3 +66,8 @@ pub fn Allotment.short_sets_of(self, booking_id: Str) -> List<ShortSet> {
 pub fn Allotment.short_by(self, booking_id: Str, part_id: Str) -> Count {
   @shortages_of(booking_id).first_where(shortage => shortage.part_id == part_id)?.count else 0
 }
+
+pub fn Allotment.whole_sets(self, booking_id: Str, line: Line) -> Int {
+  @short_sets_of(booking_id).first_where(short => short.set_id == line.set_id)?.whole
+    else line.quantity
+}

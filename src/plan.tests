@@ -17,7 +17,7 @@ import ./main { play }
 import ./order { Item, Order, Terms }
 import ./orders { march, order_of }
 import ./quotes { Quote }
-import ./shortages
+import ./shortages { Consequences, Effect }
 import ./stock { PartDetails }
 import ./washing
 
@@ -31,6 +31,7 @@ test "the grid predicts every answer, and every share that's shown can be handed
       week.take_a_step()
       week.check_against_the_ledger()
       week.check_shortages_show()
+      week.check_what_going_first_would_do()
       week.check_each_sees_their_own()
     }
 
@@ -247,6 +248,29 @@ fn Week.act_on_a_booking(edit self) {
       @manager.send(returning(@manager, row.id, [tally]))
       @ledger.count_return(row.id, tally)
     }
+  }
+}
+
+// The manager is shown each booking whose share would change, and just how.
+fn Week.check_what_going_first_would_do(self) {
+  last = @current().last_where(row => not row.short.is_empty()) else return
+  outcome = @manager.send(Server.shortages.if_served_first(last.id))
+  expect outcome.own.id == last.id and outcome.others.all(other => other.id != last.id)
+  var decided = copy @ledger
+  decided.serve_first(last.id)
+  before = @ledger.pack()
+  for id, after in decided.pack() {
+    effect = ([outcome.own] + outcome.others).first_where(it => it.id == id)
+    expect (effect is none) == (id != outcome.own.id and after == before[id])
+    Effect { gains, loses, sets, .. } = effect else continue
+    var foretold = copy before[id].pieces
+    for gain in gains { foretold[gain.part_id] += gain.count }
+    for loss in loses { foretold[loss.part_id] -= loss.count }
+    expect foretold == after.pieces
+    expect sets.map(set => (set.before, set.after))
+      == after.sets
+        .map((set_id, whole) => (before[id].sets[set_id], whole))
+        .filter(((had, gets)) => had != gets)
   }
 }
 

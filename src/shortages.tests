@@ -1,6 +1,7 @@
 import test_tabs { becomes_true, css }
 import server/scenarios { TestClient, wait }
 import ./account { joined }
+import ./allotment { book, lose, share_of, too_few }
 import ./booking_page { cancel, change, page_of }
 import ./bookings { column_of }
 import ./catalog { stocked }
@@ -27,7 +28,8 @@ test "the last to book is short, until the manager serves them first" {
     expect anns_grid.count(css(".shortage-notice")) == 0
 
     expect office.is_visible("Short of 2 × Lid") and column_of(office, 3) == ["7", "7", "5", "14"]
-    expect office.texts(css(".shortage li")) == ["Rotary (ann, Sat 6 Mar) would lose 2 × Lid"]
+    expect office.texts(css(".shortage li"))
+      == ["Rotary (ann, Sat 6 Mar) would lose 2 × Lid, and go from 10 to 8 × Chafing dish"]
     office.click("Serve this booking first")
     expect office.count(css(".shortage")) == 0
     expect becomes_true(5s, () => anns_grid.is_visible("Rotary, Sat 6 Mar is short of 2 × Lid."))
@@ -36,6 +38,56 @@ test "the last to book is short, until the manager serves them first" {
     anns_grid.click("Rotary, Sat 6 Mar")
     expect anns_grid.is_visible("Short of 2 × Lid")
       and not anns_grid.is_visible("Serve this booking first")
+  })
+}
+
+test "the manager sees the whole sets and the pieces that would move, and then they do" {
+  play(() => {
+    (manager, ann, bo) = (stocked(), joined("ann"), joined("bo"))
+    (a, b) = (book(ann, "A", [(18, "chafer")]), book(bo, "B", [(4, "cold")]))
+    lose(manager, 4, ["water_pan"])
+    office = manager.open_tab("/bookings/{b}")
+    expect office.is_visible("0 of 4 × Cold display")
+    expect office.is_visible(
+      "Served first, it would gain 4 × Water pan, and go from 0 to 4 × Cold display."
+    )
+    expect office.texts(css(".shortage li"))
+      == ["A (ann, Mon 1 Mar) would lose 4 × Water pan, and go from 18 to 14 × Chafing dish"]
+
+    office.click("Serve this booking first")
+    expect share_of(ann, a) == "18 Frame, 14 Water pan, 18 Lid, 36 Burner"
+    expect share_of(bo, b) == "4 Water pan, 4 Full pan, 8 Tongs"
+    expect too_few(ann, a) == ["14 of 18 Chafing dish"] and too_few(bo, b).is_empty()
+  })
+}
+
+test "a third booking that would gain is shown too, and isn't told that it was left short" {
+  play(() => {
+    (manager, ann, bo) = (stocked(), joined("ann"), joined("bo"))
+    a = book(ann, "A", [(18, "chafer")])
+    (b, c) = (book(bo, "B", [(4, "cold")]), book(bo, "C", [(7, "coffee")]))
+    lose(manager, 4, ["water_pan", "burner"])
+    office = manager.open_tab("/bookings/{b}")
+    expect office.texts(css(".shortage li")) == [
+      "A (ann, Mon 1 Mar) would lose 3 × Burner, 4 × Water pan, and go from 18 to 14 × Chafing dish",
+      "C (bo, Mon 1 Mar) would gain 3 × Burner, and go from 4 to 7 × Coffee urn",
+    ]
+
+    office.click("Serve this booking first")
+    expect short_list(bo).is_empty()
+    expect page_of(ann, a).history[0].text.starts_with("Left short")
+    expect page_of(bo, c).history.size == 1
+  })
+}
+
+test "loose pieces can't be had from another's whole sets by going first" {
+  play(() => {
+    (manager, ann, bo) = (stocked(), joined("ann"), joined("bo"))
+    (_, a) = (book(bo, "B", [(4, "cold")]), book(ann, "A", [(18, "chafer")]))
+    lose(manager, 4, ["lid", "water_pan"])
+    office = manager.open_tab("/bookings/{a}")
+    expect office.has_text(css(".shortage"), "Serving it first would gain it nothing")
+    expect not office.is_visible("Serve this booking first")
   })
 }
 

@@ -2,7 +2,7 @@
 import calls
 import ../../share/days
 import ../../src/bookings { BookingRow }
-import ../../src/shortages { Consequences }
+import ../../src/shortages { Consequences, Effect }
 import ./status_badge { pieces_in, whole_sets_in }
 
 pub view ShortagePanel(booking: BookingRow, others: List<BookingRow>, is_manager: Bool) {
@@ -23,9 +23,9 @@ view ManagersChoice(id: Text, others: List<BookingRow>) {
   live outcome = Server.shortages.if_served_first(id)
 
   if @outcome is some(outcome) {
-    if outcome.gains.is_empty() {
+    if outcome.own.gains.is_empty() and outcome.own.sets.is_empty() {
       <p>
-        "No other booking is ahead of it for those pieces, so they'd have to be found, washed or brought back in time."
+        "Serving it first would gain it nothing, so those pieces would have to be found, washed or brought back in time."
       </p>
     } else {
       <ServeFirst outcome={outcome} others={others}/>
@@ -37,19 +37,28 @@ view ManagersChoice(id: Text, others: List<BookingRow>) {
 view ServeFirst(outcome: Consequences, others: List<BookingRow>) {
   live decision = calls.deciding_on(outcome)
 
-  <p>"Served first, it would gain {pieces_in(outcome.gains)}, and:"</p>
+  <p>"Served first, it would {describe(outcome.own)}."</p>
   <ul>
-    for loser in outcome.losers {
-      other = others.first_where(row => row.id == loser.id) else continue
+    for effect in outcome.others {
+      other = others.first_where(row => row.id == effect.id) else continue
       <li>
-        <a href="/bookings/{loser.id}">{other.client}</a>
-        " ({other.caterer}, {days.short(other.pickup)}) would lose {pieces_in(loser.loses)}"
+        <a href="/bookings/{effect.id}">{other.client}</a>
+        " ({other.caterer}, {days.short(other.pickup)}) would {describe(effect)}"
       </li>
     }
   </ul>
   <button class="primary" on.click={await Server.shortages.serve_first(@decision.seen)}>
     "Serve this booking first"
   </button>
+}
+
+// As in "lose 4 × Water pan, and go from 18 to 14 × Chafing dish".
+fn describe(effect: Effect) -> Text {
+  var clauses = List<Text>()
+  if not effect.gains.is_empty() { clauses.push("gain {pieces_in(effect.gains)}") }
+  if not effect.loses.is_empty() { clauses.push("lose {pieces_in(effect.loses)}") }
+  for change in effect.sets { clauses.push("go from {change.before} to {change.after} × {change.set}") }
+  clauses.join(", and ")
 }
 
 // Stays at the top of the grid for as long as any booking that the person can see is short.

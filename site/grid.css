@@ -1,5 +1,6 @@
 /* The grid of sets against days. It restyles extra/data_table, so it can't be one view's own sheet. */
 .week-buttons { --gap: .35rem; flex-wrap: nowrap }
+.week-buttons label { flex-wrap: nowrap; margin-inline-start: .4rem; white-space: nowrap }
 .week-buttons input { width: auto }
 
 .availability { display: grid; grid-template-columns: minmax(0, 1fr); gap: .5rem }
@@ -34,6 +35,9 @@
 
 /* On a phone, the bar sits above the nav, and the names wrap to leave room for more days. */
 @media (width < 48rem) {
+  .week-buttons { flex-wrap: wrap }
+  .legend { --gap: .25rem }
+  .legend > .muted { flex-basis: 100% }
   .selection { bottom: 4rem }
   .selection dl { display: none }
   .availability table { min-width: 68rem !important }

@@ -59,6 +59,24 @@ test "the grid moves a week at a time, and never into the past" {
   })
 }
 
+test "the date box has a label, and the colors a key, on a screen of any width" {
+  set_time_limit(2m)
+  width = each(320, 390, 1280)
+  play(() => {
+    tab = stocked().open_tab("/")
+    tab.resize(width, 800)
+    expect tab.texts(css(".week-buttons label")) == ["Go to"]
+    expect tab.texts(css(".legend .badge"))
+      == ["3 or fewer", "None left", "More booked than there is"]
+    for box in tab.bounding_boxes(css(".week-buttons input, .legend .badge")) {
+      expect box.width > 0.0 and box.x + box.width <= F64(width)
+    }
+
+    tab.type("Go to", "2027-04-05")
+    expect tab.is_visible("Mon 5 Apr to Sun 18 Apr 2027")
+  })
+}
+
 test "the shortcuts move the grid, start a booking, and go only where the person may" {
   play(() => {
     (_, tab) = (stocked(), joined("ann").open_tab("/"))

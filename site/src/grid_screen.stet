@@ -63,12 +63,6 @@ view WeekButtons(shown: Grid, edit from: Date?) {
     >
       <Icon name={icons.chevron_right}/>
     </button>
-    <input
-      type="date"
-      aria-label="Go to a day"
-      data-tip="Go to a day"
-      min="{shown.today}"
-      value={edit @from}
-    />
+    <label class="row">"Go to" <input type="date" min="{shown.today}" value={edit @from}/></label>
   </div>
 }

@@ -92,7 +92,7 @@ view DayCell(cell: Cell, ...div) {
 }
 
 view Legend() {
-  <p class="row end legend wide-only">
+  <p class="row end legend">
     <span class="muted">"Complete sets, and the part that runs out first"</span>
     <span class="badge warning">"{few_sets} or fewer"</span>
     <span class="badge gone">"None left"</span>

@@ -57,7 +57,10 @@ fn describe(effect: Effect) -> Text {
   var clauses = List<Text>()
   if not effect.gains.is_empty() { clauses.push("gain {pieces_in(effect.gains)}") }
   if not effect.loses.is_empty() { clauses.push("lose {pieces_in(effect.loses)}") }
-  for change in effect.sets { clauses.push("go from {change.before} to {change.after} × {change.set}") }
+  for change in effect.sets {
+    clauses.push("go from {change.before} to {change.after} × {change.set}")
+  }
+
   clauses.join(", and ")
 }
 

@@ -68,6 +68,11 @@ pub fn Allotment.short_by(self, booking_id: Str, part_id: Str) -> Count {
 }
 
 pub fn Allotment.whole_sets(self, booking_id: Str, line: Line) -> Int {
-  @short_sets_of(booking_id).first_where(short => short.set_id == line.set_id)?.whole
+  @short_sets.get(booking_id)?.first_where(short => short.set_id == line.set_id)?.whole
     else line.quantity
+}
+
+pub fn Allotment.gives_the_same(self, other: Allotment, booking_id: Str) -> Bool {
+  @shortages.get(booking_id) == other.shortages.get(booking_id)
+    and @short_sets.get(booking_id) == other.short_sets.get(booking_id)
 }

@@ -8,6 +8,7 @@ import ./counts { Counts }
 import ./equipment { Part, Portion, WashLoad }
 import ./overbooking
 import ./room { Room }
+import ./shortages
 import ./state { State }
 
 // Each of the bookings and loans has one piece of the first part. The loads are spread over all.
@@ -28,6 +29,18 @@ test "a crowded storeroom is shared out, and takes an order for all of its parts
   var after = copy before
   after.bookings.insert("new", largest)
   expect overbooking.takes_only_what_is_free(before, after, "new", today)
+}
+
+test "the manager can see what serving one first would do, when nearly all of a crowd are short" {
+  var db = Crowd.long_bookings.storeroom()
+  db.parts.put("0", Part { name: "Part 0", wash_days: 14, counts: Counts { owned: 1, shelved: 1 } })
+
+  // Each booking keeps the one piece for 44 days, so every 44th gets it.
+  expect Allotment(db, today).short_sets.size == 20_000 - 17
+  outcome = shortages.consequences(db, today, "1")
+  expect outcome.own.sets.map(set => set.after) == [1]
+  expect outcome.others.count(other => other.gains.is_empty()) == 17
+  expect outcome.others.count(other => other.loses.is_empty()) == 16
 }
 
 const today = Date.from_day_number(0)

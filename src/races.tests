@@ -4,6 +4,7 @@ import calls { Edit, ExportCall, Seen }
 import tasks
 import server/scenarios { Reply, TestClient }
 import ./account { joined }
+import ./allotment { book, lose, share_of }
 import ./booking_page { page_of }
 import ./catalog { stocked }
 import ./counts { Counts }
@@ -13,6 +14,7 @@ import ./main { play }
 import ./order { Order }
 import ./orders { chafers, march, order_of }
 import ./people { invited }
+import ./shortages
 import ./washing
 
 with scenarios
@@ -120,6 +122,26 @@ test "a handover races a cancellation, and no piece leaves with a canceled booki
     expect page_of(ann, id).snapshot.stage.name == stage
     expect lids(manager) == Counts { owned: 18, shelved: 18 - out, out }
     expect sets_left(ann, "chafer", 1) == 18 - out
+  })
+}
+
+test "a handover races a decision to serve another first, and no pan goes to both" {
+  set_time_limit(2m)
+  play(() => {
+    (manager, ann, bo) = (stocked(), joined("ann"), joined("bo"))
+    (a, b) = (book(ann, "A", [(18, "chafer")]), book(bo, "B", [(4, "cold")]))
+    lose(manager, 4, ["water_pan"])
+    outcome = manager.send(Server.shortages.if_served_first(b))
+    end = race(
+      manager,
+      handing_over(manager, a),
+      manager,
+      Server.shortages.serve_first(Seen.of(outcome)),
+    )
+    expect end.refusal.contains("changed_elsewhere")
+    (for_a, for_b) = if end.is_won_by_first { (18, 0) } else { (14, 4) }
+    expect share_of(ann, a) == "18 Frame, {for_a} Water pan, 18 Lid, 36 Burner"
+    expect share_of(bo, b) == "{for_b} Water pan, 4 Full pan, 8 Tongs"
   })
 }
 

@@ -15,9 +15,9 @@ pub data Consequences { own: Effect, others: List<Effect> }
 
 pub data Effect {
   key id: Text,
-  gains: List<Shortage> = [],
-  loses: List<Shortage> = [],
-  sets: List<SetChange> = [],
+  gains: List<Shortage>,
+  loses: List<Shortage>,
+  sets: List<SetChange>,
 }
 
 // A number of whole sets that would change.
@@ -40,12 +40,11 @@ export mutation serve_first(_: Staff, edit db: State, edit tx: Tx, seen: Seen<Co
   }
 }
 
-fn consequences(db: State, today: Date, id: Str) -> Consequences {
+pub fn consequences(db: State, today: Date, id: Str) -> Consequences {
   (before, after) = (Allotment(db, today), Allotment(db, today, first: id))
   others = Set.of(after.shortages.keys() + before.shortages.keys())
-    .filter(other_id => other_id != id)
+    .filter(other_id => other_id != id and not before.gives_the_same(after, other_id))
     .map(other_id => effect_on(db, other_id, before, after))
-    .filter(effect => effect != Effect { id: effect.id })
   Consequences { own: effect_on(db, id, before, after), others }
 }
 

@@ -1,5 +1,6 @@
 #!/usr/bin/env python3
-"""Fills the built server with two years of bookings, makes the largest one allowed, and restarts it."""
+"""Fills the built server with two years of bookings, makes the largest one allowed,
+restarts it, and runs it short."""
 import datetime
 import http.cookiejar
 import json
@@ -81,7 +82,25 @@ def check():
     assert [row["cells"][5]["sets"] for row in large] == [0] * 40
 
 
-for stage in (fill, check):
+def run_short():
+    """One lid is left for all of the bookings, and each of the largest order's sets lacks a piece."""
+    call("stock/correct", id="lid", step="lost", count=17)
+    for part in call("stock/list"):
+        if part["name"].endswith(".0"):
+            call("stock/correct", id=part["id"], step="lost", count=1)
+    short = [booking for booking in timed("bookings/current") if booking["short"]]
+    largest = timed("booking_page/show", id=short[-1]["id"])["row"]
+    assert [item["whole"] for item in largest["short_sets"]] == [0] * 40
+    assert [item["count"] for item in largest["short"]] == [1] * 40
+
+    chosen = short[-2]["id"]
+    outcome = timed("shortages/if_served_first", id=chosen)
+    assert outcome["own"]["sets"] == [{"set": "Chafing dish", "before": 0, "after": 1}]
+    timed("shortages/serve_first", seen=outcome)
+    assert not call("booking_page/show", id=chosen)["row"]["short"]
+
+
+for stage in (fill, check, run_short):
     server = start()
     try:
         wait_until_up()

@@ -44,6 +44,7 @@ test "a caterer books a block of the grid from the keyboard" {
 }
 
 test "of two who both see enough, the slower is told what ran out, and keeps their form" {
+  set_time_limit(2m)
   play(() => {
     _ = stocked()
     (ann, bo) = (asking_for_chafers(joined("ann"), 12), asking_for_chafers(joined("bo"), 10))

@@ -20,6 +20,7 @@ pub data Allotment {
 
 // With `first`, it's as if that booking had the first turn.
 pub fn Allotment.new(db: State, today: Date, first: Str = "") -> Allotment {
+  // What's out is never shared again, and a booking that has lapsed isn't waiting.
   var on_hand = plan.before_bookings(db, today), queue = List<(Text, Booking)>()
   for (id, booking) in take db.bookings.all_with_key(it => it.open, true).to_list() {
     if booking.stage is :out {

@@ -14,6 +14,7 @@
 }
 
 .desk { --column-width: 21rem }
+.list small.awaited { font-weight: 600; color: var(--foreground) }
 .short-form { max-width: 28rem }
 .note { white-space: pre-wrap; overflow-wrap: anywhere }
 .badge.on-loan { color: light-dark(#5140b0, #c3b9fa); background: light-dark(#ece9fc, #332b5e) }

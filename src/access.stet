@@ -26,7 +26,7 @@ pub fn booking(db: State, user: User, id: Str) -> Booking {
 // Otherwise a caterer who was refused a longer loan could simply keep it, and extend it the next
 // day.
 pub fn check_may_reschedule(user: User, saved: Booking, today: Date) {
-  if saved.stage is :out and saved.due < today and not is_manager(user) {
+  if saved.is_overdue(today) and not is_manager(user) {
     fail calls.forbidden("This loan is overdue, so ask the manager for a new return day.")
   }
 }

@@ -53,6 +53,14 @@ pub fn Booking.asks_for_more_than(self, other: Booking) -> Bool {
     or pieces_for(@lines).any((part_id, count) => count > (had.get(part_id) else 0))
 }
 
+pub fn Booking.is_overdue(self, today: Date) -> Bool { @stage is :out and @due < today }
+
+// When a loan should be back, as a day's number. One that's overdue is expected as many days after
+// today as it's late.
+pub fn Booking.expected_day(self, today: Date) -> Int {
+  if @due < today { 2 * today.day_number() - @due.day_number() } else { @due.day_number() }
+}
+
 // The Bool in each key says whether the booking is open.
 pub data BookingIndexes { open: store.Index<Bool>, caterer: store.Index<(Text, Bool)> }
 

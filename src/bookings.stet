@@ -27,6 +27,7 @@ pub data BookingRow {
   caterer: Text,
   pickup: Date,
   due: Date,
+  expected: Date?,  // only for a loan that's overdue
   sets: Text,
   status: Status,
   short: List<Shortage>,
@@ -68,6 +69,7 @@ pub fn row(
     caterer: account.name_of(db, booking.caterer_id),
     pickup: booking.pickup,
     due: booking.due,
+    expected: if booking.is_overdue(today) { Date.from_day_number(booking.expected_day(today)) } else { none },
     sets: history.sets_in(db, booking.lines),
     status: status_of(booking, today),
     short: allotted.shortages_of(id),

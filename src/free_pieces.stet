@@ -9,10 +9,11 @@ import ./state { State }
 
 // The brief's first rule, for any change at all. On each day from its pickup on, a booking that the
 // change saves holds no more of a part than it did, or else no more than the rest now leave free.
-pub spec fn overbooks_nothing(before: State, after: State, today: Date) -> Bool {
+pub spec fn overbooks_nothing(before: State, after: State, today: Date, is_manager: Bool) -> Bool {
   every id: Text {
     if after.bookings.row(id) is some(saved)
-        and not identical(before.bookings.row(id), some(saved)) {
+        and not identical(before.bookings.row(id), some(saved))
+        and not (is_manager and is_late(before, today, id)) {
       every part_id: Text {
         every day in max(today.day_number(), saved.pickup.day_number())..forever {
           held_by(after, today, id, part_id, day) <= held_by(before, today, id, part_id, day)
@@ -21,6 +22,11 @@ pub spec fn overbooks_nothing(before: State, after: State, today: Date) -> Bool 
       }
     }
   }
+}
+
+// The one exception. These pieces are away whoever needs them, so the manager may say for how long.
+spec fn is_late(before: State, today: Date, id: Text) -> Bool {
+  before.bookings.row(id) is some(was) and was.stage is :out and was.due < today
 }
 
 // Whether booking `id` can be saved as `wanted`: every part is free from pickup through washing,
@@ -69,10 +75,15 @@ pub spec fn clean_on(db: State, booking: Booking, part_id: Text) -> Int {
   booking.due.day_number() + (db.parts.row(part_id)?.wash_days else 0)
 }
 
-// A booking keeps its pieces from pickup through washing. After its return day, it keeps them for
-// good if it's out, and not at all if it was never collected.
+// A booking keeps its pieces from pickup through washing. After its return day, it keeps none if
+// it was never collected. If it's out, it keeps them as many more days as it's late, and washing.
 pub spec fn keeps_on(db: State, today: Date, booking: Booking, part_id: Text, day: Int) -> Bool {
-  if booking.due < today { return booking.stage is :out }
+  if booking.due < today {
+    days_late = today.day_number() - booking.due.day_number()
+    wash_days = db.parts.row(part_id)?.wash_days else 0
+    return booking.stage is :out and day < today.day_number() + days_late + wash_days
+  }
+
   (booking.stage is :out or booking.pickup.day_number() <= day)
     and day < clean_on(db, booking, part_id)
 }
@@ -183,7 +194,7 @@ pub proof fn saving_what_is_free(before: State, after: State, today: Date, id: T
   require after.bookings.row(id) is some(saved)
     and today <= saved.due
     and is_free_for(before, today, id, saved)
-  claim overbooks_nothing(before, after, today)
+  claim overbooks_nothing(before, after, today, is_manager: false)
 
   prove every part_id: Text {
     every day: Int {

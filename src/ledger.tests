@@ -251,9 +251,8 @@ fn Ledger.unpromised(self, part_id: Str) -> List<Int> {
 fn Ledger.days_of(self, entry: Entry, part_id: Str) -> List<Int> {
   pickup = entry.terms.pickup.day_number() - @today.day_number()
   due = entry.terms.due.day_number() - @today.day_number()
-  if due < 0 {
-    return if entry.lent is none { [] } else { all_days }
-  }
+  if due < 0 and entry.lent is none { return [] }
 
-  all_days.filter(day => pickup <= day < due + @bins[part_id].wash_days)
+  // A loan that was due three days ago is expected in three days.
+  all_days.filter(day => pickup <= day < due.abs() + @bins[part_id].wash_days)
 }

@@ -8,9 +8,10 @@ import ./catalog { stocked }
 import ./counts { Counts }
 import ./grid { week_of }
 import ./main { play }
-import ./orders { chafers, order_of }
+import ./orders { chafers, march, order_of }
 import ./shortages { short_list }
 import ./stock
+import ./storeroom
 import ./washing
 
 with scenarios, test_tabs
@@ -37,6 +38,48 @@ pub fn shelve_everything(manager: TestClient) {
 }
 
 pub fn lids(manager: TestClient) -> Counts { manager.send(Server.stock.one("lid")).counts }
+
+// It's Saturday 6 March. Ann's booking A, for 14 chafing dishes, went out yesterday and is due
+// today. Bo's B has 10 on Sunday, his C has 12 on Tuesday, and his D has 12 next Saturday.
+pub data Weekend {
+  manager: TestClient,
+  ann: TestClient,
+  bo: TestClient,
+  a: Text,
+  b: Text,
+  c: Text,
+  d: Text,
+}
+
+pub fn Weekend.new() -> Weekend {
+  (manager, ann, bo) = (stocked(), joined("ann"), joined("bo"))
+  a = ann.send(chafers(14, 5, 6, "A"))
+  (b, c, d) = (
+    bo.send(chafers(10, 7, 7, "B")),
+    bo.send(chafers(12, 9, 9, "C")),
+    bo.send(chafers(12, 13, 13, "D")),
+  )
+  wait(96h)
+  hand_out(manager, a)
+  wait(24h)
+  Weekend { manager, ann, bo, a, b, c, d }
+}
+
+// Each morning, the manager shelves the wash that's due.
+pub fn Weekend.go_to(self, day: Int) {
+  while @manager.send(Server.storeroom.calendar()).today < march(day) {
+    wait(24h)
+    today = @manager.send(Server.storeroom.calendar()).today
+    due = @manager.send(Server.washing.list()).filter(load => load.ready <= today)
+    @manager.send(Server.washing.shelve(due.map(load => load.id)))
+  }
+}
+
+// Each of Bo's bookings that's short, as in "B: 4 of 10".
+pub fn Weekend.short(self) -> List<Text> {
+  @bo.send(Server.bookings.current())
+    .flat_map(row => row.short_sets.map(it => "{row.client}: {it.whole} of {it.booked}"))
+}
 
 test "Saturday's missing lids show at once which Sunday booking is short" {
   play(() => {
@@ -87,7 +130,7 @@ test "what's back can be booked for when it's washed, but can't go out until it'
   })
 }
 
-test "an overdue loan holds its pieces until the manager gives it a new day" {
+test "an overdue loan holds its pieces until it's expected, or the manager gives it a new day" {
   play(() => {
     (manager, ann, bo) = (stocked(), joined("ann"), joined("bo"))
     (late, _) = (ann.send(chafers(12, 1, 1)), bo.send(chafers(10, 4, 4, "Brunch")))
@@ -98,13 +141,67 @@ test "an overdue loan holds its pieces until the manager gives it a new day" {
       and e.message.contains("only its return day")
     expect cancel(ann, late) fails e and e.message.contains("already out")
 
-    wait(24h)
+    // Two days late, it's expected on Friday.
+    wait(48h)
     expect short_list(bo) == ["Brunch: 4 Lid"]
-    expect bo.send(chafers(7, 20, 20)) fails e and e.message.contains("6 free")
+    expect bo.send(chafers(7, 5, 5)) fails e and e.message.contains("6 free")
+    _ = bo.send(chafers(18, 6, 6))
     until_wednesday = order_of([(12, "chafer")], 1, 3)
     expect change(ann, late, until_wednesday) fails e and e.kind is :forbidden
     change(manager, late, until_wednesday)
     expect short_list(bo).is_empty()
+  })
+}
+
+test "an overdue loan is expected as many days ahead as it's late" {
+  play(() => {
+    weekend = Weekend()
+    Weekend { ann, bo, a, .. } = weekend
+    expect page_of(ann, a).row.expected is none
+    weekend.go_to(7)
+    expect bo.send(chafers(5, 8, 8)) fails e and e.message.contains("5 needed, 4 free")
+    _ = bo.send(chafers(18, 300, 300, "Christmas"))
+    expect "{march(300)}" == "2027-12-25"
+
+    for (today, expected, short) in [
+      (7, 8, "B: 4 of 10"), (8, 10, "C: 4 of 12"), (9, 12, "C: 4 of 12"), (10, 14, "D: 4 of 12"),
+    ] {
+      weekend.go_to(today)
+      row = page_of(ann, a).row
+      expect row.status is :overdue and row.due == march(6) and row.expected == march(expected)
+      expect weekend.short().join(", ") == short
+    }
+  })
+}
+
+test "the page, the desk and the grid show when an overdue loan is expected" {
+  play(() => {
+    weekend = Weekend()
+    weekend.go_to(8)
+    tab = weekend.ann.open_tab("/bookings/{weekend.a}")
+    expect tab.is_visible("Overdue")
+      and tab.has_text(css(".alert.warning"), "Expected on Wed 10 Mar 2027")
+    tab.visit("/")
+    expect week_of(tab, "chafer")[..4] == ["4 Lid", "0 and short of Frame", "4 Lid", "18 Lid"]
+    desk = weekend.manager.open_tab("/desk")
+    expect desk.texts(css("#coming li p, #coming .awaited"))
+      == ["A Overdue", "Expected on Wed 10 Mar"]
+  })
+}
+
+test "only the manager gives an overdue loan a new day, which may leave others short" {
+  play(() => {
+    weekend = Weekend()
+    Weekend { manager, ann, a, .. } = weekend
+    until_saturday = order_of([(14, "chafer")], 5, 13, "A")
+    expect change(manager, a, until_saturday) fails e
+      and e.message.contains("runs out on Tue 9 Mar")
+
+    weekend.go_to(7)
+    expect change(ann, a, until_saturday) fails e and e.kind is :forbidden
+    change(manager, a, until_saturday)
+    expect weekend.short() == ["B: 4 of 10", "C: 4 of 12", "D: 4 of 12"]
+    expect page_of(ann, a).row.status is :out and page_of(ann, a).row.expected is none
   })
 }
 

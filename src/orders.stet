@@ -51,11 +51,13 @@ export mutation change(
   }
 
   order = edited.over(Order { terms: Terms(saved), client: client.name, note: client.note })
+  today = storeroom.today(db, tx.now)
   if order.terms != Terms(saved) {
-    today = storeroom.today(db, tx.now)
     access.check_may_reschedule(user, saved, today)
     wanted = order.terms.applied_to(saved, db, today)
-    check_is_free(db, today, id, wanted)
+
+    // An overdue loan's pieces are away whoever needs them, so its new day may leave others short.
+    if not saved.is_overdue(today) { check_is_free(db, today, id, wanted) }
     db.bookings.put(id, wanted)
     history.record(edit db, edit tx, id, "Changed to {history.terms_of(db, wanted)}")
     if wanted.turn != saved.turn {
@@ -65,8 +67,8 @@ export mutation change(
   }
 
   db.clients.put(id, Private(saved.caterer_id, Client { name: order.client, note: order.note }))
-  if order.terms != Terms(saved) {
-    proof free_pieces.saving_what_is_free(old db, db, storeroom.today(old db, tx.now), id)
+  if order.terms != Terms(saved) and not saved.is_overdue(today) {
+    proof free_pieces.saving_what_is_free(old db, db, today, id)
   }
 
   order

@@ -28,6 +28,11 @@ pub fn takes_only_what_is_free(before: State, after: State, id: Str, today: Date
   true
 }
 
+// Whether this is a loan that the manager may give a day on which its pieces aren't free.
+pub fn is_late(before: State, id: Str, today: Date) -> Bool {
+  before.bookings.get(id) is some(was) and was.stage is :out and was.due < today
+}
+
 // A count of one part on one day, as it looks today.
 data Census { part_id: Text, part: Part, day: Int, today: Int }
 
@@ -37,12 +42,14 @@ fn Census.has_enough(self, db: State, open: [(Text, Booking)], loads: [WashLoad]
 }
 
 fn Census.held_by(self, db: State, id: Str, booking: Booking) -> Int {
-  is_past_due = booking.due.day_number() < @today
-  is_clean_again = @day >= booking.due.day_number() + @part.wash_days
+  days_late = @today - booking.due.day_number()
+  is_past_due = days_late > 0
+  back = if is_past_due { @today + days_late } else { booking.due.day_number() }
+  is_clean_again = @day >= back + @part.wash_days
   match booking.stage {
     :booked if booking.pickup.day_number() <= @day and not is_clean_again and not is_past_due =>
       @asked_by(booking)
-    :out if is_past_due or not is_clean_again => db.loans.get((id, @part_id))?.out else 0
+    :out if not is_clean_again => db.loans.get((id, @part_id))?.out else 0
     else => 0
   }
 }

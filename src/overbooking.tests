@@ -26,11 +26,11 @@ test "pieces that are broken, missing or in the wash can't be booked" {
   expect [5, 6, 7].map(day => most_allowed(db, day)) == [1, 3, 7]
 }
 
-test "a loan holds what was handed over until it's washed, or for good once it's overdue" {
-  (due, expected) = each((5, [6, 6, 10]), (4, [6, 6, 6]))
+test "a loan holds what was handed over until it's washed, and for longer the later it is" {
+  (due, expected) = each((5, [6, 6, 10, 10, 10]), (4, [6, 6, 6, 10, 10]), (3, [6, 6, 6, 6, 10]))
   var db = State {}
   db.parts.put("lid", lid(Counts { owned: 10, shelved: 6, out: 4 }))
   db.bookings.put("lent", Booking { ..lids_for("ann", 7, 3, due), stage: :out })
   db.loans.put(("lent", "lid"), Loan { part_id: "lid", taken: 4, out: 4 })
-  expect [5, 6, 7].map(day => most_allowed(db, day)) == expected
+  expect [5, 6, 7, 8, 9].map(day => most_allowed(db, day)) == expected
 }

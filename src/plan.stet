@@ -177,20 +177,16 @@ pub fn pieces_of(db: State, id: Str, booking: Booking) -> Map<Text, Int> {
   }
 }
 
-// After its return day, a booking that wasn't collected holds nothing. One that's still out holds
-// its pieces for good, since nobody knows when they'll be back.
+// A loan holds its pieces until it's expected and they're washed. After its return day, a booking
+// that wasn't collected holds nothing.
 fn Outlook.hold_for(self, booking: Booking, count: Count) -> Hold {
-  (from, until) = @days_held(booking.pickup, booking.due)
-  is_past_due = booking.due < @today
   if booking.stage is :out {
-    return Hold {
-      count,
-      from: @today.day_number(),
-      until: if is_past_due { forever } else { until },
-    }
+    until = booking.expected_day(@today) + @part.wash_days
+    return Hold { count, from: @today.day_number(), until }
   }
 
-  if is_past_due { Hold {} } else { Hold { count, from, until } }
+  (from, until) = @days_held(booking.pickup, booking.due)
+  if booking.due < @today { Hold {} } else { Hold { count, from, until } }
 }
 
 // From pickup through washing: the first day that a piece is taken, and the first that it's free

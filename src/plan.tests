@@ -323,9 +323,10 @@ fn Week.check_each_sees_their_own(self) {
   }
 }
 
-// From here on, everyone is on time and nothing is lost, though what's overdue never comes back.
-// A wash that's already late is only shelved in the evening.
+// From here on, nothing is lost and everyone is on time, which for an overdue loan is the day that
+// it's now expected. A wash that's already late is only shelved in the evening.
 fn Week.check_promises_are_kept(edit self) {
+  return_days = Map.of(@current(), row => (row.id, row.expected else row.due))
   promised = Map.of(@current(), row => (row.id, page_of(@caterers[row.caterer], row.id).packing))
   for _ in 0..5 {
     loads = @manager.send(Server.washing.list()).filter(load => load.ready == march(@today))
@@ -336,7 +337,8 @@ fn Week.check_promises_are_kept(edit self) {
       expect page_of(@caterers[row.caterer], row.id).packing == promised[row.id]
     }
 
-    for row in @current().filter(it => it.status is :due_back) {
+    for row in @current() {
+      if row.status is not :due_back | :overdue or return_days[row.id] != march(@today) { continue }
       @manager.send(returning(@manager, row.id))
     }
 

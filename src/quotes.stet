@@ -28,7 +28,8 @@ export query choices(user: User, db: State) -> Choices {
 pub data Most { key set_id: Text, sets: Int, part: Text }
 
 // With no `problems`, the order would be accepted now. A booking may keep pieces that have since
-// run short, so `warnings` says where there still wouldn't be enough to go round.
+// run short, and an overdue loan may be given any day, so `warnings` says where there still
+// wouldn't be enough to go round.
 pub data Quote {
   problems: List<Text>,
   warnings: List<Text> = [],
@@ -45,18 +46,18 @@ export query quote(user: User, now: Now, db: State, typed: Terms?, id: Text? = n
 }
 
 fn quote_for(user: User, db: State, today: Date, terms: Terms, id: Text?) -> Quote {
-  (wanted, loses_turn) = if id is some(saved_id) {
+  (wanted, loses_turn, is_overdue) = if id is some(saved_id) {
     saved = access.booking(db, user, saved_id)
     access.check_may_reschedule(user, saved, today)
     changed = terms.applied_to(saved, db, today)
-    (copy changed, changed.turn != saved.turn)
+    (copy changed, changed.turn != saved.turn, saved.is_overdue(today))
   } else {
-    (terms.new_booking(db, today, user.id), false)
+    (terms.new_booking(db, today, user.id), false, false)
   }
 
   free = Room(db, today, id else "")
   Quote {
-    problems: free.lacks(db, wanted).map(lack => room.explain(lack)),
+    problems: if is_overdue { [] } else { free.lacks(db, wanted).map(lack => room.explain(lack)) },
     warnings: free.shortfalls(db, wanted).map(lack => room.explain(lack)),
     most: if wanted.stage is :booked {
       wanted.lines.map(line => most_of(db, line, wanted, free))

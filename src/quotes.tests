@@ -119,7 +119,7 @@ test "the manager is told if an overdue loan's new day runs into another booking
     tab = manager.open_tab("/bookings/{late}")
     tab.click("Change")
     tab.type("Return", "2027-03-05")
-    expect tab.has_text(css(".verdict"), "Lid runs out on Thu 4 Mar: 12 needed, 8 free.")
+    expect tab.has_text(css(".verdict.warning"), "Lid runs out on Thu 4 Mar: 12 needed, 8 free.")
     tab.type("Return", "2027-03-03")
     expect tab.count(css(".verdict.success")) == 1
   })

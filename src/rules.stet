@@ -142,12 +142,13 @@ pub State is saved_state.Stored {
 
     // This is both counted again and proved. The count isn't proved to agree with the proof.
     nothing_overbooked = bookings.all_changes(before.bookings, (id, _, _) => {
-      overbooking.takes_only_what_is_free(before, after, id, today)
+      (is_manager and overbooking.is_late(before, id, today))
+        or overbooking.takes_only_what_is_free(before, after, id, today)
     })
 
     tx.guard_rule("a booking only takes pieces that are free", nothing_overbooked)
     proved require if before.has_valid_loans() and not tx.skips_proof {
-      free_pieces.overbooks_nothing(before, after, today)
+      free_pieces.overbooks_nothing(before, after, today, is_manager)
     }
   }
 

@@ -62,7 +62,10 @@ pub fn lids_for(caterer_id: Str, quantity: Quantity, pickup: Int, due: Int) -> B
 fn broken_by(user_id: Str, make_edit: fn(edit State)) -> Text { broken_on(0, user_id, make_edit) }
 
 fn broken_on(day: Int, user_id: Str, make_edit: fn(edit State)) -> Text {
-  before = sample_state()
+  broken_from(sample_state(), day, user_id, make_edit)
+}
+
+fn broken_from(before: State, day: Int, user_id: Str, make_edit: fn(edit State)) -> Text {
   role: Role = if user_id == "meg" { :manager } else { :caterer }
   var after = copy before
   var tx = saved_state.fake_tx(user_id, Moment.epoch() + 24h * day, role.rank())
@@ -188,6 +191,21 @@ test "a booking only takes pieces that are free, counting both its own wash and 
 
   greedy = each(lids_for("bo", 5, 5, 6), lids_for("bo", 5, 7, 9), lids_for("bo", 5, 1, 4))
   expect broken_by(each("bo", "meg"), db => db.bookings.put("second", greedy)).contains("are free")
+}
+
+test "the manager can give an overdue loan a day on which its pieces aren't free, but no other loan" {
+  (id, loan, expected) =
+    each(("overdue", overdue, ""), ("lent", lent, "a booking only takes pieces that are free"))
+  expect broken_with_pans_booked("meg", db => {
+    db.bookings.put(id, Booking { ..loan, due: Date.from_day_number(5) })
+  }) == expected
+}
+
+// Bo has booked all ten pans for day 5.
+fn broken_with_pans_booked(user_id: Str, make_edit: fn(edit State)) -> Text {
+  var before = sample_state()
+  before.bookings.insert("pans", Booking { ..lids_for("bo", 1, 5, 5), lines: [pans(10)] })
+  broken_from(before, 0, user_id, make_edit)
 }
 
 test "the counts agree with the wash and the loans" {

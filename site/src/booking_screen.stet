@@ -31,9 +31,9 @@ view BookingScreen(id: Text) at "/bookings/{id}" in Shell {
     <p class="alert warning">
       "This wasn't collected, so it no longer holds anything. Change its days, or cancel it."
     </p>
-  } else if @row.status is :overdue {
+  } else if @row.expected is some(day) {
     <p class="alert warning">
-      "Nobody can book these pieces until they're counted in, or the manager sets a new return day."
+      "Expected on {days.with_year(day)}, as many days ahead as it's late. Nobody can book what's still out until then and its washing. The manager can set a new return day."
     </p>
   }
   if not @row.short.is_empty() {

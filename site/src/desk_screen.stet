@@ -102,6 +102,9 @@ view DoorRow(row: BookingRow, day: Date, on.open) {
       </p>
       <small>"{days.short(day)} · {row.caterer}"</small>
       <small>{row.sets}</small>
+      if row.expected is some(expected) {
+        <small class="awaited">"Expected on {days.short(expected)}"</small>
+      }
     </div>
     if row.status is :to_collect {
       <button class="small" aria-label="Hand over {row.client}" on.click={on.open()}>

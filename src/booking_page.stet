@@ -5,7 +5,7 @@ import ./access
 import ./account
 import ./allotment { Allotment }
 import ./booking { Booking, Loan, pieces_for }
-import ./bookings { BookingRow }
+import ./bookings { BookingRow, PiecesOut }
 import ./free_pieces { asked_for }
 import ./order { Order, Snapshot, Terms }
 import ./state { State }
@@ -16,16 +16,21 @@ pub data BookingPage {
   snapshot: Snapshot,
   order: Order,
   packing: List<PackingRow>,
+  outstanding: Outstanding,
   history: List<PastEvent>,
 }
 
+// What a count begins from. Each count leaves less out, so this tells whether another came first.
+pub data Outstanding { id: Text, pieces: List<PiecesOut> }
+
 // `gets` is the booking's share until it's handed over, and then what went out. The counts after it
-// are those that were made at its return.
+// say where those pieces are now.
 pub data PackingRow {
   key part_id: Text,
   part: Text,
   needed: Int,
   gets: Int,
+  out: Int = 0,
   returned: Int = 0,
   broken: Int = 0,
   missing: Int = 0,
@@ -44,6 +49,7 @@ export query show(user: User, now: Now, db: State, id: Text) -> BookingPage {
     snapshot: Snapshot(id, booking),
     order: Order { terms: Terms(booking), client: client.name, note: client.note },
     packing: packing_list(db, allotted, id, booking),
+    outstanding: Outstanding { id, pieces: bookings.pieces_out(db, id) },
     history: history_of(db, id),
   }
 }
@@ -63,8 +69,8 @@ pub fn packing_list(db: State, allotted: Allotment, id: Str, booking: Booking) -
   pieces_for(booking.lines).map((part_id, needed) => {
     share = needed - allotted.short_by(id, part_id)
     row = PackingRow { part_id, part: db.part_name(part_id), needed, gets: share }
-    Loan { taken, returned, broken, missing, .. } = db.loans.get((id, part_id)) else return row
-    PackingRow { ..row, gets: taken, returned, broken, missing }
+    Loan { taken, out, returned, broken, missing, .. } = db.loans.get((id, part_id)) else return row
+    PackingRow { ..row, gets: taken, out, returned, broken, missing }
   })
 }
 

@@ -6,6 +6,7 @@ import ./access
 import ./account
 import ./allotment { Allotment, ShortSet, Shortage }
 import ./booking { Booking, Client }
+import ./counts { Count }
 import ./history
 import ./state { State }
 import ./storeroom
@@ -35,6 +36,8 @@ pub data BookingRow {
 }
 
 pub BookingRow is fields.Fields
+
+pub data PiecesOut { key part_id: Text, part: Text, count: Count }
 
 export query current(user: User, now: Now, db: State) -> List<BookingRow> {
   today = storeroom.today(db, now)
@@ -75,6 +78,13 @@ pub fn row(
     short: allotted.shortages_of(id),
     short_sets: allotted.short_sets_of(id),
   }
+}
+
+// The parts of which a booking still has pieces.
+pub fn pieces_out(db: State, id: Str) -> List<PiecesOut> {
+  db.loans.all().under(id).values()
+    .filter(loan => loan.out > 0)
+    .map(loan => PiecesOut { part_id: loan.part_id, part: db.part_name(loan.part_id), count: loan.out })
 }
 
 pub fn status_of(booking: Booking, today: Date) -> Status {

@@ -13,7 +13,7 @@ pub spec fn overbooks_nothing(before: State, after: State, today: Date, is_manag
   every id: Text {
     if after.bookings.row(id) is some(saved)
         and not identical(before.bookings.row(id), some(saved))
-        and not (is_manager and is_late(before, today, id)) {
+        and not (is_manager and is_late(before, after, today, id)) {
       every part_id: Text {
         every day in max(today.day_number(), saved.pickup.day_number())..forever {
           held_by(after, today, id, part_id, day) <= held_by(before, today, id, part_id, day)
@@ -24,9 +24,13 @@ pub spec fn overbooks_nothing(before: State, after: State, today: Date, is_manag
   }
 }
 
-// The one exception. These pieces are away whoever needs them, so the manager may say for how long.
-spec fn is_late(before: State, today: Date, id: Text) -> Bool {
-  before.bookings.row(id) is some(was) and was.stage is :out and was.due < today
+// The two exceptions: a loan that was overdue, and one of which this change counts some in. The rest
+// is away whoever needs it, so the manager may say for how long.
+spec fn is_late(before: State, after: State, today: Date, id: Text) -> Bool {
+  was = before.bookings.row(id) else return false
+  was.stage is :out and (was.due < today or any part_id: Text {
+    before.loans.row((id, part_id)) is some(had) and after.loans.row((id, part_id)) is some(has) and has.out < had.out
+  })
 }
 
 // Whether booking `id` can be saved as `wanted`: every part is free from pickup through washing,

@@ -2,15 +2,14 @@
 // out, so pieces on any other loan would be offered as free.
 part of state
 
-// A booking has a loan for each of its parts once it's handed over, and none before. All of a loan
-// is out while its booking is, and none of it afterward.
+// A booking has a loan for each of its parts once it's handed over, and none before. None of a loan
+// is out once its booking is returned.
 spec fn State.has_valid_loans(self) -> Bool {
   (every key: (Text, Text) {
     if @loans.row(key) is some(loan) {
       loan.part_id == key.1
         and @bookings.row(key.0) is some(booking)
-        and ((booking.stage is :out and loan.out == loan.taken)
-          or (booking.stage is :returned and loan.out == 0))
+        and (booking.stage is :out or (booking.stage is :returned and loan.out == 0))
     }
   })
     and every id: Text {
@@ -42,7 +41,7 @@ inline fn loans_match_stages(before: State, after: State) -> Bool {
 
 fn suits(loan: Loan, stage: Stage) -> Bool {
   match stage {
-    :out => loan.out == loan.taken
+    :out => true
     :returned => loan.out == 0
     :booked | :canceled => false
   }
@@ -54,4 +53,20 @@ fn State.has_lent_each_part(self, id: Str, booking: Booking) -> Bool {
   }
 
   booking.lines.all(line => line.contents.all(portion => @loans.has((id, portion.part_id))))
+}
+
+// What has been counted in can't be out again, and so can't be counted in again.
+fn only_comes_back(was: Loan, now: Loan) -> Bool {
+  now.taken == was.taken
+    and now.out <= was.out
+    and now.returned >= was.returned
+    and now.broken >= was.broken
+}
+
+fn State.has_pieces_out(self, id: Str) -> Bool {
+  for row in @loans.all().under(id) {
+    if row.value().out > 0 { return true }
+  }
+
+  false
 }

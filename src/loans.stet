@@ -5,7 +5,8 @@ import server/backend { Staff, Tx }
 import ../share/days
 import ./allotment { Allotment }
 import ./booking { Booking, Loan, Stage }
-import ./booking_page { PackingRow }
+import ./booking_page { Outstanding, PackingRow }
+import ./bookings
 import ./counts { Count }
 import ./free_pieces { asked_for }
 import ./history
@@ -76,76 +77,85 @@ fn lend(edit db: State, edit tx: Tx, booking_id: Str, part_id: Str, count: Count
   db.loans.insert((booking_id, part_id), Loan { part_id, taken: count, out: count })
 }
 
-// How many pieces of a part came back, and how many of those are broken. The rest are missing.
-pub data Tally { key part_id: Text, back: Count, broken: Count = 0 }
+// How many pieces of a part came back, how many of those are broken, and how many are still to
+// come. The rest of those that were out are missing.
+pub data Tally { key part_id: Text, back: Count, broken: Count = 0, to_come: Count = 0 }
 
-// What's on a loan can't change while it's out, so its id says all that the manager saw.
+// `day` is when the rest will come, and is only needed if some are still to come.
+pub data ReturnCount { tallies: List<Tally>, day: Date? = none }
+
 export mutation count_return(
   _: Staff,
   edit db: State,
   edit tx: Tx,
-  id: Text,
-  tallies: List<Tally>,
+  seen: Seen<Outstanding>,
+  count: ReturnCount,
 ) {
-  claim if succeeds { db.bookings.row(id)?.stage == :returned }
-
+  (id, tallies) = (seen.value.id, count.tallies)
   saved = booking_at(db, id, :out)
-  lent = db.loans.all().under(id).values()
-  if tallies.map(tally => tally.part_id).sorted() != lent.map(loan => loan.part_id).sorted() {
-    fail calls.invalid("Count each part that went out, once.")
-  }
-
-  prove every loan in lent {
-    any tally in tallies { tally.part_id == loan.part_id }
-  }
-
-  for done, tally in tallies {
-    invariant every earlier in tallies[..done] { db.loans.row((id, earlier.part_id))?.out == 0 }
-    invariant every key: (Text, Text) {
-      identical(db.loans.row(key), (old db).loans.row(key))
-        or (key.0 == id
-          and db.loans.row(key) is some(loan)
-          and (old db).loans.row(key) is some(was)
-          and loan.part_id == was.part_id
-          and loan.out == 0)
-    }
-
-    invariant every part_id: Text {
-      db.parts.row(part_id)?.counts.shelved == (old db).parts.row(part_id)?.counts.shelved
-    }
-
-    take_back(edit db, edit tx, id, tally)
-  }
-
-  db.bookings.put(id, Booking { ..saved, stage: :returned })
-  (back, broken) = (tallies.sum(tally => tally.back), tallies.sum(tally => tally.broken))
-  missing = lent.sum(loan => loan.out) - back
-  history.record(
-    edit db,
-    edit tx,
-    id,
-    "Counted in: {back - broken} to the wash, {broken} broken, {missing} missing",
+  lent = bookings.pieces_out(db, id)
+  seen.check_unchanged(
+    Outstanding { id, pieces: lent },
+    message: "Another count of this booking was saved first, so this one wasn't. Close it, and count what's still out.",
   )
+
+  if tallies.map(tally => tally.part_id).sorted() != lent.map(out => out.part_id).sorted() {
+    fail calls.invalid("Count each part that's still out, once.")
+  }
+
+  for tally in tallies { take_back(edit db, edit tx, id, tally) }
+
+  (back, broken) = (tallies.sum(tally => tally.back), tallies.sum(tally => tally.broken))
+  (was_out, to_come) = (lent.sum(out => out.count), tallies.sum(tally => tally.to_come))
+  if to_come == was_out {
+    fail calls.invalid("Everything is still to come, so there's nothing to count.")
+  }
+
+  var summary =
+    "Counted in: {back - broken} to the wash, {broken} broken, {was_out - back - to_come} missing"
+  if to_come == 0 {
+    db.bookings.put(id, Booking { ..saved, stage: :returned })
+  } else {
+    // These pieces are away whoever needs them, so nothing asks whether they're free until then.
+    due = day_for_the_rest(count.day, storeroom.today(db, tx.now))
+    db.bookings.put(id, Booking { ..saved, due })
+    rest = bookings.pieces_out(db, id).map(out => "{out.count} × {out.part}").join(", ")
+    summary.add(". Still to come on {days.short(due)}: {rest}")
+  }
+
+  history.record(edit db, edit tx, id, summary)
+}
+
+fn day_for_the_rest(given: Date?, today: Date) -> Date {
+  day = given else fail calls.invalid("Give a day for what's still to come.")
+  if day < today { fail calls.invalid("That day has already passed.") }
+  if day > days.plus(today, days.max_loan) {
+    fail calls.invalid("The rest has to be back within {days.max_loan} days.")
+  }
+
+  day
 }
 
 fn take_back(edit db: State, edit tx: Tx, booking_id: Str, tally: Tally) {
   loan = db.loans.get((booking_id, tally.part_id)) else panic("the tallies match the loans")
   (part_id, name) = (loan.part_id, db.part_name(loan.part_id))
-  if tally.back > loan.out { fail calls.invalid("{name}: only {loan.out} went out.") }
+  if tally.back + tally.to_come > loan.out {
+    fail calls.invalid("{name}: that's more than the {loan.out} still out.")
+  }
+
   if tally.broken > tally.back {
     fail calls.invalid("{name}: more are broken than came back.")
   }
 
-  (returned, missing) = (tally.back - tally.broken, loan.out - tally.back)
-  pieces.move(edit db, edit tx, part_id, :returned, returned, booking_id)
+  (sound, missing) = (tally.back - tally.broken, loan.out - tally.back - tally.to_come)
+  pieces.move(edit db, edit tx, part_id, :returned, sound, booking_id)
   pieces.move(edit db, edit tx, part_id, :returned_broken, tally.broken, booking_id)
   pieces.move(edit db, edit tx, part_id, :not_returned, missing, booking_id)
   db.loans.put((booking_id, tally.part_id), Loan {
-    part_id,
-    taken: loan.out,
-    out: 0,
-    returned,
-    broken: tally.broken,
-    missing,
+    ..loan,
+    out: tally.to_come,
+    returned: loan.returned + sound,
+    broken: loan.broken + tally.broken,
+    missing: loan.missing + missing,
   })
 }

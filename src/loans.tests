@@ -24,13 +24,25 @@ pub fn handing_over(manager: TestClient, id: Str) -> ExportCall<()> {
 pub fn hand_out(manager: TestClient, id: Str) { manager.send(handing_over(manager, id)) }
 
 // Everything comes back whole, apart from the parts in `exceptions`.
-pub fn returning(manager: TestClient, id: Str, exceptions: [Tally] = []) -> ExportCall<()> {
-  tallies = page_of(manager, id).packing.map(row => {
+pub fn returning(
+  manager: TestClient,
+  id: Str,
+  exceptions: [Tally] = [],
+  day: Date? = none,
+) -> ExportCall<()> {
+  shown = page_of(manager, id)
+  tallies = shown.packing.filter(row => row.out > 0).map(row => {
     exceptions.first_where(it => it.part_id == row.part_id)
-      else Tally { part_id: row.part_id, back: row.gets }
+      else Tally { part_id: row.part_id, back: row.out }
   })
 
-  Server.loans.count_return(id, tallies)
+  Server.loans.count_return(Seen.of(shown.outstanding), ReturnCount { tallies, day })
+}
+
+// A booking's lids: handed over, still out, back sound, broken and missing.
+pub fn lids_of(person: TestClient, id: Str) -> List<Int> {
+  row = page_of(person, id).packing.first_where(it => it.part_id == "lid") else panic("it has lids")
+  [row.gets, row.out, row.returned, row.broken, row.missing]
 }
 
 pub fn shelve_everything(manager: TestClient) {
@@ -65,6 +77,29 @@ pub fn Weekend.new() -> Weekend {
   Weekend { manager, ann, bo, a, b, c, d }
 }
 
+// A count of A in which everything but the lids is back whole.
+pub fn Weekend.counting(
+  self,
+  back: Count,
+  broken: Count = 0,
+  to_come: Count = 0,
+  day: Int? = none,
+) -> ExportCall<()> {
+  returning(
+    @manager,
+    @a,
+    [Tally { part_id: "lid", back, broken, to_come }],
+    day.map(it => march(it)),
+  )
+}
+
+// All of A is back but ten lids, which are to come on Monday.
+pub fn Weekend.without_ten_lids() -> Weekend {
+  weekend = Weekend()
+  weekend.manager.send(weekend.counting(4, to_come: 10, day: 8))
+  weekend
+}
+
 // Each morning, the manager shelves the wash that's due.
 pub fn Weekend.go_to(self, day: Int) {
   while @manager.send(Server.storeroom.calendar()).today < march(day) {
@@ -96,7 +131,7 @@ test "Saturday's missing lids show at once which Sunday booking is short" {
     office.click("Count the return")
     office.type("Lid back", "9")
     office.type("Lid broken", "1")
-    expect office.texts(css("dialog td:nth-child(5)")) == ["0", "0", "3", "0"]
+    expect office.texts(css("dialog td:nth-child(6)")) == ["0", "0", "3", "0"]
     office.click("Send to the wash")
     expect lids(manager) == Counts { owned: 18, shelved: 6, washing: 8, broken: 1, missing: 3 }
     expect [4, 5, 6].map(number => column_of(office, number)[2]) == ["8", "1", "3"]
@@ -221,24 +256,31 @@ test "only a manager hands over and counts, each once, and a count has to add up
   play(() => {
     (manager, ann) = (stocked(), joined("ann"))
     id = ann.send(chafers(5, 1, 1))
-    (going, coming) = (handing_over(manager, id), returning(manager, id))
+    going = handing_over(manager, id)
     expect ann.send(going) fails e and e.kind is :forbidden
-    expect manager.send(coming) fails e and e.message == "This booking hasn't been handed over."
+    expect manager.send(returning(manager, id)) fails e
+      and e.message == "This booking hasn't been handed over."
     manager.send(going)
     expect manager.send(going) fails e and e.message == "This booking is already out."
 
     kill()
     start([])
+    (coming, seen) = (returning(manager, id), Seen.of(page_of(manager, id).outstanding))
     expect ann.send(coming) fails e and e.kind is :forbidden
     for (wrong, reason) in [
-      (returning(manager, id, [Tally { part_id: "lid", back: 6 }]), "Lid: only 5 went out."),
+      (
+        returning(manager, id, [Tally { part_id: "lid", back: 6 }]),
+        "Lid: that's more than the 5 still out.",
+      ),
       (
         returning(manager, id, [Tally { part_id: "lid", back: 1, broken: 2 }]),
         "Lid: more are broken than came back.",
       ),
       (
-        Server.loans.count_return(id, [Tally { part_id: "lid", back: 5 }]),
-        "Count each part that went out, once.",
+        Server.loans.count_return(seen, ReturnCount {
+          tallies: [Tally { part_id: "lid", back: 5 }],
+        }),
+        "Count each part that's still out, once.",
       ),
     ] {
       expect manager.send(wrong) fails e and e.message == reason
@@ -247,5 +289,97 @@ test "only a manager hands over and counts, each once, and a count has to add up
     manager.send(coming)
     expect manager.send(coming) fails e and e.message == "This booking is already returned."
     expect lids(manager) == Counts { owned: 18, shelved: 13, washing: 5 }
+  })
+}
+
+test "a booking that's back but for ten lids stays out, and holds only those" {
+  play(() => {
+    weekend = Weekend.without_ten_lids()
+    Weekend { manager, ann, a, .. } = weekend
+    expect page_of(ann, a).row.status is :out and page_of(ann, a).row.due == march(8)
+    expect lids(manager) == Counts { owned: 18, shelved: 4, out: 10, washing: 4 }
+    expect short_list(manager) == ["B: 2 Lid"] and weekend.short() == ["B: 8 of 10"]
+    chafer =
+      ann.send(Server.grid.show(march(8))).rows.first_where(row => row.id == "chafer") else never
+    expect chafer.cells[..3].map(cell => cell.sets) == [8, 6, 18]
+  })
+}
+
+test "a booking is counted again and again, until nothing is out" {
+  play(() => {
+    weekend = Weekend.without_ten_lids()
+    Weekend { manager, ann, a, .. } = weekend
+    weekend.go_to(8)
+    manager.send(weekend.counting(4, broken: 1, to_come: 5, day: 10))
+    expect lids_of(ann, a) == [14, 5, 7, 1, 1] and weekend.short() == ["C: 11 of 12"]
+
+    weekend.go_to(10)
+    manager.send(weekend.counting(5))
+    expect page_of(ann, a).row.status is :returned and lids_of(ann, a) == [14, 0, 12, 1, 1]
+    expect lids(manager) == Counts { owned: 18, shelved: 11, washing: 5, broken: 1, missing: 1 }
+    expect page_of(ann, a).history[..4].map(event => event.text) == [
+      "Counted in: 5 to the wash, 0 broken, 0 missing",
+      "Counted in: 3 to the wash, 1 broken, 1 missing. Still to come on Wed 10 Mar: 5 × Lid",
+      "Counted in: 60 to the wash, 0 broken, 0 missing. Still to come on Mon 8 Mar: 10 × Lid",
+      "Handed over 70 of 70 pieces",
+    ]
+  })
+}
+
+test "a count that's refused changes nothing" {
+  play(() => {
+    weekend = Weekend.without_ten_lids()
+    Weekend { manager, ann, a, .. } = weekend
+    before = (page_of(ann, a), lids(manager), manager.send(Server.washing.list()))
+    for (wrong, reason) in [
+      (weekend.counting(8, to_come: 3, day: 8), "Lid: that's more than the 10 still out."),
+      (
+        weekend.counting(1_000_000, to_come: 1_000_000, day: 8),
+        "Lid: that's more than the 10 still out.",
+      ),
+      (
+        weekend.counting(0, to_come: 10, day: 8),
+        "Everything is still to come, so there's nothing to count.",
+      ),
+      (weekend.counting(4, to_come: 6, day: 5), "That day has already passed."),
+      (weekend.counting(4, to_come: 6, day: 37), "The rest has to be back within 30 days."),
+      (weekend.counting(4, to_come: 6), "Give a day for what's still to come."),
+    ] {
+      expect manager.send(wrong) fails e and e.message == reason
+    }
+
+    expect ann.send(weekend.counting(10)) fails e and e.kind is :forbidden
+    expect (page_of(ann, a), lids(manager), manager.send(Server.washing.list())) == before
+
+    // The first and last days are allowed, and so is a count that only finds some missing.
+    manager.send(weekend.counting(4, to_come: 6, day: 6))
+    manager.send(weekend.counting(0, to_come: 5, day: 36))
+    expect "{page_of(ann, a).row.due}" == "2027-04-05" and lids_of(ann, a) == [14, 5, 8, 0, 1]
+  })
+}
+
+test "a caterer can move the day for the rest if those pieces are free, and a count stands even so" {
+  play(() => {
+    weekend = Weekend.without_ten_lids()
+    Weekend { manager, ann, bo, a, c, .. } = weekend
+    (begun, until_tuesday) = (weekend.counting(10), order_of([(14, "chafer")], 5, 9, "A"))
+    expect change(ann, a, until_tuesday) fails e
+      and e.message == "Lid runs out on Tue 9 Mar: 10 needed, 6 free. Nothing was saved."
+    change(bo, c, order_of([(8, "chafer")], 9, 9, "C"))
+    change(ann, a, until_tuesday)
+    expect page_of(ann, a).row.due == march(9) and weekend.short() == ["B: 8 of 10"]
+    manager.send(begun)
+  })
+}
+
+test "the rest of a loan is overdue after its new day, until a count gives it another" {
+  play(() => {
+    weekend = Weekend.without_ten_lids()
+    weekend.go_to(9)
+    expect page_of(weekend.ann, weekend.a).row.expected == march(10)
+    expect weekend.short() == ["C: 8 of 12"]
+    weekend.manager.send(weekend.counting(1, to_come: 9, day: 13))
+    expect page_of(weekend.ann, weekend.a).row.status is :out
+    expect weekend.short() == ["C: 8 of 12", "D: 9 of 12"]
   })
 }

@@ -28,9 +28,13 @@ pub fn takes_only_what_is_free(before: State, after: State, id: Str, today: Date
   true
 }
 
-// Whether this is a loan that the manager may give a day on which its pieces aren't free.
-pub fn is_late(before: State, id: Str, today: Date) -> Bool {
-  before.bookings.get(id) is some(was) and was.stage is :out and was.due < today
+// Whether this is a loan that the manager may give a day on which its pieces aren't free: one that
+// was overdue, or of which she has just counted some in.
+pub fn is_late(before: State, after: State, id: Str, today: Date) -> Bool {
+  was = before.bookings.get(id) else return false
+  was.stage is :out and (was.due < today or before.loans.all().under(id).to_list().any(((key, loan)) => {
+    after.loans.get(key) is some(now) and now.out < loan.out
+  }))
 }
 
 // A count of one part on one day, as it looks today.

@@ -5,7 +5,7 @@ import calls { CallError, Edit, Seen }
 import random
 import server/scenarios { TestClient, wait }
 import ./account { joined }
-import ./booking_page { cancel, change, page_of }
+import ./booking_page { PackingRow, cancel, change, page_of }
 import ./bookings { BookingRow }
 import ./catalog { SetDetails, stocked }
 import ./counts { Step }
@@ -243,8 +243,8 @@ fn Week.act_on_a_booking(edit self) {
       @ledger.serve_first(row.id)
     }
     else => {
-      lent = @pick(page_of(@manager, row.id).packing)
-      tally = Tally { part_id: lent.part_id, back: lent.gets * 3 / 4, broken: lent.gets / 4 }
+      lent = @pick(page_of(@manager, row.id).outstanding.pieces)
+      tally = Tally { part_id: lent.part_id, back: lent.count * 3 / 4, broken: lent.count / 4 }
       @manager.send(returning(@manager, row.id, [tally]))
       @ledger.count_return(row.id, tally)
     }
@@ -334,7 +334,8 @@ fn Week.check_promises_are_kept(edit self) {
     for row in @current() {
       if row.status is not :to_collect or promised[row.id].all(it => it.gets == 0) { continue }
       hand_out(@manager, row.id)
-      expect page_of(@caterers[row.caterer], row.id).packing == promised[row.id]
+      expect page_of(@caterers[row.caterer], row.id).packing
+        == promised[row.id].map(it => PackingRow { ..it, out: it.gets })
     }
 
     for row in @current() {

@@ -115,6 +115,21 @@ pub State is saved_state.Stored {
     kept_loans = tx.keeps_rule("a booking that's out has what it was handed", loans_are_fixed)
     proved require kept_loans
 
+    loans_only_come_back = loans.all_changes(before.loans, (_, was, now) => {
+      loan = now else return true
+      previous = was else return loan.out == loan.taken
+      only_comes_back(previous, loan)
+    })
+
+    kept_counts = tx.keeps_rule("no piece is counted in twice", loans_only_come_back)
+    proved require kept_counts
+
+    ends_with_its_loans = loans.all_changes(before.loans, (key, _, now) => {
+      now?.out != 0 or bookings.get(key.0)?.stage != :out or after.has_pieces_out(key.0)
+    })
+
+    tx.guard_rule("a booking is returned once nothing is out", ends_with_its_loans)
+
     // The rule about free pieces takes both sides of a change to be on the same day.
     date_holds = zone == before.zone
       or storeroom.today(after, tx.now) >= today
@@ -142,7 +157,7 @@ pub State is saved_state.Stored {
 
     // This is both counted again and proved. The count isn't proved to agree with the proof.
     nothing_overbooked = bookings.all_changes(before.bookings, (id, _, _) => {
-      (is_manager and overbooking.is_late(before, id, today))
+      (is_manager and overbooking.is_late(before, after, id, today))
         or overbooking.takes_only_what_is_free(before, after, id, today)
     })
 

@@ -201,6 +201,14 @@ test "the manager can give an overdue loan a day on which its pieces aren't free
   }) == expected
 }
 
+test "a count can give the rest of a loan a day on which it isn't free, but only the manager's" {
+  (user_id, expected) = each(("meg", ""), ("ann", "only a manager changes the storeroom"))
+  expect broken_with_pans_booked(user_id, db => {
+    db.bookings.put("lent", Booking { ..lent, due: Date.from_day_number(5) })
+    lose_lent_pans(edit db, 1)
+  }) == expected
+}
+
 // Bo has booked all ten pans for day 5.
 fn broken_with_pans_booked(user_id: Str, make_edit: fn(edit State)) -> Text {
   var before = sample_state()
@@ -215,7 +223,7 @@ test "the counts agree with the wash and the loans" {
   expect broken_by("meg", db => db.parts.put("lid", out)).contains("on a loan")
 }
 
-test "a booking isn't returned while any of its pieces are out, and they aren't back before it is" {
+test "a booking isn't returned while any of its pieces are out" {
   back = Booking { ..lent, stage: :returned }
   expect broken_by("meg", db => {
     db.bookings.put("lent", back)
@@ -227,8 +235,32 @@ test "a booking isn't returned while any of its pieces are out, and they aren't 
     lose_lent_pans(edit db, each(0, 2))
   }).contains("loans match its stage")
 
-  expect broken_by("meg", db => lose_lent_pans(edit db, each(1, 3)))
-    .contains("loans match its stage")
+  expect broken_by("meg", db => lose_lent_pans(edit db, 1)) == ""
+  expect broken_by("meg", db => lose_lent_pans(edit db, 3)).contains("once nothing is out")
+}
+
+test "what's been counted in stays so, and a loan starts with all of its pieces out" {
+  var before = sample_state()
+  before.loans.put(("lent", "pan"), Loan {
+    part_id: "pan",
+    taken: 3,
+    out: 1,
+    broken: 1,
+    returned: 1,
+  })
+
+  before.parts.put("pan", pan(Counts { owned: 10, shelved: 7, out: 2, broken: 1 }))
+  undone = each(
+    Loan { part_id: "pan", taken: 3, out: 2, broken: 1 },
+    Loan { part_id: "pan", taken: 3, out: 1, broken: 1, missing: 1 },
+    Loan { part_id: "pan", taken: 3, out: 1, returned: 2 },
+  )
+  expect broken_from(before, 0, "meg", db => db.loans.put(("lent", "pan"), undone))
+    == "no piece is counted in twice"
+  expect broken_on(5, "meg", db => {
+    db.bookings.put("first", Booking { ..anns, stage: :out })
+    db.loans.put(("first", "lid"), Loan { part_id: "lid", taken: 6, out: 5, returned: 1 })
+  }) == "no piece is counted in twice"
 }
 
 fn lose_lent_pans(edit db: State, missing: Count) {

@@ -1,11 +1,12 @@
 // The manager's two dialogs at the storeroom's door.
-import calls
+import calls { Seen }
 import editing { Draft }
 import extra/data_table
 import widgets/dialog
 import widgets/toasts
 import ../../src/booking_page { BookingPage, PackingRow }
-import ../../src/loans { Handover, Tally }
+import ../../src/loans { Handover, ReturnCount, Tally }
+import ./layout { Field }
 import ./packing_list { PackingList, unsorted }
 import ./status_badge { pieces_in }
 
@@ -54,20 +55,29 @@ view HandoverForm(booking: BookingPage, on.close) {
 
 // It starts as if everything were back and whole, so only the exceptions need typing.
 view ReturnForm(booking: BookingPage, on.close) {
-  var draft = Draft<List<Tally>>.blank().preset((edit new) => {
-    new.set(booking.packing.map(row => Tally { part_id: row.part_id, back: row.gets }))
+  // These don't follow the server, so a count that another has overtaken is refused however often
+  // it's sent.
+  var begun = copy booking.outstanding
+  var rows = booking.packing.filter(row => row.out > 0)
+  var draft = Draft<ReturnCount>.blank().preset((edit new) => {
+    new.tallies.set(@rows.map(row => Tally { part_id: row.part_id, back: row.out }))
   })
+  live is_partial = @draft.tallies.any(tally => (tally.to_come.value() else 0) > 0)
 
   <form
     edits={edit @draft}
-    key={booking.row.id}
+    key={"{@begun.id} {@rows.sum(row => row.out)}"}
     on.submit={
-      await Server.loans.count_return(booking.row.id, form)
+      await Server.loans.count_return(Seen.of(@begun), form)
       toasts.show("Counted, and sent to the wash.", kind: :success)
       await on.close()
     }
   >
-    <TallyTable packing={booking.packing} tallies={edit @draft}/>
+    <TallyTable packing={@rows} tallies={edit @draft.tallies}/>
+    if @is_partial {
+      <Field label="The rest comes on" type="date" value={edit @draft.day} required/>
+      <p class="muted">"That becomes its return day, even if it leaves other bookings short."</p>
+    }
     <footer>
       <button type="button" on.click={on.close()}>"Cancel"</button>
       <button class="primary">"Send to the wash"</button>
@@ -78,9 +88,10 @@ view ReturnForm(booking: BookingPage, on.close) {
 view TallyTable(packing: List<PackingRow>, edit tallies: Draft<List<Tally>>) {
   live columns = [
     unsorted("part", "Part"),
-    unsorted("gets", "Out"),
+    unsorted("out", "Out"),
     unsorted("returned", "Back"),
     unsorted("broken", "Of those, broken"),
+    data_table.column("to_come", "Still to come", numeric: true, has_data: false),
     unsorted("missing", "Missing"),
   ]
   live table = data_table.table(packing, row => row.part_id, @columns, is_paged: false)
@@ -88,7 +99,8 @@ view TallyTable(packing: List<PackingRow>, edit tallies: Draft<List<Tally>>) {
   <data_table.Table table={@table} label="Pieces returned" class="pieces" cards={false}>
     view cell(row, field) {
       i = @tallies.find_where(tally => tally.part_id.text() == row.part_id) else return
-      missing = max(row.gets - (@tallies[i].back.value() else 0), 0)
+      covered = (@tallies[i].back.value() else 0) + (@tallies[i].to_come.value() else 0)
+      missing = max(row.out - covered, 0)
       match field {
         "returned" => <input
           inputmode="numeric"
@@ -99,6 +111,11 @@ view TallyTable(packing: List<PackingRow>, edit tallies: Draft<List<Tally>>) {
           inputmode="numeric"
           aria-label="{row.part} broken"
           value={edit @tallies[i].broken}
+        />
+        "to_come" => <input
+          inputmode="numeric"
+          aria-label="{row.part} still to come"
+          value={edit @tallies[i].to_come}
         />
         "missing" => <span class={if missing > 0 { "wanting" } else { "zero" }}>
           "{missing}"

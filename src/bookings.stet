@@ -33,6 +33,7 @@ pub data BookingRow {
   status: Status,
   short: List<Shortage>,
   short_sets: List<ShortSet>,
+  to_come: List<PiecesOut>,  // only for a loan that has been counted in part
 }
 
 pub BookingRow is fields.Fields
@@ -77,7 +78,12 @@ pub fn row(
     status: status_of(booking, today),
     short: allotted.shortages_of(id),
     short_sets: allotted.short_sets_of(id),
+    to_come: if booking.stage is :out and has_been_counted(db, id) { pieces_out(db, id) } else { [] },
   }
+}
+
+fn has_been_counted(db: State, id: Str) -> Bool {
+  db.loans.all().under(id).values().any(loan => loan.out < loan.taken)
 }
 
 // The parts of which a booking still has pieces.

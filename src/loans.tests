@@ -9,6 +9,7 @@ import ./counts { Counts }
 import ./grid { week_of }
 import ./main { play }
 import ./orders { chafers, march, order_of }
+import ./people { invited }
 import ./shortages { short_list }
 import ./stock
 import ./storeroom
@@ -134,7 +135,7 @@ test "Saturday's missing lids show at once which Sunday booking is short" {
     expect office.texts(css("dialog td:nth-child(6)")) == ["0", "0", "3", "0"]
     office.click("Send to the wash")
     expect lids(manager) == Counts { owned: 18, shelved: 6, washing: 8, broken: 1, missing: 3 }
-    expect [4, 5, 6].map(number => column_of(office, number)[2]) == ["8", "1", "3"]
+    expect [4, 5, 6, 7].map(number => column_of(office, number)[2]) == ["0", "8", "1", "3"]
     expect office.is_visible("Brunch, Sun 7 Mar is short of 3 × Lid.")
     expect becomes_true(5s, () => bos_grid.is_visible("Brunch, Sun 7 Mar is short of 3 × Lid."))
     expect week_of(bos_grid, "chafer")[..3] == ["6 Lid", "0 and short of Lid", "14 Lid"]
@@ -381,5 +382,68 @@ test "the rest of a loan is overdue after its new day, until a count gives it an
     weekend.manager.send(weekend.counting(1, to_come: 9, day: 13))
     expect page_of(weekend.ann, weekend.a).row.status is :out
     expect weekend.short() == ["C: 8 of 12", "D: 9 of 12"]
+  })
+}
+
+test "the manager counts in parts at the desk, which names what's to come, as the page does" {
+  set_time_limit(2m)
+  play(() => {
+    weekend = Weekend()
+    desk = weekend.manager.open_tab("/desk")
+    expect desk.count(css(".awaited")) == 0
+    desk.click("Count in A")
+    expect not desk.is_visible("The rest comes on")
+    desk.type("Lid back", "4")
+    expect desk.texts(css("dialog td:nth-child(6)")) == ["0", "0", "10", "0"]
+    desk.type("Lid still to come", "10")
+    expect desk.texts(css("dialog td:nth-child(6)")) == ["0", "0", "0", "0"]
+    desk.type("The rest comes on", "2027-03-08")
+    desk.click("Send to the wash")
+    expect desk.texts(css("#coming li p, #coming small"))
+      == ["A Out", "Mon 8 Mar · ann", "14 × Chafing dish", "Still to come: 10 × Lid"]
+    expect desk.texts(css(".short-sets span")) == ["8 of 10 × Chafing dish"]
+
+    desk.click("Count in A")
+    expect desk.texts(css("dialog td:nth-child(-n+2)")) == ["Lid", "10"]
+    expect desk.value("Lid back") == "10" and desk.value("Lid still to come") == "0"
+    for (field, typed) in [
+      ("Lid back", "5"), ("Lid broken", "1"), ("Lid still to come", "3"),
+      ("The rest comes on", "2027-03-10"),
+    ] {
+      desk.type(field, typed)
+    }
+
+    desk.click("Send to the wash")
+    tab = weekend.ann.open_tab("/bookings/{weekend.a}")
+    expect tab.texts(css("thead th"))
+      == ["Part", "Booked", "Went out", "Still out", "Back sound", "Broken", "Missing"]
+    expect tab.texts(css("tbody td"))[14..] == [
+      "Lid", "14", "14", "3", "8", "1", "2",
+      "Burner", "28", "28", "0", "28", "0", "0",
+    ]
+    expect not tab.is_visible("Count the return")
+  })
+}
+
+test "a count that's open while another is saved is refused, however often it's sent" {
+  set_time_limit(2m)
+  has_typed = each(true, false)
+  play(() => {
+    weekend = Weekend.without_ten_lids()
+    tab = invited("max", :manager).0.open_tab("/bookings/{weekend.a}")
+    tab.click("Count the return")
+    if has_typed { tab.type("Lid back", "4") }
+    weekend.manager.send(weekend.counting(4, to_come: 6, day: 8))
+    expect becomes_true(5s, () => tab.has_text(css(".history"), "6 × Lid"))
+    for _ in 0..2 {
+      tab.click("Send to the wash")
+      expect tab.has_text(css("dialog"), "Another count of this booking was saved first")
+      expect lids_of(weekend.ann, weekend.a) == [14, 6, 8, 0, 0]
+    }
+
+    for button in ["Cancel", "Count the return"] { tab.click(button) }
+    expect tab.value("Lid back") == "6"
+    tab.click("Send to the wash")
+    expect lids_of(weekend.ann, weekend.a) == [14, 0, 14, 0, 0]
   })
 }

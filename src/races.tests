@@ -9,7 +9,7 @@ import ./booking_page { page_of }
 import ./catalog { stocked }
 import ./counts { Counts }
 import ./grid
-import ./loans { hand_out, handing_over, lids, returning }
+import ./loans { Weekend, hand_out, handing_over, lids, lids_of, returning }
 import ./main { play }
 import ./order { Order }
 import ./orders { chafers, march, order_of }
@@ -166,5 +166,26 @@ test "two managers who do the same job at once only do it once" {
 
     expect race(manager, job, deputy, job).refusal.contains(reason)
     expect lids(manager) == counts
+  })
+}
+
+test "of two managers who count the same lids at once, only one counts them in" {
+  set_time_limit(2m)
+
+  // Two lids back and two to come would still fit after either count.
+  (back, to_come) = each((4, 6), (2, 2))
+  play(() => {
+    (weekend, (deputy, _)) = (Weekend.without_ten_lids(), invited("max", :manager))
+    end = race(
+      weekend.manager,
+      weekend.counting(4, to_come: 6, day: 8),
+      deputy,
+      weekend.counting(back, to_come: to_come, day: 8),
+    )
+    (washing, out) = if end.is_won_by_first { (8, 6) } else { (4 + back, to_come) }
+    missing = 14 - washing - out
+    expect end.refusal.contains("Another count")
+    expect lids_of(weekend.ann, weekend.a) == [14, out, washing, 0, missing]
+    expect lids(weekend.manager) == Counts { owned: 18, shelved: 4, out, washing, missing }
   })
 }

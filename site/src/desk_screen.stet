@@ -2,7 +2,7 @@
 import locale
 import time { Date }
 import ../../share/days
-import ../../src/bookings { BookingRow }
+import ../../src/bookings { BookingRow, PiecesOut }
 import ../../src/storeroom
 import ../../src/washing
 import ./loan_dialogs { Direction, LoanDialog }
@@ -69,6 +69,10 @@ view DeskScreen() at "/desk" in Shell {
 
 fn is_out(row: BookingRow) -> Bool { row.status is :out | :due_back | :overdue }
 
+fn still_to_come(pieces: [PiecesOut]) -> Text {
+  pieces.map(out => "{out.count} × {out.part}").join(", ")
+}
+
 view ShortList(rows: List<BookingRow>) {
   <div class="shortage">
     <h2>"Who gets what remains?"</h2>
@@ -102,6 +106,9 @@ view DoorRow(row: BookingRow, day: Date, on.open) {
       </p>
       <small>"{days.short(day)} · {row.caterer}"</small>
       <small>{row.sets}</small>
+      if not row.to_come.is_empty() {
+        <small class="awaited">"Still to come: {still_to_come(row.to_come)}"</small>
+      }
       if row.expected is some(expected) {
         <small class="awaited">"Expected on {days.short(expected)}"</small>
       }

@@ -23,10 +23,10 @@ pub fn unsorted(field: Str, label: Str) -> Column {
 fn columns_at(status: Status) -> List<Column> {
   match status {
     :booked | :to_collect => [unsorted("gets", "Will get")]
-    :out | :due_back | :overdue => [unsorted("gets", "Went out")]
-    :returned => [
-      unsorted("gets", "Out"),
-      unsorted("returned", "Whole"),
+    :out | :due_back | :overdue | :returned => [
+      unsorted("gets", "Went out"),
+      unsorted("out", "Still out"),
+      unsorted("returned", "Back sound"),
       unsorted("broken", "Broken"),
       unsorted("missing", "Missing"),
     ]

@@ -73,12 +73,20 @@ pub fn row(
     caterer: account.name_of(db, booking.caterer_id),
     pickup: booking.pickup,
     due: booking.due,
-    expected: if booking.is_overdue(today) { Date.from_day_number(booking.expected_day(today)) } else { none },
+    expected: if booking.is_overdue(today) {
+      Date.from_day_number(booking.expected_day(today))
+    } else {
+      none
+    },
     sets: history.sets_in(db, booking.lines),
     status: status_of(booking, today),
     short: allotted.shortages_of(id),
     short_sets: allotted.short_sets_of(id),
-    to_come: if booking.stage is :out and has_been_counted(db, id) { pieces_out(db, id) } else { [] },
+    to_come: if booking.stage is :out and has_been_counted(db, id) {
+      pieces_out(db, id)
+    } else {
+      []
+    },
   }
 }
 
@@ -88,9 +96,11 @@ fn has_been_counted(db: State, id: Str) -> Bool {
 
 // The parts of which a booking still has pieces.
 pub fn pieces_out(db: State, id: Str) -> List<PiecesOut> {
-  db.loans.all().under(id).values()
-    .filter(loan => loan.out > 0)
-    .map(loan => PiecesOut { part_id: loan.part_id, part: db.part_name(loan.part_id), count: loan.out })
+  db.loans.all().under(id).values().filter(loan => loan.out > 0).map(loan => PiecesOut {
+    part_id: loan.part_id,
+    part: db.part_name(loan.part_id),
+    count: loan.out,
+  })
 }
 
 pub fn status_of(booking: Booking, today: Date) -> Status {

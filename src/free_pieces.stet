@@ -24,13 +24,16 @@ pub spec fn overbooks_nothing(before: State, after: State, today: Date, is_manag
   }
 }
 
-// The two exceptions: a loan that was overdue, and one of which this change counts some in. The rest
-// is away whoever needs it, so the manager may say for how long.
+// The two exceptions: a loan that was overdue, and one of which this change counts some in. The
+// rest is away whoever needs it, so the manager may say for how long.
 spec fn is_late(before: State, after: State, today: Date, id: Text) -> Bool {
   was = before.bookings.row(id) else return false
-  was.stage is :out and (was.due < today or any part_id: Text {
-    before.loans.row((id, part_id)) is some(had) and after.loans.row((id, part_id)) is some(has) and has.out < had.out
-  })
+  was.stage is :out
+    and (was.due < today or any part_id: Text {
+      before.loans.row((id, part_id)) is some(had)
+        and after.loans.row((id, part_id)) is some(has)
+        and has.out < had.out
+    })
 }
 
 // Whether booking `id` can be saved as `wanted`: every part is free from pickup through washing,

@@ -32,9 +32,11 @@ pub fn takes_only_what_is_free(before: State, after: State, id: Str, today: Date
 // was overdue, or of which she has just counted some in.
 pub fn is_late(before: State, after: State, id: Str, today: Date) -> Bool {
   was = before.bookings.get(id) else return false
-  was.stage is :out and (was.due < today or before.loans.all().under(id).to_list().any(((key, loan)) => {
-    after.loans.get(key) is some(now) and now.out < loan.out
-  }))
+  was.stage is :out
+    and (was.due < today or before.loans.all()
+      .under(id)
+      .to_list()
+      .any(((key, loan)) => { after.loans.get(key) is some(now) and now.out < loan.out }))
 }
 
 // A count of one part on one day, as it looks today.

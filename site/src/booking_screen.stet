@@ -39,7 +39,9 @@ view BookingScreen(id: Text) at "/bookings/{id}" in Shell {
   if not @row.short.is_empty() {
     <ShortagePanel booking={@row} others={@current} is_manager={@is_manager}/>
   }
-  if @row.status is :returned | :overdue or not @row.to_come.is_empty() { <ShortageNotice bookings={@current}/> }
+  if @row.status is :returned | :overdue or not @row.to_come.is_empty() {
+    <ShortageNotice bookings={@current}/>
+  }
   <div class="columns">
     <section>
       <h2>{@row.sets}</h2>

@@ -5,7 +5,8 @@ import server/two_worlds
 import ./account { joined, signed_in }
 import ./booking_page { cancel, change, page_of }
 import ./catalog { stocked }
-import ./loans { hand_out, returning }
+import ./finds { finding }
+import ./loans { Tally, hand_out, returning }
 import ./main { play }
 import ./order { Order }
 import ./orders { chafers, order_of }
@@ -150,18 +151,19 @@ fn set_up_users(name: Str) -> Customer {
   id = user.send(Server.orders.book(order))
   _ = user.send(Server.orders.change(id, Edit.of(order, order)))
   cancel(user, user.send(chafers(1, 3, 3, "{name}'s lost client")))
-  lent = user.send(chafers(1, 1, 1, "{name}'s last client"))
+  lent = user.send(chafers(3, 1, 1, "{name}'s last client"))
   hand_out(admin, lent)
-  admin.send(returning(admin, lent))
+  admin.send(returning(admin, lent, [Tally { part_id: "lid", back: 0 }]))
+  admin.send(finding(admin, lent, 1))
   _ = admin.send(Server.orders.book_for(leaver_id, order))
   _ = user.send(Server.quotes.quote(order.terms, id))
   Customer {
     people: [user],
     staff: [copy admin],  // They may see every user's data.
     staff_only: [
-      "/_calls/catalog/*", "/_calls/loans/*", "/_calls/orders/book_for", "/_calls/people/*",
-      "/_calls/sample/*", "/_calls/shortages/*", "/_calls/stock/*", "/_calls/storeroom/set_zone",
-      "/_calls/washing/*",
+      "/_calls/catalog/*", "/_calls/finds/*", "/_calls/loans/*", "/_calls/orders/book_for",
+      "/_calls/people/*", "/_calls/sample/*", "/_calls/shortages/*", "/_calls/stock/*",
+      "/_calls/storeroom/set_zone", "/_calls/washing/*",
     ],
     refused: [(signed_out, members_only), (anonymous(), members_only)],
     leavers: [(leaver, admin.new_call(Server.people.set_disabled(leaver_id, true)))],

@@ -32,6 +32,7 @@ pub table Step    | from: Place | to: Place | label: Str {
   scrapped        | :broken     | :outside  | "Scrapped"
   written_off     | :missing    | :outside  | "Written off"
   sold            | :shelved    | :outside  | "Sold or given away"
+  found_broken    | :missing    | :broken   | "Turned up broken"
 }
 
 // A piece that's already owned reaches the shelf only from the wash, and goes out only from the
@@ -45,7 +46,9 @@ claim every step: Step {
 }
 
 // Whether the manager can record this by hand. The other steps belong to a loan or to a wash.
-pub fn Step.is_correction(self) -> Bool { @from is not :out | :washing and @to is not :out }
+pub fn Step.is_correction(self) -> Bool {
+  @from is not :out | :washing and @to is not :out and self is not :found_broken
+}
 
 // How many pieces could move from a place. From outside, that's how many more there's room for.
 pub fn Counts.at(self, place: Place) -> Int {

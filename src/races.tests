@@ -8,6 +8,7 @@ import ./allotment { book, lose, share_of }
 import ./booking_page { page_of }
 import ./catalog { stocked }
 import ./counts { Counts }
+import ./finds { finding }
 import ./grid
 import ./loans { Weekend, hand_out, handing_over, lids, lids_of, returning }
 import ./main { play }
@@ -187,5 +188,18 @@ test "of two managers who count the same lids at once, only one counts them in" 
     expect end.refusal.contains("Another count")
     expect lids_of(weekend.ann, weekend.a) == [14, out, washing, 0, missing]
     expect lids(weekend.manager) == Counts { owned: 18, shelved: 4, out, washing, missing }
+  })
+}
+
+test "of two managers who record the same lids as turned up, only one counts them in" {
+  set_time_limit(2m)
+  play(() => {
+    (weekend, (deputy, _)) = (Weekend(), invited("max", :manager))
+    Weekend { manager, a, .. } = weekend
+    manager.send(weekend.counting(4))
+    found = finding(manager, a, 3)
+    expect race(manager, found, deputy, found).refusal.contains("figures have just changed")
+    expect lids_of(manager, a) == [14, 0, 7, 0, 7]
+    expect lids(manager) == Counts { owned: 18, shelved: 4, washing: 7, missing: 7 }
   })
 }

@@ -6,6 +6,7 @@ import ./account_mail
 import ./booking_page
 import ./bookings
 import ./catalog
+import ./finds
 import ./grid
 import ./loans
 import ./orders
@@ -32,6 +33,7 @@ pub fn add(edit router: backend.Router) {
   booking_page.add_routes(edit router)
   bookings.add_routes(edit router)
   catalog.add_routes(edit router)
+  finds.add_routes(edit router)
   grid.add_routes(edit router)
   loans.add_routes(edit router)
   orders.add_routes(edit router)

@@ -38,7 +38,7 @@ test "a correction can't take more than there is, or stand in for a loan or a wa
       and e.message == "Lid has only 2 counted as broken."
     expect manager.send(Server.stock.correct(lid, :bought, 999_990)) fails e
       and e.message.contains("a million")
-    for step in [Step.handed_over, :returned, :not_returned, :washed] {
+    for step in [Step.handed_over, :returned, :not_returned, :washed, :found_broken] {
       expect manager.send(Server.stock.correct(lid, step, 1)) fails e
         and e.message.starts_with("That's recorded by")
     }

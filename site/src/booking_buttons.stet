@@ -28,6 +28,9 @@ pub view BookingButtons(booking: BookingPage, is_manager: Bool) {
       <button class="ghost" on.click={await cancel()}>"Cancel booking"</button>
     }
     if @stage is :booked | :out { <button on.click={@is_changing = true}>"Change"</button> }
+    if is_manager and booking.packing.any(row => row.missing > 0) {
+      <button on.click={@at_the_door = :turning_up}>"Pieces turned up"</button>
+    }
     if is_manager and booking.row.status is :to_collect {
       <button class="primary" on.click={@at_the_door = :going_out}>"Hand over"</button>
     }

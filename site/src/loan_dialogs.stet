@@ -1,22 +1,27 @@
-// The manager's two dialogs at the storeroom's door.
+// The manager's dialogs at the storeroom's door.
 import calls { Seen }
 import editing { Draft }
 import extra/data_table
 import widgets/dialog
 import widgets/toasts
 import ../../src/booking_page { BookingPage, PackingRow }
+import ../../src/finds { Figures }
 import ../../src/loans { Handover, ReturnCount, Tally }
 import ./layout { Field }
 import ./packing_list { PackingList, unsorted }
 import ./status_badge { pieces_in }
 
-pub type Direction = going_out | coming_back
+pub table Direction | title: Str {
+  going_out         | "Hand over"
+  coming_back       | "Count the return"
+  turning_up        | "Pieces turned up"
+}
 
 pub view LoanDialog(id: Text, direction: Direction, on.close) {
   live booking = Server.booking_page.show(id)
 
   found = @booking else return
-  title = if direction is :going_out { "Hand over" } else { "Count the return" }
+  title = direction.title
 
   <dialog.Dialog class="loan-dialog" aria-label="{title}: {found.row.client}" on.close={on.close()}>
     <hgroup>
@@ -26,6 +31,7 @@ pub view LoanDialog(id: Text, direction: Direction, on.close) {
     match direction {
       :going_out => <HandoverForm booking={found} on.close={on.close()}/>
       :coming_back => <ReturnForm booking={found} on.close={on.close()}/>
+      :turning_up => <FindForm booking={found} on.close={on.close()}/>
     }
   </dialog.Dialog>
 }
@@ -62,12 +68,14 @@ view ReturnForm(booking: BookingPage, on.close) {
   var draft = Draft<ReturnCount>.blank().preset((edit new) => {
     new.tallies.set(@rows.map(row => Tally { part_id: row.part_id, back: row.out }))
   })
+
   live is_partial = @draft.tallies.any(tally => (tally.to_come.value() else 0) > 0)
 
   <form
     edits={edit @draft}
     key={"{@begun.id} {@rows.sum(row => row.out)}"}
     on.submit={
+      // allow(unchecked-edit): no refresh changes `begun`
       await Server.loans.count_return(Seen.of(@begun), form)
       toasts.show("Counted, and sent to the wash.", kind: :success)
       await on.close()
@@ -124,4 +132,37 @@ view TallyTable(packing: List<PackingRow>, edit tallies: Draft<List<Tally>>) {
       }
     }
   </data_table.Table>
+}
+
+view FindForm(booking: BookingPage, on.close) {
+  // As with a count, this doesn't follow the server.
+  var begun = Figures { id: booking.row.id, packing: booking.packing }
+
+  <form
+    data-never-store=""
+    on.submit={
+      // allow(unchecked-edit): no refresh changes `begun`
+      await Server.finds.record(Seen.of(@begun), form)
+      toasts.show("Recorded.", kind: :success)
+      await on.close()
+    }
+  >
+    <label>
+      "Part"
+      <select name="part_id">
+        for row in @begun.packing if row.missing > 0 {
+          <option value={row.part_id}>"{row.part} ({row.missing} missing)"</option>
+        }
+      </select>
+    </label>
+    <div class="pair">
+      <Field label="Turned up" name="count" type="number" min="1" required autofocus/>
+      <Field label="Of those, broken" name="broken" type="number" min="0" value="0" required/>
+    </div>
+    <p class="muted">"The others go to the wash."</p>
+    <footer>
+      <button type="button" on.click={on.close()}>"Cancel"</button>
+      <button class="primary">"Record"</button>
+    </footer>
+  </form>
 }

@@ -64,7 +64,9 @@ view CorrectionForm(id: Text, corrections: List<Correction>) {
       </select>
     </label>
     <Field label="How many" name="count" type="number" min="1" required/>
-    <p class="muted">"Pieces that are found or repaired go to the wash."</p>
+    <p class="muted">
+      "Pieces that are found or repaired go to the wash. This changes no booking's figures, so if a booking's missing pieces turn up, record that on its page."
+    </p>
     <footer><button class="primary">"Record"</button></footer>
   </form>
 }

@@ -7,6 +7,7 @@ import ./booking_page { cancel, change, page_of }
 import ./catalog { stocked }
 import ./finds { finding }
 import ./loans { Tally, hand_out, returning }
+import ./losses
 import ./main { play }
 import ./order { Order }
 import ./orders { chafers, order_of }
@@ -155,6 +156,10 @@ fn set_up_users(name: Str) -> Customer {
   hand_out(admin, lent)
   admin.send(returning(admin, lent, [Tally { part_id: "lid", back: 0 }]))
   admin.send(finding(admin, lent, 1))
+  for total in user.send(Server.losses.totals()).rows {
+    _ = user.send(Server.losses.breakdown(total.caterer_id, total.part_id))
+  }
+
   _ = admin.send(Server.orders.book_for(leaver_id, order))
   _ = user.send(Server.quotes.quote(order.terms, id))
   Customer {

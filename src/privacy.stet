@@ -9,6 +9,7 @@ import ./booking { Client }
 import ./booking_page
 import ./bookings
 import ./grid
+import ./losses
 import ./order { Order, Snapshot, Terms }
 import ./orders
 import ./quotes
@@ -75,6 +76,26 @@ pub fn Worlds.agree_on_page(edit self, now: Now, id: Text) -> ProofOnly<Bool> fa
   claim result
 
   @agree((db, user) => booking_page.show(user, now, db, id))
+}
+
+pub fn Worlds.agree_on_losses(edit self, now: Now, from: Date?, to: Date?) -> ProofOnly<Bool>
+    fails nothing {
+  claim result
+
+  @agree((db, user) => losses.totals(user, now, db, from, to))
+}
+
+pub fn Worlds.agree_on_breakdown(
+  edit self,
+  now: Now,
+  caterer_id: Text,
+  part_id: Text,
+  from: Date?,
+  to: Date?,
+) -> ProofOnly<Bool> fails nothing {
+  claim result
+
+  @agree((db, user) => losses.breakdown(user, now, db, caterer_id, part_id, from, to))
 }
 
 pub fn Worlds.agree_on_header(edit self, now: Now) -> ProofOnly<Bool> fails nothing {

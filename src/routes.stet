@@ -9,6 +9,7 @@ import ./catalog
 import ./finds
 import ./grid
 import ./loans
+import ./losses
 import ./orders
 import ./people
 import ./quotes
@@ -36,6 +37,7 @@ pub fn add(edit router: backend.Router) {
   finds.add_routes(edit router)
   grid.add_routes(edit router)
   loans.add_routes(edit router)
+  losses.add_routes(edit router)
   orders.add_routes(edit router)
   people.add_routes(edit router)
   quotes.add_routes(edit router)

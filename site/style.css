@@ -13,8 +13,18 @@
   .shell > main { padding: 1.25rem 2rem }
 }
 
+/* A manager has seven sections, which only fit a tablet's bar as words. */
+@media (48rem < width < 72rem) {
+  .shell > header { gap: .5rem }
+  .shell > header :is(nav svg, .wide-only) { display: none }
+  .shell > header nav a { padding-inline: .4rem }
+}
+
 .desk { --column-width: 21rem }
 .list small.awaited { font-weight: 600; color: var(--foreground) }
+.period { display: grid; grid-template-columns: 1fr 1fr auto; gap: .5rem; align-items: end }
+.period button { align-self: end }
+@media (width < 30rem) { .period { grid-template-columns: 1fr 1fr } .period button { grid-column: span 2 } }
 .short-form { max-width: 28rem }
 .note { white-space: pre-wrap; overflow-wrap: anywhere }
 .badge.on-loan { color: light-dark(#5140b0, #c3b9fa); background: light-dark(#ece9fc, #332b5e) }
@@ -51,6 +61,12 @@
 .pieces :is(th, td):not(:first-child) { padding-inline: .4rem 0 }
 .pieces input { width: 3.5rem; padding-inline: .4rem; text-align: end }
 .loan-dialog { width: 42rem }
+@media (width < 30rem) {
+  .pieces :is(th, td) { font-size: .72rem }
+  .pieces :is(th, td):not(:first-child) { padding-inline-start: .2rem }
+  .pieces input { width: 2.6rem; padding-inline: .2rem }
+  .loan-dialog { max-width: calc(100% - .75rem); padding-inline: .75rem }
+}
 
 /* Signing in */
 .welcome { display: grid; place-items: center; min-height: 100dvh; padding: 1rem; background: var(--selected) }

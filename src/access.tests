@@ -110,6 +110,26 @@ test "a caterer can't tell which of the others made a booking, even when it leav
   })
 }
 
+// Either way, the grid has two lids fewer.
+test "a caterer can't tell whether another broke pieces or lost them" with scenarios {
+  set_time_limit(5m)
+  two_worlds.run(play, worlds => {
+    (manager, (ann, ann_id), bo) = (stocked(), invited("ann"), joined("bo"))
+    lent = ann.send(chafers(5, 1, 1))
+    hand_out(manager, lent)
+    _ = worlds.secretly_either(
+      owner: manager,
+      outsiders: [bo, anonymous()],
+      () => manager.post_call(returning(manager, lent, [
+        Tally { part_id: "lid", back: 5, broken: 2 },
+      ])),
+      () => manager.post_call(returning(manager, lent, [Tally { part_id: "lid", back: 3 }])),
+    )
+
+    _ = (bo.send(Server.losses.totals()), bo.send(Server.losses.breakdown(ann_id, "lid")))
+  })
+}
+
 // Bo has three of Saturday's lids, and one other booking has the rest. This is each way in which
 // that booking can affect him.
 fn lose_to_the_other_booking(manager: TestClient, bo: TestClient, golf: Str) {
@@ -145,23 +165,20 @@ const members_only: Text =
 // This is called for each of two users, on one server. If the test can't make an export work, it
 // prints a line to add here, and a release waits for that.
 fn set_up_users(name: Str) -> Customer {
-  (user, signed_out, admin) = (joined(name), joined("old-{name}"), signed_in("admin"))
+  ((user, user_id), signed_out, admin) = (invited(name), joined("old-{name}"), signed_in("admin"))
   expect signed_out.post("/_calls/sign_out", "").status() == 204
   (leaver, leaver_id) = invited("left-{name}", :manager)
   order = order_of([(2, "chafer")], 1, 2, "{name}'s client")
   id = user.send(Server.orders.book(order))
   _ = user.send(Server.orders.change(id, Edit.of(order, order)))
   cancel(user, user.send(chafers(1, 3, 3, "{name}'s lost client")))
+  _ = admin.send(Server.orders.book_for(leaver_id, order))
+  _ = user.send(Server.quotes.quote(order.terms, id))
+  _ = user.send(Server.losses.breakdown(user_id, "lid"))
   lent = user.send(chafers(3, 1, 1, "{name}'s last client"))
   hand_out(admin, lent)
   admin.send(returning(admin, lent, [Tally { part_id: "lid", back: 0 }]))
   admin.send(finding(admin, lent, 1))
-  for total in user.send(Server.losses.totals()).rows {
-    _ = user.send(Server.losses.breakdown(total.caterer_id, total.part_id))
-  }
-
-  _ = admin.send(Server.orders.book_for(leaver_id, order))
-  _ = user.send(Server.quotes.quote(order.terms, id))
   Customer {
     people: [user],
     staff: [copy admin],  // They may see every user's data.

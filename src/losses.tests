@@ -1,3 +1,4 @@
+import test_tabs { css }
 import server/scenarios { TestClient, anonymous }
 import ./account { joined }
 import ./allotment { book }
@@ -9,7 +10,7 @@ import ./main { play }
 import ./orders { chafers, march }
 import ./stock
 
-with scenarios
+with scenarios, test_tabs
 
 // As in "ann Lid 1 2", for one lid broken and two missing.
 fn losses_between(person: TestClient, from: Int, to: Int) -> List<Text> {
@@ -88,4 +89,64 @@ test "the period starts as the twelve months that end today" {
     each(("2027-03-10", "2026-03-11"), ("2028-02-29", "2027-03-01"), ("2027-12-31", "2027-01-01"))
   period = Period(none, none, Date.parse(today) else never)
   expect "{period.from}" == first and "{period.to}" == today
+}
+
+test "the screen starts with the last twelve months, and each total leads to its bookings" {
+  set_time_limit(2m)
+  play(() => {
+    Weekend { manager, a, .. } = after_a_careless_week()
+    tab = manager.open_tab("/desk")
+    tab.click("Losses")
+    expect tab.value("From") == "2026-03-11" and tab.value("To") == "2027-03-10"
+    expect tab.texts(css("tbody td")) == [
+      "ann", "Lid", "1", "1", "1 booking",
+      "bo", "Plate", "3", "0", "1 booking",
+    ]
+
+    tab.type("From", "2027-03-06")
+    tab.click("Show")
+    expect tab.texts(css("tbody td")) == ["bo", "Plate", "3", "0", "1 booking"]
+    tab.click("1 booking: bo, Plate")
+    expect tab.texts(css("main > header hgroup > *"))
+      == ["Plate: bo", "Bookings picked up from Sat 6 Mar 2027 to Wed 10 Mar 2027"]
+    expect tab.texts(css("tbody td")) == ["Lunch", "Wed 10 Mar 2027", "3", "0"]
+
+    tab.click("All losses")
+    expect tab.value("From") == "2027-03-06"
+    tab.type("To", "2027-03-05")
+    tab.click("Show")
+    expect tab.is_visible("The first day is after the last.")
+    tab.type("From", "2027-03-05")
+    for target in ["Show", "1 booking: ann, Lid", "A"] { tab.click(target) }
+    expect tab.address() == "/bookings/{a}"
+  })
+}
+
+test "a caterer's screen has their losses alone, and a visitor is asked to sign in" {
+  set_time_limit(2m)
+  play(() => {
+    tab = after_a_careless_week().ann.open_tab("/")
+    for key in ["g", "l"] { tab.press(key) }
+    expect tab.texts(css("tbody td")) == ["Lid", "1", "1", "1 booking"]
+    expect joined("cy")
+      .open_tab("/losses")
+      .is_visible("Nothing from those days is broken or missing.")
+    expect anonymous().open_tab("/losses").count(css(".sign-in")) == 1
+  })
+}
+
+test "the manager's seven sections, a loan's figures and its count fit a screen of any width" {
+  set_time_limit(2m)
+  play(() => {
+    weekend = Weekend()
+    tab = weekend.manager.open_tab("/bookings/{weekend.a}")
+    tab.click("Count the return")
+    for width in [320, 769, 1152] {
+      tab.resize(width, 800)
+      expect tab.count(css(".shell nav a")) == 7
+      for box in tab.bounding_boxes(css(".shell > header :is(a, button), .pieces th")) {
+        expect box.x + box.width <= F64(width)
+      }
+    }
+  })
 }

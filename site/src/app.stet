@@ -8,6 +8,7 @@ import ./catalog_screen
 import ./desk_screen
 import ./grid_screen
 import ./layout { Layout }
+import ./losses_screens
 import ./account_screen
 import ./part_screen
 import ./people_screen

@@ -12,6 +12,7 @@ table Action   | label: Str                   | keys: Str {
   later_week   | "Show a later week"          | "]"
   availability | "Go to today's availability" | "g a"
   bookings     | "Go to the bookings"         | "g b"
+  losses       | "Go to the losses"           | "g l"
   desk         | "Go to the desk"             | "g d"
   stock        | "Go to the stock"            | "g s"
   catalog      | "Go to the catalog"          | "g c"
@@ -50,7 +51,7 @@ pub view Keys(today: Date, is_manager: Bool, children: view()) {
       :earlier_week => move_grid(-7)
       :later_week => move_grid(7)
       :availability => router.push("/")
-      :bookings | :desk | :stock | :catalog => router.push("/{chosen.name}")
+      :bookings | :losses | :desk | :stock | :catalog => router.push("/{chosen.name}")
       :palette => @shows_palette = true
       :help => show_help()
     }

@@ -41,6 +41,7 @@ view Sections(is_manager: Bool) {
   <nav>
     <NavLink section=""><Icon name={icons.calendar_days}/>"Availability"</NavLink>
     <NavLink section="bookings"><Icon name={icons.clipboard_list}/>"Bookings"</NavLink>
+    <NavLink section="losses"><Icon name={icons.package_x}/>"Losses"</NavLink>
     if is_manager {
       <NavLink section="desk"><Icon name={icons.concierge_bell}/>"Desk"</NavLink>
       <NavLink section="stock"><Icon name={icons.boxes}/>"Stock"</NavLink>

@@ -12,6 +12,8 @@
 .availability td { height: auto; padding-block: 0 }
 .availability td.day { padding: 0; border-inline-start: 1px solid var(--border); cursor: cell }
 .availability td[aria-selected=true] { background: var(--selected) }
+/* The cursor starts on the first group's heading, where it's only worth showing with the focus. */
+.availability .pin-first:not(:focus-within) td[colspan] { outline: none }
 .legend { max-width: none; --gap: .5rem; font-size: .8rem }
 
 /* The tints are see-through, so that the selection shows under them. */

@@ -12,10 +12,14 @@ pub data Ledger {
   bins: Map<Text, Bin>,  // by part
   sets: Map<Text, List<Portion>>,
   loads: List<Load> = [],
-  entries: List<Entry> = [],  // the open bookings, in turn
+  entries: List<Entry> = [],               // the open bookings, in turn
+  slips: Map<(Text, Text), Slip> = Map(),  // by booking and part
 }
 
-// The pieces that are out or washing are those of the entries and the loads.
+// What has become of the pieces of one part that a booking was handed.
+pub data Slip { pickup: Date, out: Int, sound: Int = 0, broken: Int = 0, missing: Int = 0 }
+
+// The pieces that are out or washing are those of the slips and the loads.
 pub data Bin { owned: Int, wash_days: Int, broken: Int = 0, missing: Int = 0 }
 
 pub data Load { part_id: Text, count: Int, ready: Int }
@@ -70,24 +74,42 @@ pub fn Ledger.serve_first(edit self, id: Str) {
 
 pub fn Ledger.hand_over(edit self, id: Str) {
   lent = @gets(id)
+  pickup = @entries[@place_of(id)].terms.pickup
+  for part_id, out in lent { @slips[(id, part_id)] = Slip { pickup, out } }
   @entries[@place_of(id)].lent = lent
 }
 
-// Every part but the tally's comes back whole.
-pub fn Ledger.count_return(edit self, id: Str, tally: Tally) {
-  for part_id, lent in @gets(id) {
-    (back, broken) = if part_id == tally.part_id {
-      (Int(tally.back), Int(tally.broken))
-    } else {
-      (lent, 0)
-    }
-
-    @bins[part_id].missing += lent - back
-    @bins[part_id].broken += broken
-    @wash(part_id, back - broken)
+// Every part but the tallies' comes back whole, and what's to come is due on `day`.
+pub fn Ledger.count_return(edit self, id: Str, tallies: [Tally], day: Date) {
+  for part_id in @gets(id).keys() {
+    var slip = @slips[(id, part_id)]
+    tally = tallies.first_where(it => it.part_id == part_id) else Tally { part_id, back: slip.out }
+    missing = slip.out - tally.back - tally.to_come
+    slip.out = tally.to_come
+    slip.missing += missing
+    @slips[(id, part_id)] = slip
+    @bins[part_id].missing += missing
+    @take_in(id, part_id, tally.back, tally.broken)
   }
 
-  @cancel(id)
+  if tallies.any(tally => tally.to_come > 0) {
+    @entries[@place_of(id)].terms.due = day
+  } else {
+    @cancel(id)
+  }
+}
+
+pub fn Ledger.turn_up(edit self, id: Str, part_id: Str, count: Int, broken: Int) {
+  @slips[(id, part_id)].missing -= count
+  @bins[part_id].missing -= count
+  @take_in(id, part_id, count, broken)
+}
+
+fn Ledger.take_in(edit self, id: Str, part_id: Str, count: Int, broken: Int) {
+  @slips[(id, part_id)].sound += count - broken
+  @slips[(id, part_id)].broken += broken
+  @bins[part_id].broken += broken
+  @wash(part_id, count - broken)
 }
 
 pub fn Ledger.correct(edit self, part_id: Str, step: counts.Step, count: Int) {
@@ -115,7 +137,7 @@ pub fn Ledger.shelve_what_is_due(edit self) {
 
 pub fn Ledger.counts(self, part_id: Str) -> Counts {
   Bin { owned, broken, missing, .. } = @bins[part_id]
-  out = @entries.sum(entry => entry.lent?.get(part_id) else 0)
+  out = @entries.sum(entry => @out_with(entry, part_id))
   washing = @loads.sum(load => if load.part_id == part_id { load.count } else { 0 })
   Counts { owned, shelved: owned - out - washing - broken - missing, out, washing, broken, missing }
 }
@@ -129,7 +151,8 @@ pub fn Ledger.bookable(self, part_id: Str) -> List<Int> {
 // Whether there's enough for everyone of each piece that a booking holds, on each of its days.
 pub fn Ledger.has_room_for(self, id: Str) -> Bool {
   entry = @entries[@place_of(id)]
-  (copy entry.lent else entry.needs()).all((part_id, count) => {
+  entry.needs().all((part_id, needed) => {
+    count = if entry.lent is none { needed } else { @out_with(entry, part_id) }
     left = @unpromised(part_id)
     count == 0 or @days_of(entry, part_id).all(day => left[day] >= 0)
   })
@@ -216,6 +239,10 @@ fn Entry.pieces_by_day(self) -> Map<(Text, Int), Int> {
   pieces
 }
 
+fn Ledger.out_with(self, entry: Entry, part_id: Str) -> Int {
+  @slips.get((entry.id, part_id))?.out else 0
+}
+
 fn Ledger.waiting(self) -> List<Entry> { @entries.filter(entry => entry.lent is none) }
 
 // From here on, a day is a number of days from today.
@@ -231,8 +258,7 @@ fn Ledger.on_hand(self, part_id: Str) -> List<Int> {
   }
 
   for entry in @entries {
-    lent = entry.lent?.get(part_id) else continue
-    for day in @days_of(entry, part_id) { left[day] -= lent }
+    for day in @days_of(entry, part_id) { left[day] -= @out_with(entry, part_id) }
   }
 
   left

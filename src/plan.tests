@@ -5,14 +5,16 @@ import calls { CallError, Edit, Seen }
 import random
 import server/scenarios { TestClient, wait }
 import ./account { joined }
-import ./booking_page { PackingRow, cancel, change, page_of }
+import ./booking_page { BookingPage, PackingRow, cancel, change, page_of }
 import ./bookings { BookingRow }
 import ./catalog { SetDetails, stocked }
 import ./counts { Step }
 import ./equipment { Portion }
+import ./finds { finding }
 import ./grid
 import ./ledger { Bin, Ledger }
 import ./loans { Tally, hand_out, returning }
+import ./losses
 import ./main { play }
 import ./order { Item, Order, Terms }
 import ./orders { march, order_of }
@@ -27,7 +29,7 @@ test "the grid predicts every answer, and every share that's shown can be handed
   seed = each(0..12)
   play(() => {
     var week = Week(u64(seed))
-    for _ in 0..110 {
+    for _ in 0..125 {
       week.take_a_step()
       week.check_against_the_ledger()
       week.check_shortages_show()
@@ -35,6 +37,7 @@ test "the grid predicts every answer, and every share that's shown can be handed
       week.check_each_sees_their_own()
     }
 
+    week.check_figures_and_losses()
     week.check_promises_are_kept()
   })
 }
@@ -67,7 +70,7 @@ const scarce_parts: List<Text> = ["lid", "water_pan", "urn", "tap"]
 fn Week.pick<T: Copy + Owned>(edit self, choices: [T]) -> T { choices[@dice.below(choices.size)] }
 
 fn Week.take_a_step(edit self) {
-  match @dice.below(18) {
+  match @dice.below(20) {
     0..=4 => @book()
     5 => @next_day()
     6 => @shelve_what_is_due()
@@ -75,6 +78,8 @@ fn Week.take_a_step(edit self) {
     8 => @change_a_washing_time()
     9 => @change_a_set()
     10 | 11 => @change_an_order()
+    12 => @count_a_return()
+    13 => @find_missing_pieces()
     else => allowing_refusal(() => @act_on_a_booking())
   }
 }
@@ -225,7 +230,12 @@ fn Week.act_on_a_booking(edit self) {
       order = page_of(@caterers[row.caterer], row.id).order
       terms = Terms { ..order.terms, due: march(@today + @dice.below(5)) }
       quote = @manager.send(Server.quotes.quote(terms, row.id)) else panic("it has terms")
-      change(@manager, row.id, Order { ..order, terms })
+      expect row.status is not :overdue or quote.problems.is_empty()
+      change(@manager, row.id, Order { ..order, terms }) catch e {
+        expect not quote.problems.is_empty()
+        fail e
+      }
+
       @ledger.change(row.id, terms)
       @check_quote_was_honest(row.id, terms, quote)
     }
@@ -242,13 +252,51 @@ fn Week.act_on_a_booking(edit self) {
       @manager.send(Server.shortages.serve_first(Seen.of(outcome)))
       @ledger.serve_first(row.id)
     }
-    else => {
-      lent = @pick(page_of(@manager, row.id).outstanding.pieces)
-      tally = Tally { part_id: lent.part_id, back: lent.count * 3 / 4, broken: lent.count / 4 }
-      @manager.send(returning(@manager, row.id, [tally]))
-      @ledger.count_return(row.id, tally)
-    }
+    else => @count_a_return()
   }
+}
+
+// Up to two parts aren't all back whole. However short that leaves others, it isn't refused.
+fn Week.count_a_return(edit self) {
+  loans = @current().filter(row => row.status is :out | :due_back | :overdue)
+  if loans.is_empty() { return }
+  id = @pick(loans).id
+  var parts = copy page_of(@manager, id).outstanding.pieces
+  was_out = parts.sum(out => out.count)
+  @dice.shuffle(edit parts)
+  parts.truncate(1 + @dice.below(2))
+
+  var tallies = List<Tally>()
+  for out in parts {
+    back = out.count * @dice.below(4) / 4
+    to_come = @pick([0, (out.count - back) / 2, out.count - back])
+    tallies.push(Tally { part_id: out.part_id, back, broken: back / 3, to_come })
+  }
+
+  day = march(@today + @dice.below(4))
+  counting = returning(@manager, id, tallies, day)
+  if tallies.sum(tally => tally.to_come) == was_out {
+    expect @manager.send(counting) fails e and e.message.starts_with("Everything is still to come")
+    return
+  }
+
+  @manager.send(counting) catch e { panic("a fair count was refused: {e.message}") }
+  @ledger.count_return(id, tallies, day)
+}
+
+fn Week.find_missing_pieces(edit self) {
+  keys = @ledger.slips.keys().filter(key => @ledger.slips[key].missing > 0)
+  if keys.is_empty() { return }
+  (id, part_id) = @pick(keys)
+  most = min(@ledger.slips[(id, part_id)].missing, @ledger.bins[part_id].missing)
+  expect @manager.send(finding(@manager, id, most + 1, part_id: part_id)) fails e
+    and e.message.contains("has only")
+  if most == 0 { return }
+
+  count = 1 + @dice.below(most)
+  broken = @dice.below(count + 1)
+  @manager.send(finding(@manager, id, count, broken: broken, part_id: part_id))
+  @ledger.turn_up(id, part_id, count, broken)
 }
 
 // The manager is shown each booking whose share would change, and just how.
@@ -292,6 +340,8 @@ fn Week.check_against_the_ledger(self) {
   trolleys = @ledger.pack()
   for entry in @ledger.entries {
     page = page_of(@manager, entry.id)
+    expect page.row.due == entry.terms.due
+    if entry.lent is not none { @check_figures(page) }
     expect page.row.short_sets.map(it => (it.set_id, it.whole, it.booked))
       == entry.terms.items
         .map(item => {
@@ -301,6 +351,34 @@ fn Week.check_against_the_ledger(self) {
         .filter(((_, whole, booked)) => whole < booked)
     expect Map.of(page.packing, row => (row.part_id, row.gets))
       == (entry.lent else trolleys[entry.id].pieces)
+  }
+}
+
+fn Week.check_figures(self, page: BookingPage) {
+  for row in page.packing {
+    slip = @ledger.slips[(page.row.id, row.part_id)]
+    expect (row.out, row.returned, row.broken, row.missing)
+      == (slip.out, slip.sound, slip.broken, slip.missing)
+  }
+}
+
+fn Week.check_figures_and_losses(edit self) {
+  from = march(1 + @dice.below(3))
+  to = march(@today - @dice.below(2))
+  var lost = Map<(Text, Text), (Int, Int)>()
+  for (id, part_id), slip in @ledger.slips {
+    page = page_of(@manager, id)
+    @check_figures(page)
+    if slip.pickup < from or slip.pickup > to or (slip.broken, slip.missing) == (0, 0) { continue }
+    (broken, missing) = lost.get((page.row.caterer, part_id)) else (0, 0)
+    lost[(page.row.caterer, part_id)] = (broken + slip.broken, missing + slip.missing)
+  }
+
+  totals = @manager.send(Server.losses.totals(from, to)).rows
+  expect Map.of(totals, row => ((row.caterer, row.part_id), (row.broken, row.missing))) == lost
+  for name, caterer in @caterers {
+    expect caterer.send(Server.losses.totals(from, to)).rows
+      == totals.filter(row => row.caterer == name)
   }
 }
 

@@ -1,6 +1,6 @@
 #!/usr/bin/env python3
 """Fills the built server with two years of bookings, makes the largest one allowed,
-restarts it, and runs it short."""
+restarts it, runs it short, and counts the largest back in parts."""
 import datetime
 import http.cookiejar
 import json
@@ -100,7 +100,46 @@ def run_short():
     assert not call("booking_page/show", id=chosen)["row"]["short"]
 
 
-for stage in (fill, check, run_short):
+def today():
+    return call("storeroom/calendar")["today"]
+
+
+def lend_the_largest():
+    """It's booked again for today, and a third of each of its 800 parts comes back."""
+    for part in call("stock/list"):
+        if part["name"].endswith(".0"):
+            call("stock/correct", id=part["id"], step="bought", count=1)
+    page = call("booking_page/show", id=call("bookings/current")[-1]["id"])
+    call("orders/cancel", seen=page["snapshot"])
+    page["order"]["terms"]["pickup"] = today()
+    page["order"]["terms"]["due"] = str(datetime.date.fromisoformat(today()) + datetime.timedelta(29))
+    page = call("booking_page/show", id=call("orders/book", order=page["order"]))
+    timed("loans/hand_over", seen={"snapshot": page["snapshot"], "packing": page["packing"]})
+    count(page["row"]["id"], back=333, broken=3, to_come=600)
+
+
+def count(booking_id, **tally):
+    page = timed("booking_page/show", id=booking_id)
+    tallies = [{"part_id": out["part_id"], **tally} for out in page["outstanding"]["pieces"]]
+    timed("loans/count_return", seen=page["outstanding"], count={"tallies": tallies, "day": page["row"]["due"]})
+
+
+def count_the_rest():
+    largest = timed("bookings/current")[-1]
+    assert [out["count"] for out in largest["to_come"]] == [600] * 800
+    count(largest["id"], back=590, broken=1, to_come=0)
+    page = call("booking_page/show", id=largest["id"])
+    assert page["row"]["status"] == "returned"
+
+    find = {"part_id": page["packing"][0]["part_id"], "count": 6, "broken": 2}
+    timed("finds/record", seen={"id": largest["id"], "packing": page["packing"]}, find=find)
+    totals = timed("losses/totals")["rows"]
+    assert sorted((row["broken"], row["missing"]) for row in totals) == [(4, 76)] * 799 + [(6, 70)]
+    behind = timed("losses/breakdown", caterer_id=totals[0]["caterer_id"], part_id=find["part_id"])
+    assert [row["id"] for row in behind["rows"]] == [largest["id"]]
+
+
+for stage in (fill, check, run_short, lend_the_largest, count_the_rest):
     server = start()
     try:
         wait_until_up()

@@ -23,6 +23,10 @@ pub data BookingPage {
 // What a count begins from. Each count leaves less out, so this tells whether another came first.
 pub data Outstanding { id: Text, pieces: List<PiecesOut> }
 
+pub spec fn Outstanding.is_true_of(self, db: State) -> Bool {
+  every out in @pieces { db.loans.row((@id, out.part_id))?.out == out.count }
+}
+
 // `gets` is the booking's share until it's handed over, and then what went out. The counts after it
 // say where those pieces are now.
 pub data PackingRow {

@@ -96,11 +96,33 @@ fn has_been_counted(db: State, id: Str) -> Bool {
 
 // The parts of which a booking still has pieces.
 pub fn pieces_out(db: State, id: Str) -> List<PiecesOut> {
-  db.loans.all().under(id).values().filter(loan => loan.out > 0).map(loan => PiecesOut {
-    part_id: loan.part_id,
-    part: db.part_name(loan.part_id),
-    count: loan.out,
-  })
+  claim every out in result {
+    out.count > 0 and db.loans.row((id, out.part_id))?.out == out.count
+  }
+
+  claim every part_id: Text {
+    (db.loans.row((id, part_id))?.out else 0) == 0 or any out in result { out.part_id == part_id }
+  }
+
+  claim result.all_distinct(out => out.part_id)
+
+  loans = db.loans.all().under(id).to_list()
+  prove every (key, loan) in loans { key.0 == id and db.loans.row((id, key.1)) == loan }
+  prove loans.all_distinct(row => row.0)
+  prove loans.all_distinct(row => row.0.1)
+  var found = List<PiecesOut>()
+  for done, (key, loan) in loans {
+    invariant found.all_distinct(out => out.part_id)
+    invariant every out in found {
+      any earlier in loans[..done] { earlier.0.1 == out.part_id }
+    }
+
+    if loan.out > 0 {
+      found.push(PiecesOut { part_id: key.1, part: db.part_name(key.1), count: loan.out })
+    }
+  }
+
+  found
 }
 
 pub fn status_of(booking: Booking, today: Date) -> Status {

@@ -17,6 +17,26 @@ pub data Figures { id: Text, packing: List<PackingRow> }
 pub data Find { part_id: Text, count: Count, broken: Count = 0 }
 
 export mutation record(_: Staff, edit db: State, edit tx: Tx, seen: Seen<Figures>, find: Find) {
+  spec key = (seen.value.id, find.part_id)
+
+  // Just those pieces leave the booking's missing, and the stock's.
+  claim if succeeds {
+    (old db).loans.row(key) is some(was)
+      and db.loans.row(key) is some(now)
+      and now.missing == was.missing - find.count
+      and now.broken == was.broken + find.broken
+      and now.returned == was.returned + find.count - find.broken
+      and db.loans.differs_only_at((old db).loans, key)
+  }
+
+  claim if succeeds {
+    (old db).parts.row(find.part_id) is some(was)
+      and db.parts.row(find.part_id) is some(now)
+      and now.counts.missing == was.counts.missing - find.count
+      and now.counts.broken == was.counts.broken + find.broken
+      and now.counts.washing == was.counts.washing + find.count - find.broken
+  }
+
   (id, part_id) = (seen.value.id, find.part_id)
   saved = db.bookings.get(id) else fail calls.not_found("There's no such booking.")
   loan = db.loans.get((id, part_id))

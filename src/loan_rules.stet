@@ -64,9 +64,7 @@ fn only_comes_back(was: Loan, now: Loan) -> Bool {
 }
 
 fn State.has_pieces_out(self, id: Str) -> Bool {
-  for row in @loans.all().under(id) {
-    if row.value().out > 0 { return true }
-  }
+  claim result or every part_id: Text { (@loans.row((id, part_id))?.out else 0) == 0 }
 
-  false
+  @loans.all().under(id).values().any(loan => loan.out > 0)
 }

@@ -6,7 +6,7 @@ import ../share/days
 import ./allotment { Allotment }
 import ./booking { Booking, Loan, Stage }
 import ./booking_page { Outstanding, PackingRow }
-import ./bookings
+import ./bookings { PiecesOut }
 import ./counts { Count }
 import ./free_pieces { asked_for }
 import ./history
@@ -32,6 +32,7 @@ export mutation hand_over(_: Staff, edit db: State, edit tx: Tx, seen: Seen<Hand
     invariant every key: (Text, Text) {
       identical(db.loans.row(key), (old db).loans.row(key))
         or (key.0 == id
+          and (old db).loans.row(key) is none
           and db.loans.row(key) is some(loan)
           and loan.part_id == key.1
           and loan.out == loan.taken
@@ -91,42 +92,139 @@ export mutation count_return(
   seen: Seen<Outstanding>,
   count: ReturnCount,
 ) {
+  // Each part is saved as it was counted.
+  claim if succeeds {
+    every tally in count.tallies {
+      is_counted_in(
+        tally,
+        (old db).loans.row((seen.value.id, tally.part_id)),
+        db.loans.row((seen.value.id, tally.part_id)),
+      )
+    }
+  }
+
+  // It's returned if nothing is to come, and otherwise due on the day that was given.
+  claim if succeeds {
+    db.bookings.row(seen.value.id) is some(saved)
+      and if count.tallies.all(tally => tally.to_come == 0) {
+        saved.stage is :returned
+      } else {
+        saved.stage is :out and count.day == saved.due
+      }
+  }
+
+  // What the manager saw was out before, and no longer all is. So no second count can begin from
+  // it.
+  claim if succeeds {
+    seen.value.is_true_of(old db) and not seen.value.is_true_of(db)
+  }
+
   (id, tallies) = (seen.value.id, count.tallies)
   saved = booking_at(db, id, :out)
-  lent = bookings.pieces_out(db, id)
+  check_is_current(db, seen)
+  check_covers(seen.value.pieces, tallies)
+  for done, tally in tallies {
+    invariant every earlier in tallies[..done] {
+      is_counted_in(
+        earlier,
+        (old db).loans.row((id, earlier.part_id)),
+        db.loans.row((id, earlier.part_id)),
+      )
+    }
+
+    invariant every key: (Text, Text) {
+      identical(db.loans.row(key), (old db).loans.row(key))
+        or (key.0 == id and any earlier in tallies[..done] { earlier.part_id == key.1 })
+    }
+
+    invariant every part_id: Text {
+      db.parts.row(part_id)?.counts.shelved == (old db).parts.row(part_id)?.counts.shelved
+    }
+
+    take_back(edit db, edit tx, id, tally)
+  }
+
+  // What's still to come is away whoever needs it, so nothing asks whether it's free until then.
+  counted = if tallies.all(tally => tally.to_come == 0) {
+    Booking { ..saved, stage: :returned }
+  } else {
+    Booking { ..saved, due: day_for_the_rest(count.day, storeroom.today(db, tx.now)) }
+  }
+
+  db.bookings.put(id, counted)
+  history.record(edit db, edit tx, id, summary_of(db, seen.value, tallies, counted.due))
+}
+
+fn check_is_current(db: State, seen: Seen<Outstanding>) {
+  spec id = seen.value.id
+  spec lent = seen.value.pieces
+  claim if succeeds {
+    seen.value.is_true_of(db) and lent.all_distinct(out => out.part_id)
+  }
+
+  claim if succeeds {
+    every part_id: Text {
+      (db.loans.row((id, part_id))?.out else 0) == 0 or any out in lent { out.part_id == part_id }
+    }
+  }
+
   seen.check_unchanged(
-    Outstanding { id, pieces: lent },
+    Outstanding { id: seen.value.id, pieces: bookings.pieces_out(db, seen.value.id) },
     message: "Another count of this booking was saved first, so this one wasn't. Close it, and count what's still out.",
   )
+}
+
+fn check_covers(lent: [PiecesOut], tallies: [Tally]) {
+  proved require lent.all_distinct(out => out.part_id)
+  claim if succeeds { tallies.all_distinct(tally => tally.part_id) }
+  claim if succeeds {
+    every out in lent {
+      any tally in tallies { tally.part_id == out.part_id }
+    }
+  }
+
+  claim if succeeds {
+    any out in lent {
+      any tally in tallies { tally.part_id == out.part_id and tally.to_come != out.count }
+    }
+  }
 
   if tallies.map(tally => tally.part_id).sorted() != lent.map(out => out.part_id).sorted() {
     fail calls.invalid("Count each part that's still out, once.")
   }
 
-  for tally in tallies { take_back(edit db, edit tx, id, tally) }
-
-  (back, broken) = (tallies.sum(tally => tally.back), tallies.sum(tally => tally.broken))
-  (was_out, to_come) = (lent.sum(out => out.count), tallies.sum(tally => tally.to_come))
-  if to_come == was_out {
+  if lent.all(
+    out => tallies.all(tally => tally.part_id != out.part_id or tally.to_come == out.count)
+  ) {
     fail calls.invalid("Everything is still to come, so there's nothing to count.")
   }
+}
 
-  var summary =
-    "Counted in: {back - broken} to the wash, {broken} broken, {was_out - back - to_come} missing"
-  if to_come == 0 {
-    db.bookings.put(id, Booking { ..saved, stage: :returned })
-  } else {
-    // These pieces are away whoever needs them, so nothing asks whether they're free until then.
-    due = day_for_the_rest(count.day, storeroom.today(db, tx.now))
-    db.bookings.put(id, Booking { ..saved, due })
-    rest = bookings.pieces_out(db, id).map(out => "{out.count} × {out.part}").join(", ")
-    summary.add(". Still to come on {days.short(due)}: {rest}")
-  }
+// `db` is as the count leaves it.
+fn summary_of(db: State, before: Outstanding, tallies: [Tally], due: Date) -> Text {
+  (back, broken) = (tallies.sum(tally => tally.back), tallies.sum(tally => tally.broken))
+  rest = bookings.pieces_out(db, before.id)
+  missing = before.pieces.sum(out => out.count) - back - rest.sum(out => out.count)
+  summary = "Counted in: {back - broken} to the wash, {broken} broken, {missing} missing"
+  if rest.is_empty() { return summary }
+  named = rest.map(out => "{out.count} × {out.part}").join(", ")
+  "{summary}. Still to come on {days.short(due)}: {named}"
+}
 
-  history.record(edit db, edit tx, id, summary)
+spec fn is_counted_in(tally: Tally, before: Loan?, after: Loan?) -> Bool {
+  (some(was), some(now)) = (before, after) else return false
+  now.part_id == was.part_id
+    and now.taken == was.taken
+    and now.out == tally.to_come
+    and now.returned == was.returned + tally.back - tally.broken
+    and now.broken == was.broken + tally.broken
+    and now.missing >= was.missing
+    and tally.broken <= tally.back
 }
 
 fn day_for_the_rest(given: Date?, today: Date) -> Date {
+  claim succeeds == (given is some(day) and today <= day <= days.plus(today, 30))
+
   day = given else fail calls.invalid("Give a day for what's still to come.")
   if day < today { fail calls.invalid("That day has already passed.") }
   if day > days.plus(today, days.max_loan) {

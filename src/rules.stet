@@ -124,11 +124,13 @@ pub State is saved_state.Stored {
     kept_counts = tx.keeps_rule("no piece is counted in twice", loans_only_come_back)
     proved require kept_counts
 
-    ends_with_its_loans = loans.all_changes(before.loans, (key, _, now) => {
-      now?.out != 0 or bookings.get(key.0)?.stage != :out or after.has_pieces_out(key.0)
+    ends_with_its_loans = loans.all_changes(before.loans, (key, was, now) => {
+      is_counted = was is some(previous) and now?.out != previous.out
+      not is_counted or bookings.get(key.0)?.stage != :out or after.has_pieces_out(key.0)
     })
 
-    tx.guard_rule("a booking is returned once nothing is out", ends_with_its_loans)
+    kept_ends = tx.keeps_rule("a booking is returned once nothing is out", ends_with_its_loans)
+    proved require kept_ends
 
     // The rule about free pieces takes both sides of a change to be on the same day.
     date_holds = zone == before.zone

@@ -85,6 +85,9 @@ export mutation update(
 }
 
 export mutation correct(_: Staff, edit db: State, edit tx: Tx, id: Text, step: Step, count: Count) {
+  // No booking's figures change.
+  claim identical(db.loans, (old db).loans)
+
   if not step.is_correction() {
     fail calls.invalid("That's recorded by handing over, counting a return or shelving a wash.")
   }

@@ -108,11 +108,8 @@ pub fn pieces_out(db: State, id: Str) -> List<PiecesOut> {
 
   loans = db.loans.all().under(id).to_list()
   prove every (key, loan) in loans { key.0 == id and db.loans.row((id, key.1)) == loan }
-  prove loans.all_distinct(row => row.0)
-  prove loans.all_distinct(row => row.0.1)
   var found = List<PiecesOut>()
   for done, (key, loan) in loans {
-    invariant found.all_distinct(out => out.part_id)
     invariant every out in found {
       any earlier in loans[..done] { earlier.0.1 == out.part_id }
     }

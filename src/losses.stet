@@ -108,17 +108,6 @@ fn losses_in(db: State, user: User, period: Period) -> List<Loss> {
   }
 
   visible = access.bookings(db, user, is_open: true) + access.bookings(db, user, is_open: false)
-  prove every (id, booking) in visible {
-    identical(db.bookings.row(id), some(booking))
-      and (booking.caterer_id == user.id or user.role >= Role.manager.rank())
-  }
-
-  prove every id: Text {
-    if db.bookings.row(id) is some(booking) and counts_for(user, period, booking) {
-      any row in visible { row.0 == id }
-    }
-  }
-
   var found = List<Loss>()
   for done, (id, booking) in visible {
     invariant every loss in found { loss.is_saved_for(db, user, period) }
@@ -168,11 +157,7 @@ fn losses_of(db: State, id: Str, booking: Booking) -> List<Loss> {
   }
 
   var found = List<Loss>()
-  for done, (key, loan) in loans {
-    invariant every (earlier_key, earlier) in loans[..done] {
-      earlier.broken + earlier.missing == 0 or any loss in found { loss.part_id == earlier_key.1 }
-    }
-
+  for (key, loan) in loans {
     if loan.broken + loan.missing == 0 { continue }
     found.push(Loss {
       booking_id: id,

@@ -427,7 +427,7 @@ test "the manager counts in parts at the desk, which names what's to come, as th
 
 test "a count that's open while another is saved is refused, however often it's sent" {
   set_time_limit(2m)
-  has_typed = each(true, false)
+  (has_typed, reloads) = each((true, true), (true, false), (false, false))
   play(() => {
     weekend = Weekend.without_ten_lids()
     tab = invited("max", :manager).0.open_tab("/bookings/{weekend.a}")
@@ -441,7 +441,9 @@ test "a count that's open while another is saved is refused, however often it's 
       expect lids_of(weekend.ann, weekend.a) == [14, 6, 8, 0, 0]
     }
 
-    for button in ["Cancel", "Count the return"] { tab.click(button) }
+    // However she starts again, what she typed for the old count doesn't come back.
+    if reloads { tab.reload() } else { tab.click("Cancel") }
+    tab.click("Count the return")
     expect tab.value("Lid back") == "6"
     tab.click("Send to the wash")
     expect lids_of(weekend.ann, weekend.a) == [14, 0, 14, 0, 0]

@@ -124,7 +124,7 @@ test "the desk says why a loan that's out keeps the date from going back" {
 test "a caterer can't open the manager's screens" {
   play(() => {
     (_, tab) = (stocked(), joined("ann").open_tab("/account"))
-    expect tab.texts(css("nav a")) == ["Availability", "Bookings"]
+    expect tab.texts(css("nav a")) == ["Availability", "Bookings", "Losses"]
     for address in ["/desk", "/stock", "/stock/lid", "/catalog", "/people"] {
       tab.visit(address)
       expect tab.is_visible("Back to the storeroom")

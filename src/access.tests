@@ -3,7 +3,7 @@ import server/access_test { Customer }
 import server/scenarios { TestClient, anonymous }
 import server/two_worlds
 import ./account { joined, signed_in }
-import ./booking_page { cancel, change, page_of }
+import ./booking_page { cancel, change, page_of, undo }
 import ./catalog { stocked }
 import ./finds { finding }
 import ./loans { Tally, hand_out, returning }
@@ -172,6 +172,9 @@ fn set_up_users(name: Str) -> Customer {
   id = user.send(Server.orders.book(order))
   _ = user.send(Server.orders.change(id, Edit.of(order, order)))
   cancel(user, user.send(chafers(1, 3, 3, "{name}'s lost client")))
+  wavering = user.send(chafers(1, 4, 4, "{name}'s wavering client"))
+  cancel(user, wavering)
+  undo(user, wavering)
   _ = admin.send(Server.orders.book_for(leaver_id, order))
   _ = user.send(Server.quotes.quote(order.terms, id))
   _ = user.send(Server.losses.breakdown(user_id, "lid"))

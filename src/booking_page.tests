@@ -1,5 +1,5 @@
 // Changing and canceling a booking.
-import calls { Edit, Seen }
+import calls { Edit, ExportCall, Seen }
 import test_tabs { css }
 import server/scenarios { TestClient }
 import ./account { joined }
@@ -20,6 +20,12 @@ pub fn page_of(person: TestClient, id: Str) -> BookingPage {
 pub fn cancel(person: TestClient, id: Str) {
   person.send(Server.orders.cancel(Seen.of(page_of(person, id).snapshot)))
 }
+
+pub fn undoing(person: TestClient, id: Str) -> ExportCall<()> {
+  Server.orders.undo_cancellation(Seen.of(page_of(person, id).snapshot))
+}
+
+pub fn undo(person: TestClient, id: Str) { person.send(undoing(person, id)) }
 
 pub fn change(person: TestClient, id: Str, order: Order) {
   _ = person.send(Server.orders.change(id, Edit.of(page_of(person, id).order, order)))
@@ -72,7 +78,7 @@ test "a note is saved and changed with its booking, and a refused change leaves 
   })
 }
 
-test "a refused change leaves the booking as it was, and a canceled one can't be revived" {
+test "a refused change leaves the booking as it was, and a canceled one can't be changed" {
   play(() => {
     (_, ann, bo) = (stocked(), joined("ann"), joined("bo"))
     (id, _) = (ann.send(chafers(10, 6, 6)), bo.send(chafers(9, 7, 7)))

@@ -1,5 +1,6 @@
-// Making, changing and canceling bookings. Mutations take effect one at a time, and one that fails
-// saves nothing, so two people can't be given the same pieces and a refusal reserves none.
+// Making, changing and canceling bookings, and bringing them back. Mutations take effect one at a
+// time, and one that fails saves nothing, so two people can't be given the same pieces and a
+// refusal reserves none.
 import calls { Edit, Seen }
 import time { Date }
 import server/backend { Staff, Tx, User }
@@ -84,6 +85,31 @@ export mutation cancel(user: User, edit db: State, edit tx: Tx, seen: Seen<Snaps
   seen.check_unchanged(Snapshot(id, saved))
   db.bookings.put(id, Booking { ..saved, stage: :canceled })
   history.record(edit db, edit tx, id, "Canceled")
+}
+
+export mutation undo_cancellation(user: User, edit db: State, edit tx: Tx, seen: Seen<Snapshot>) {
+  (id, today) = (seen.value.id, storeroom.today(db, tx.now))
+  saved = access.booking(db, user, id)
+  if saved.stage is not :canceled {
+    fail calls.invalid("This booking isn't canceled, so there's nothing to undo.")
+  }
+
+  if saved.due < today {
+    fail calls.invalid("This booking's return day has passed, so it can't be brought back.")
+  }
+
+  if tx.members.get(saved.caterer_id)?.disabled != false {
+    fail calls.invalid("This booking's caterer has a disabled account, so it can't be brought back.")
+  }
+
+  seen.check_unchanged(Snapshot(id, saved))
+
+  // It let go of its pieces, so it asks for them afresh, behind anyone who has booked since.
+  wanted = Booking { ..saved, stage: :booked, turn: db.next_turn() }
+  check_is_free(db, today, id, wanted)
+  db.bookings.put(id, wanted)
+  db.turns_retaken += 1
+  history.record(edit db, edit tx, id, "Cancellation undone, and put last for whatever runs short")
 }
 
 fn add(edit db: State, edit tx: Tx, caterer_id: Str, order: Order) -> Text {

@@ -106,6 +106,16 @@ pub State is saved_state.Stored {
     kept_days = tx.keeps_rule("a booking is handed over on one of its days", goes_out_on_time)
     proved require kept_days
 
+    // The rule about free pieces finds nothing wrong with a booking that has lapsed.
+    comes_back_in_time = bookings.all_changes(before.bookings, (_, was, now) => {
+      booking = now else return true
+      was?.stage != :canceled or booking.stage != :booked or today <= booking.due
+    })
+
+    kept_undoing =
+      tx.keeps_rule("a cancellation isn't undone after the return day", comes_back_in_time)
+    proved require kept_undoing
+
     // The rule about free pieces only looks at a booking when its own row changes.
     loans_are_fixed = loans.all_changes(before.loans, (key, was, now) => {
       stays_out = before.bookings.get(key.0)?.stage == :out and bookings.get(key.0)?.stage == :out
@@ -226,8 +236,8 @@ pub proof fn new_state_is_valid() {
   claim State {}.has_valid_turns() and State {}.has_valid_loans()
 }
 
-// Whether each booking that now asks for a piece on a day when it didn't, as a new one does, is
-// behind all of the others that were there.
+// Whether each booking that now asks for a piece on a day when it didn't, as one does that's new or
+// brought back, is behind all of the others that were there.
 spec fn nobody_jumps_the_queue(before: State, after: State) -> Bool {
   every id: Text {
     if after.bookings.row(id) is some(saved)
@@ -251,7 +261,8 @@ spec fn has_asked_for_more(was: Booking?, now: Booking) -> Bool {
 }
 
 spec fn asked_on(booking: Booking, part_id: Text, day: Int) -> Int {
-  is_booked = booking.pickup.day_number() <= day <= booking.due.day_number()
+  is_booked = booking.stage is not :canceled
+    and booking.pickup.day_number() <= day <= booking.due.day_number()
   if is_booked { free_pieces.asked_for(booking.lines, part_id) } else { 0 }
 }
 
@@ -271,7 +282,7 @@ spec fn revives_nothing(before: State, after: State, now: Moment) -> Bool {
 
 fn has_to_go_last(was: Booking?, now: Booking) -> Bool {
   previous = was else return true
-  now.stage is :booked and now.asks_for_more_than(previous)
+  now.stage is :booked and (previous.stage is :canceled or now.asks_for_more_than(previous))
 }
 
 // Even with a booking of their own, a caterer can't choose its turn, give it away, or say that it's
@@ -281,19 +292,24 @@ fn caterer_may(user_id: Str, today: Date, was: Booking?, now: Booking?) -> Bool 
   if booking.caterer_id != user_id { return false }
   previous = was else return true
   previous.caterer_id == user_id
-    and previous.stage.is_open()
     and (booking.turn == previous.turn or has_to_go_last(was, booking))
     and not (previous.stage is :out and previous.due < today)
-    and (booking.stage == previous.stage or booking.stage is :canceled)
+    and match previous.stage {
+      :booked | :out => booking.stage == previous.stage or booking.stage is :canceled
+      :canceled => booking.stage is :booked
+      :returned => false
+    }
 }
 
 // Whoever changes it, a booking stays with its caterer. Going to another stage changes nothing
-// else, only the return day changes while it's out, and nothing does once it's over.
+// else, but for the turn of one that's brought back. Only the return day changes while it's out,
+// and nothing does while it's canceled or once it's returned.
 fn keeps_what_is_settled(was: Booking?, now: Booking?) -> Bool {
   (some(previous), some(booking)) = (was, now) else return true
   match (previous.stage, booking.stage) {
     (:booked, :booked) => booking.caterer_id == previous.caterer_id
     (:out, :out) => booking == Booking { ..previous, due: booking.due }
+    (:canceled, :booked) => booking == Booking { ..previous, stage: :booked, turn: booking.turn }
     else => booking == Booking { ..previous, stage: booking.stage }
   }
 }
@@ -312,7 +328,7 @@ fn was_promised(was: Booking?, line: Line) -> Bool {
 // A stage is none before its booking is made, and would be again if that were removed.
 fn may_follow(was: Stage?, now: Stage?) -> Bool {
   match (was, now) {
-    (none, some(:booked))
+    (none | some(:canceled), some(:booked))
       | (some(:booked), some(:out | :canceled))
       | (some(:out), some(:returned)) => true
     else => was == now

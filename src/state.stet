@@ -35,7 +35,7 @@ pub type State {
   pub loans: store.Table<(Text, Text), Loan> = store.Table(),       // by booking and part
   pub events: store.Table<(Text, Text), Event> = store.Table(),     // by booking, oldest first
   pub zone: Text = "UTC",
-  pub turns_retaken: Int = 0,  // how many times a change has sent its booking to the back
+  pub turns_retaken: Int = 0,  // how many times a booking has been sent to the back
 }
 
 pub State is store.Tables

@@ -163,6 +163,45 @@ test "not even the manager gives a booking away, or changes one that's over" {
   expect broken_by("meg", db => db.bookings.put(id, forbidden)).contains("what's settled")
 }
 
+const brought_back = Booking { ..dropped, stage: :booked, turn: next_turn }
+
+// Ann's canceled booking is saved as `booking`, after enough lids have been bought for it.
+fn broken_by_undoing(user_id: Str, booking: Booking, day: Int = 0, lids: Count = 12) -> Text {
+  var before = sample_state()
+  before.parts.put("lid", lid(Counts { owned: lids, shelved: lids }))
+  broken_from(before, day, user_id, db => {
+    db.bookings.put("dropped", booking)
+    db.turns_retaken += 1
+  })
+}
+
+test "only its caterer or the manager undoes a cancellation, and only through the return day" {
+  user_id = each("ann", "meg")
+  expect broken_by_undoing(user_id, brought_back, day: each(0, 6)) == ""
+  expect broken_by_undoing(user_id, brought_back, day: 7).contains("after the return day")
+  expect broken_by_undoing("bo", brought_back).contains("their own bookings")
+}
+
+test "a booking comes back as it was, last in turn, and only if its pieces are free" {
+  user_id = each("ann", "meg")
+  expect broken_by_undoing(user_id, brought_back, lids: 11).contains("are free")
+  (forbidden, rule) = each(
+    (Booking { ..brought_back, turn: dropped.turn }, "goes last"),
+    (Booking { ..brought_back, due: Date.from_day_number(5) }, "what's settled"),
+    (lids_for("ann", 5, 5, 6), "what's settled"),
+  )
+  expect broken_by_undoing(user_id, forbidden).contains(rule)
+}
+
+test "a canceled booking can't go straight out, and a returned one can't be booked again" {
+  expect broken_by_undoing("meg", Booking { ..dropped, stage: :out }, day: 5).contains("in order")
+  var before = sample_state()
+  before.bookings.put("dropped", Booking { ..dropped, stage: :returned })
+  (user_id, rule) = each(("meg", "in order"), ("ann", "their own bookings"))
+  expect broken_from(before, 0, user_id, db => db.bookings.put("dropped", brought_back))
+    .contains(rule)
+}
+
 test "sets are only added as the catalog has them" {
   wrong =
     each(Line { ..pans(1), set_id: "lids" }, Line { ..anns.lines[0], quantity: 1, set_id: "wok" })

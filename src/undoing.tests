@@ -1,0 +1,219 @@
+// Undoing a cancellation. A scene starts on Monday, March 1, and the sample has 18 lids.
+import calls { Edit }
+import server/scenarios { TestClient, anonymous, kill, start, wait }
+import ./account { joined }
+import ./allotment { lose }
+import ./booking_page { cancel, change, page_of, undo, undoing }
+import ./catalog { SetDetails, stocked }
+import ./equipment { Portion }
+import ./grid
+import ./loans { hand_out }
+import ./main { play }
+import ./order { Order }
+import ./orders { chafers, march, order_of }
+import ./people { invited }
+import ./shortages { short_list }
+import ./bookings
+
+with scenarios
+
+// The only booking is Ann's A, from Friday to Saturday.
+pub data Wedding { manager: TestClient, ann: TestClient, ann_id: Text, a: Text }
+
+fn okafor_order() -> Order {
+  Order { ..order_of([(14, "chafer"), (2, "plates")], 5, 6, "Okafor wedding"), note: "Side door" }
+}
+
+pub fn Wedding.new() -> Wedding {
+  (manager, (ann, ann_id)) = (stocked(), invited("ann"))
+  a = ann.send(Server.orders.book(okafor_order()))
+  Wedding { manager, ann, ann_id, a }
+}
+
+pub fn Wedding.canceled() -> Wedding {
+  wedding = Wedding()
+  cancel(wedding.ann, wedding.a)
+  wedding
+}
+
+// The chafing dishes that the grid offers on Friday, Saturday and Sunday.
+pub fn Wedding.offered(self) -> List<Int> {
+  rows = @manager.send(Server.grid.show(march(5))).rows
+  chafer = rows.first_where(row => row.id == "chafer") else panic("it's in the sample")
+  chafer.cells[..3].map(cell => cell.sets)
+}
+
+// Who did what to A, oldest first, by the first word of each line.
+pub fn Wedding.history(self) -> List<Text> {
+  page_of(@manager, @a).history.reversed().map(past => "{past.by}: {past.text.cut(' ').0}")
+}
+
+// Returns the reason, after checking that the refusal changed nothing.
+fn Wedding.refusal_to(self, person: TestClient) -> Text {
+  before = (page_of(@manager, @a), @manager.send(Server.grid.show()))
+  person.send(undoing(@manager, @a)) catch refusal {
+    expect (page_of(@manager, @a), @manager.send(Server.grid.show())) == before
+    return copy refusal.message
+  }
+
+  panic("it was accepted")
+}
+
+test "a booking comes back as it was, even after a restart, and its history gains one line" {
+  play(() => {
+    wedding = Wedding()
+    Wedding { ann, a, .. } = wedding
+    booked = page_of(ann, a)
+    cancel(ann, a)
+    expect wedding.offered() == [18, 18, 18]
+    canceled = page_of(ann, a)
+    kill()
+    start([])
+
+    undo(ann, a)
+    page = page_of(ann, a)
+    expect page.row.status is :booked and page.order == okafor_order()
+    expect (page.row, page.packing) == (booked.row, booked.packing)
+    expect ann.send(Server.bookings.current()) == [booked.row]
+    expect ann.send(Server.bookings.finished()).is_empty()
+    expect wedding.offered() == [4, 4, 18]
+    expect wedding.history() == ["ann: Booked", "ann: Canceled", "ann: Cancellation"]
+    expect page.history[1..] == canceled.history
+  })
+}
+
+test "its caterer and the manager can each undo the other's cancellation" {
+  play(() => {
+    wedding = Wedding()
+    Wedding { manager, ann, a, .. } = wedding
+    cancel(manager, a)
+    undo(ann, a)
+    cancel(ann, a)
+    undo(manager, a)
+    expect ann.send(Server.bookings.current()).map(row => (row.id, row.caterer, row.status))
+      == [(a, "ann", :booked)]
+    expect wedding.history()[1..]
+      == ["Manager: Canceled", "ann: Cancellation", "ann: Canceled", "Manager: Cancellation"]
+  })
+}
+
+test "nobody else can undo it, and nor can the manager while its caterer is disabled" {
+  play(() => {
+    (wedding, bo) = (Wedding.canceled(), joined("bo"))
+    Wedding { manager, ann_id, a, .. } = wedding
+    expect page_of(bo, "nothing") fails e and e.message == wedding.refusal_to(bo)
+    expect bo.send(undoing(manager, a)) fails e and e.kind is :not_found
+    expect anonymous().send(undoing(manager, a)) fails e and e.kind is :signed_out
+
+    manager.send(Server.people.set_disabled(ann_id, true))
+    expect wedding.refusal_to(manager)
+      == "This booking's caterer has a disabled account, so it can't be brought back."
+    expect page_of(manager, a).row.status is :canceled
+    manager.send(Server.people.set_disabled(ann_id, false))
+    undo(manager, a)
+  })
+}
+
+test "it can be undone on its return day, and handed over, and then there's nothing to undo" {
+  play(() => {
+    wedding = Wedding.canceled()
+    wait(24h * 5)
+    undo(wedding.ann, wedding.a)
+    hand_out(wedding.manager, wedding.a)
+    expect wedding.refusal_to(wedding.ann)
+      == "This booking isn't canceled, so there's nothing to undo."
+  })
+}
+
+test "it can't be undone once its return day has passed" {
+  play(() => {
+    wedding = Wedding.canceled()
+    wait(24h * 6)
+    for person in [wedding.ann, wedding.manager] {
+      expect wedding.refusal_to(person)
+        == "This booking's return day has passed, so it can't be brought back."
+    }
+  })
+}
+
+test "its sets keep their parts, though the catalog has changed one and retired the other" {
+  play(() => {
+    Wedding { manager, ann, a, .. } = Wedding.canceled()
+    for set in manager.send(Server.catalog.list()) {
+      var now: SetDetails = copy set.details
+      if set.id == "chafer" { now.contents[3] = Portion { part_id: "burner", count: 3 } }
+      now.is_retired = set.id == "plates"
+      _ = manager.send(Server.catalog.update(set.id, Edit.of(set.details, now)))
+    }
+
+    undo(ann, a)
+    page = page_of(ann, a)
+    expect page.row.status is :booked
+    expect page.packing.map(row => "{row.needed} {row.part}").join(", ")
+      == "14 Frame, 14 Water pan, 14 Lid, 28 Burner, 50 Plate, 2 Crate"
+  })
+}
+
+test "it's refused, even to the manager, while someone else has its pieces" {
+  play(() => {
+    (wedding, bo) = (Wedding.canceled(), joined("bo"))
+    b = bo.send(chafers(5, 6, 7))
+    for person in [wedding.ann, wedding.manager] {
+      expect wedding.refusal_to(person)
+        == "Lid runs out on Sat 6 Mar: 14 needed, 13 free. Nothing was saved."
+    }
+
+    change(bo, b, order_of([(4, "chafer")], 6, 7))
+    undo(wedding.ann, wedding.a)
+    expect wedding.offered() == [4, 0, 14] and short_list(wedding.manager).is_empty()
+  })
+}
+
+test "it's refused if its pieces have been lost, whether before it was canceled or after" {
+  was_short = each(true, false)
+  play(() => {
+    wedding = Wedding()
+    if was_short { lose(wedding.manager, 5, ["lid"]) }
+    cancel(wedding.ann, wedding.a)
+    if not was_short { lose(wedding.manager, 5, ["lid"]) }
+    expect wedding.refusal_to(wedding.ann).starts_with("Lid runs out on Fri 5 Mar: 14 needed, 13")
+  })
+}
+
+test "it's refused if it would leave no time to wash its pieces for a later booking" {
+  play(() => {
+    (_, ann, bo) = (stocked(), joined("ann"), joined("bo"))
+
+    // There are seven urns, and they take two days to wash.
+    id = ann.send(Server.orders.book(order_of([(7, "coffee")], 5, 6)))
+    cancel(ann, id)
+    _ = bo.send(Server.orders.book(order_of([(1, "coffee")], 7, 7)))
+    expect undo(ann, id) fails e and e.message.starts_with("Urn runs out on Sun 7 Mar")
+  })
+}
+
+test "it doesn't get ahead of someone who booked while it was canceled, or of anyone before" {
+  is_booked_meanwhile = each(true, false)
+  play(() => {
+    (Wedding { manager, ann, a, .. }, bo) = (Wedding(), joined("bo"))
+    if not is_booked_meanwhile { _ = bo.send(chafers(2, 6, 6, "Brunch")) }
+    cancel(ann, a)
+    if is_booked_meanwhile { _ = bo.send(chafers(2, 6, 6, "Brunch")) }
+    undo(ann, a)
+    _ = bo.send(chafers(2, 6, 6, "Later"))
+    lose(manager, 3, ["lid"])
+    expect short_list(manager) == ["Okafor wedding: 1 Lid", "Later: 2 Lid"]
+  })
+}
+
+test "a page that's behind doesn't bring back an order that it never showed" {
+  play(() => {
+    Wedding { manager, ann, a, .. } = Wedding.canceled()
+    stale = undoing(ann, a)
+    undo(manager, a)
+    change(manager, a, order_of([(18, "chafer")], 5, 9))
+    cancel(manager, a)
+    expect ann.send(stale) fails e and e.code == "changed_elsewhere"
+    expect page_of(ann, a).row.status is :canceled
+  })
+}

@@ -18,6 +18,7 @@ pub data BookingPage {
   packing: List<PackingRow>,
   outstanding: Outstanding,
   history: List<PastEvent>,
+  offers_undoing: Bool,
 }
 
 // What a count begins from. Each count leaves less out, so this tells whether another came first.
@@ -55,6 +56,7 @@ export query show(user: User, now: Now, db: State, id: Text) -> BookingPage {
     packing: packing_list(db, allotted, id, booking),
     outstanding: Outstanding { id, pieces: bookings.pieces_out(db, id) },
     history: history_of(db, id),
+    offers_undoing: booking.stage is :canceled and today <= booking.due,
   }
 }
 

@@ -1,21 +1,22 @@
 // Undoing a cancellation. A scene starts on Monday, March 1, and the sample has 18 lids.
 import calls { Edit }
+import test_tabs { becomes_true, css }
 import server/scenarios { TestClient, anonymous, kill, start, wait }
 import ./account { joined }
 import ./allotment { lose }
 import ./booking_page { cancel, change, page_of, undo, undoing }
 import ./catalog { SetDetails, stocked }
 import ./equipment { Portion }
-import ./grid
+import ./grid { week_of }
 import ./loans { hand_out }
 import ./main { play }
 import ./order { Order }
 import ./orders { chafers, march, order_of }
 import ./people { invited }
 import ./shortages { short_list }
-import ./bookings
+import ./bookings { column_of }
 
-with scenarios
+with scenarios, test_tabs
 
 // The only booking is Ann's A, from Friday to Saturday.
 pub data Wedding { manager: TestClient, ann: TestClient, ann_id: Text, a: Text }
@@ -215,5 +216,91 @@ test "a page that's behind doesn't bring back an order that it never showed" {
     cancel(manager, a)
     expect ann.send(stale) fails e and e.code == "changed_elsewhere"
     expect page_of(ann, a).row.status is :canceled
+  })
+}
+
+test "one press brings it back, and the grid, the lists and the desk follow" {
+  play(() => {
+    Wedding { manager, ann, a, .. } = Wedding()
+    (tab, list) = (ann.open_tab("/bookings/{a}"), ann.open_tab("/bookings"))
+    (week, desk) = (joined("bo").open_tab("/"), manager.open_tab("/desk"))
+    expect not tab.is_visible("Undo cancellation")
+    for button in ["Cancel booking", "Cancel it"] { tab.click(button) }
+    expect tab.has_text(css("main"), "through Sat 6 Mar, if its pieces are still free")
+    expect becomes_true(5s, () => week_of(week, "chafer")[4] == "18 Lid")
+    expect becomes_true(5s, () => desk.count(css("#going li")) == 0)
+    expect becomes_true(5s, () => list.is_visible("There are no bookings here yet."))
+
+    tab.click("Undo cancellation")
+    expect tab.address() == "/bookings/{a}" and not tab.is_visible("Undo cancellation")
+    expect tab.texts(css("hgroup > *, .note"))
+      == ["Okafor wedding", "ann · Fri 5 Mar to Sat 6 Mar 2027 Booked", "Side door"]
+    expect tab.texts(css(".history p")) == [
+      "Cancellation undone, and put last for whatever runs short",
+      "Canceled",
+      "Booked 14 × Chafing dish, 2 × Plates for 25 (Fri 5 Mar to Sat 6 Mar)",
+    ]
+    expect tab.texts(css(".history small"))[0].starts_with("ann · ")
+    expect becomes_true(5s, () => week_of(week, "chafer")[4..] == ["4 Lid", "4 Lid", "18 Lid"])
+    expect becomes_true(5s, () => desk.has_text(css("#going"), "Okafor wedding"))
+    expect becomes_true(5s, () => column_of(list, 1) == ["Okafor wedding"])
+    list.click("Finished")
+    expect list.is_visible("There are no bookings here yet.")
+  })
+}
+
+test "the button is there through the return day, and then it's gone" {
+  play(() => {
+    Wedding { manager, ann, a, .. } = Wedding.canceled()
+    wait(24h * 5)
+    for is_offered in [true, false] {
+      for person in [ann, manager] {
+        tab = person.open_tab("/bookings/{a}")
+        expect tab.is_visible("Undo cancellation") == is_offered
+        expect tab.has_text(css("main"), "can be brought back") == is_offered
+        tab.close()
+      }
+
+      wait(24h)
+    }
+  })
+}
+
+test "the page says why a press is refused" {
+  play(() => {
+    Wedding { ann, a, .. } = Wedding.canceled()
+    tab = ann.open_tab("/bookings/{a}")
+    _ = joined("bo").send(chafers(5, 6, 6))
+    tab.click("Undo cancellation")
+    expect tab.is_visible("Lid runs out on Sat 6 Mar: 14 needed, 13 free. Nothing was saved.")
+    expect tab.is_visible("Undo cancellation")
+  })
+}
+
+test "of two open pages, the one whose press arrives second is told that it isn't canceled" {
+  play(() => {
+    wedding = Wedding.canceled()
+    Wedding { manager, ann, a, .. } = wedding
+    (tab, office) = (ann.open_tab("/bookings/{a}"), manager.open_tab("/bookings/{a}"))
+    tab.set_network(:late_request(2s))
+    tab.click("Undo cancellation")
+    office.click("Undo cancellation")
+    expect becomes_true(5s, () => {
+      tab.is_visible("This booking isn't canceled, so there's nothing to undo.")
+    })
+
+    expect wedding.history() == ["ann: Booked", "ann: Canceled", "Manager: Cancellation"]
+  })
+}
+
+test "a press whose reply is lost undoes it once, and isn't reported as refused" {
+  play(() => {
+    wedding = Wedding.canceled()
+    tab = wedding.ann.open_tab("/bookings/{wedding.a}")
+    tab.set_network(:lost_reply(1))
+    tab.click("Undo cancellation")
+    wait(10s)
+    expect tab.is_visible("Cancel booking") and not tab.screen().contains("isn't canceled")
+    expect wedding.history().size == 3 and wedding.offered() == [4, 4, 18]
   })
 }

@@ -28,6 +28,11 @@ pub view BookingButtons(booking: BookingPage, is_manager: Bool) {
       <button class="ghost" on.click={await cancel()}>"Cancel booking"</button>
     }
     if @stage is :booked | :out { <button on.click={@is_changing = true}>"Change"</button> }
+    if booking.offers_undoing {
+      <button on.click={await Server.orders.undo_cancellation(@decision.seen)}>
+        "Undo cancellation"
+      </button>
+    }
     if is_manager and booking.packing.any(row => row.missing > 0) {
       <button on.click={@at_the_door = :turning_up}>"Pieces turned up"</button>
     }

@@ -31,6 +31,10 @@ view BookingScreen(id: Text) at "/bookings/{id}" in Shell {
     <p class="alert warning">
       "This wasn't collected, so it no longer holds anything. Change its days, or cancel it."
     </p>
+  } else if @booking.offers_undoing {
+    <p class="muted">
+      "This can be brought back through {days.short(@row.due)}, if its pieces are still free. It then goes last in turn for whatever runs short."
+    </p>
   } else if @row.expected is some(day) {
     <p class="alert warning">
       "Expected on {days.with_year(day)}, as many days ahead as it's late. Nobody can book what's still out until then and its washing. The manager can set a new return day."

@@ -3,7 +3,8 @@ import server/access_test { Customer }
 import server/scenarios { TestClient, anonymous }
 import server/two_worlds
 import ./account { joined, signed_in }
-import ./booking_page { cancel, change, page_of, undo }
+import ./allotment { lose }
+import ./booking_page { cancel, change, page_of, undo, undoing }
 import ./catalog { stocked }
 import ./finds { finding }
 import ./loans { Tally, hand_out, returning }
@@ -144,6 +145,13 @@ fn lose_to_the_other_booking(manager: TestClient, bo: TestClient, golf: Str) {
   outcome = manager.send(Server.shortages.if_served_first(other))
   manager.send(Server.shortages.serve_first(Seen.of(outcome)))
   expect short_list(bo) == ["Golf club: 2 Lid"]
+
+  expect bo.send(undoing(manager, other)) fails e and e.kind is :not_found
+  cancel(bo, golf)
+  expect undo(bo, golf) fails e and e.message.contains("3 needed, 1 free")
+  manager.send(Server.stock.correct("lid", :found, 2))
+  undo(bo, golf)
+  lose(manager, 2, ["lid"])
 }
 
 // The access test sends each booking many times over, so there has to be enough for them all.

@@ -13,6 +13,7 @@ pub data Ledger {
   sets: Map<Text, List<Portion>>,
   loads: List<Load> = [],
   entries: List<Entry> = [],               // the open bookings, in turn
+  canceled: List<Entry> = [],
   slips: Map<(Text, Text), Slip> = Map(),  // by booking and part
 }
 
@@ -65,7 +66,13 @@ fn Ledger.write_terms(edit self, place: Int, terms: Terms) {
   @entries[place].terms = terms
 }
 
-pub fn Ledger.cancel(edit self, id: Str) { @entries.retain(entry => entry.id != id) }
+pub fn Ledger.cancel(edit self, id: Str) { @canceled.push(@entries.remove(@place_of(id))) }
+
+// It comes back with the sets that it had, and is the last to have asked for its pieces.
+pub fn Ledger.undo(edit self, id: Str) {
+  place = @canceled.find_where(entry => entry.id == id) else panic("it's canceled")
+  @entries.push(@canceled.remove(place))
+}
 
 pub fn Ledger.serve_first(edit self, id: Str) {
   entry = @entries.remove(@place_of(id))
@@ -95,7 +102,7 @@ pub fn Ledger.count_return(edit self, id: Str, tallies: [Tally], day: Date) {
   if tallies.any(tally => tally.to_come > 0) {
     @entries[@place_of(id)].terms.due = day
   } else {
-    @cancel(id)
+    @entries.retain(entry => entry.id != id)
   }
 }
 

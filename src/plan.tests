@@ -5,7 +5,7 @@ import calls { CallError, Edit, Seen }
 import random
 import server/scenarios { TestClient, wait }
 import ./account { joined }
-import ./booking_page { BookingPage, PackingRow, cancel, change, page_of }
+import ./booking_page { BookingPage, PackingRow, cancel, change, page_of, undo }
 import ./bookings { BookingRow }
 import ./catalog { SetDetails, stocked }
 import ./counts { Step }
@@ -29,7 +29,7 @@ test "the grid predicts every answer, and every share that's shown can be handed
   seed = each(0..12)
   play(() => {
     var week = Week(u64(seed))
-    for _ in 0..125 {
+    for _ in 0..145 {
       week.take_a_step()
       week.check_against_the_ledger()
       week.check_shortages_show()
@@ -70,7 +70,7 @@ const scarce_parts: List<Text> = ["lid", "water_pan", "urn", "tap"]
 fn Week.pick<T: Copy + Owned>(edit self, choices: [T]) -> T { choices[@dice.below(choices.size)] }
 
 fn Week.take_a_step(edit self) {
-  match @dice.below(20) {
+  match @dice.below(23) {
     0..=4 => @book()
     5 => @next_day()
     6 => @shelve_what_is_due()
@@ -80,6 +80,8 @@ fn Week.take_a_step(edit self) {
     10 | 11 => @change_an_order()
     12 => @count_a_return()
     13 => @find_missing_pieces()
+    14 => @call_off_an_event()
+    15 | 16 => @undo_a_cancellation()
     else => allowing_refusal(() => @act_on_a_booking())
   }
 }
@@ -254,6 +256,39 @@ fn Week.act_on_a_booking(edit self) {
     }
     else => @count_a_return()
   }
+}
+
+fn Week.call_off_an_event(edit self) {
+  waiting = @current().filter(row => row.status is :booked | :to_collect)
+  if waiting.is_empty() { return }
+  row = @pick(waiting)
+  cancel(@pick([@manager, @caterers[row.caterer]]), row.id)
+  @ledger.cancel(row.id)
+}
+
+// The ledger has to foretell the answer, and nobody who was waiting may be the worse for it.
+fn Week.undo_a_cancellation(edit self) {
+  if @ledger.canceled.is_empty() { return }
+
+  // It's one of the last two, as the older ones have mostly lapsed.
+  id = @pick(@ledger.canceled[max(@ledger.canceled.size - 2, 0)..].map(entry => entry.id))
+  (page, before) = (page_of(@manager, id), @current())
+  is_in_time = march(@today) <= page.row.due
+  person = @pick([@manager, @caterers[page.row.caterer]])
+  expect page.offers_undoing == is_in_time
+  var undone = copy @ledger
+  undone.undo(id)
+  if not is_in_time or not undone.has_room_for(id) {
+    reason = if is_in_time { "runs out" } else { "return day has passed" }
+    expect undo(person, id) fails e and e.message.contains(reason)
+    expect page_of(@manager, id) == page and @current() == before
+    return
+  }
+
+  undo(person, id)
+  @ledger = undone
+  expect page_of(person, id).order == page.order
+  expect @current().filter(row => row.id != id) == before
 }
 
 // Up to two parts aren't all back whole. However short that leaves others, it isn't refused.

@@ -5,7 +5,8 @@ import tasks
 import server/scenarios { Reply, TestClient }
 import ./account { joined }
 import ./allotment { book, lose, share_of }
-import ./booking_page { page_of }
+import ./booking_page { page_of, undoing }
+import ./cancellations { Wedding }
 import ./catalog { stocked }
 import ./counts { Counts }
 import ./finds { finding }
@@ -17,6 +18,7 @@ import ./orders { chafers, march, order_of }
 import ./people { invited }
 import ./shortages
 import ./washing
+import ./bookings
 
 with scenarios
 
@@ -123,6 +125,33 @@ test "a handover races a cancellation, and no piece leaves with a canceled booki
     expect page_of(ann, id).snapshot.stage.name == stage
     expect lids(manager) == Counts { owned: 18, shelved: 18 - out, out }
     expect sets_left(ann, "chafer", 1) == 18 - out
+  })
+}
+
+test "its caterer and the manager undo a cancellation at once, and it comes back once" {
+  set_time_limit(2m)
+  play(() => {
+    wedding = Wedding.canceled()
+    Wedding { manager, ann, a, .. } = wedding
+    end = race(ann, undoing(ann, a), manager, undoing(manager, a))
+    expect end.refusal.contains("isn't canceled")
+    winner = if end.is_won_by_first { "ann" } else { "Manager" }
+    expect wedding.history() == ["ann: Booked", "ann: Canceled", "{winner}: Cancellation"]
+    expect manager.send(Server.bookings.current()).map(row => row.id) == [a]
+    expect manager.send(Server.bookings.finished()).is_empty()
+    expect wedding.offered() == [4, 4, 18]
+  })
+}
+
+test "undoing a cancellation races a new booking for the pieces that it let go" {
+  set_time_limit(2m)
+  play(() => {
+    (wedding, bo) = (Wedding.canceled(), joined("bo"))
+    Wedding { ann, a, .. } = wedding
+    end = race(ann, undoing(ann, a), bo, chafers(5, 6, 6))
+    expect end.refusal.contains("Lid runs out on Sat 6 Mar")
+    expect page_of(ann, a).row.status == if end.is_won_by_first { :booked } else { :canceled }
+    expect wedding.offered() == if end.is_won_by_first { [4, 4, 18] } else { [18, 13, 18] }
   })
 }
 

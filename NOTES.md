@@ -29,7 +29,7 @@
 - Washing ends when the manager shelves the load, which she can do early. It can be booked from the day that it's due, but can't go out until it's shelved. A load that's late is expected tomorrow.
 - A new washing time applies at once to every open booking, even if that leaves one short. Loads that are already in the wash keep their day.
 - A cell of the grid is what can be picked up and returned that day, leaving time to wash it. So linen can show 0 on a day when it's on the shelf.
-- On a 390 × 800 phone, the grid gets at least half of the height, even under a shortage notice.
+- On a 390 × 800 phone, the grid gets at least half of the height, even under a shortage notice. On a phone, that notice is cut to two lines, and links to the rest.
 - A pickup is at most two years ahead, and a return at most 30 days after the pickup, or after today if that's later. A booking has up to 40 different sets, and a set up to 20 different parts.
 - A change is only checked for what it adds, so a short booking can always be cut. A cut keeps its turn. The manager can't overbook either, beyond the exceptions in rule 1. The form warns if there still wouldn't be enough to go round.
 - A booking keeps each set's contents as they were when that set was added to it. Raising the number books them all with the parts that the catalog now lists. A retired set stays in the bookings that have it, even if they move to other days.

@@ -35,14 +35,35 @@
 .selection dt { font-weight: 600; color: var(--foreground) }
 .selection dd { margin: 0; color: var(--muted-foreground) }
 
-/* On a phone, the bar sits above the nav, and the names wrap to leave room for more days. */
+/* On a phone, the names wrap to leave room for more days. */
 @media (width < 48rem) {
-  .week-buttons { flex-wrap: wrap }
-  .legend { --gap: .25rem }
-  .legend > .muted { flex-basis: 100% }
-  .selection { bottom: 4rem }
   .selection dl { display: none }
   .availability table { min-width: 68rem !important }
   .availability :is(col, th):first-child { width: 6.5rem !important }
   .availability td strong { display: block; font-size: .8rem; line-height: 1.15; white-space: normal }
+}
+
+/* What's around the grid is kept tight on a phone, so that the grid gets half of the height even with
+   a touch screen's larger controls. A long notice is cut short, and its link leads to the rest. The
+   selection's bar sits on the nav. */
+@media (width < 48rem) {
+  .shell > main:has(> .grid-header) { padding-top: .35rem }
+  .grid-header { gap: .3rem; margin-bottom: 0 }
+  .grid-header hgroup { display: flex; flex-wrap: wrap; align-items: baseline; gap: 0 .6rem }
+  .grid-header h1 { font-size: 1.25rem }
+  .grid-header hgroup p { font-size: .85rem }
+  .grid-header .shortage-notice { width: 100%; padding: .25rem .6rem; font-size: .8rem; line-height: 1.25 }
+  .grid-header .shortage-notice span { display: -webkit-box; -webkit-box-orient: vertical; -webkit-line-clamp: 2; overflow: hidden; overflow-wrap: anywhere }
+  .week-buttons { --gap: .25rem; flex-wrap: wrap }
+  .week-buttons :is(button:not(.icon), input) { padding-inline: .4rem }
+  .week-buttons label { margin-inline-start: .15rem }
+  .week-buttons input { width: 9rem }
+  .availability { gap: .3rem; margin-top: .3rem }
+  .availability > .row { gap: .25rem }
+  .availability > .row > :first-child { flex: 0 0 45%; min-width: 0 }
+  .legend { display: contents }
+  .legend > .muted { flex: 1 0 50%; padding-inline-start: .25rem; line-height: 1.25 }
+  .selection { bottom: 3.5rem; min-height: 3rem; padding: .2rem .75rem }
+  .selection hgroup { gap: 0 }
+  .selection p { font-size: .8rem; line-height: 1.25 }
 }

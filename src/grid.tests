@@ -1,6 +1,7 @@
-import test_tabs { BrowserTab, becomes_true, css }
+import test_tabs { BrowserTab, becomes_true, css, open_blank_tab }
 import server/scenarios
-import ./account { joined }
+import ./account { joined, sign_in_by_form }
+import ./allotment { lose }
 import ./catalog { stocked }
 import ./main { play }
 import ./orders { chafers, order_of }
@@ -75,6 +76,36 @@ test "the date box has a label, and the colors a key, on a screen of any width" 
     tab.type("Go to", "2027-04-05")
     expect tab.is_visible("Mon 5 Apr to Sun 18 Apr 2027")
   })
+}
+
+test "on a phone, the grid has half of the height under a shortage notice of any length" {
+  set_time_limit(2m)
+  (client, lost) =
+    each(("Gala", ["lid"][..]), ("W".repeat(80), ["frame", "water_pan", "lid", "burner"][..]))
+  play(() => {
+    (manager, ann) = (stocked(), joined("ann"))
+    _ = (ann.send(chafers(14, 5, 6, client)), ann.send(chafers(4, 6, 6)))
+    lose(manager, 17, lost)
+
+    // A touch screen gets larger controls.
+    for (name, has_touch) in [("ann", false), ("admin", true)] {
+      tab = open_blank_tab("{name}'s phone")
+      if has_touch { tab.add_touch_screen() }
+      tab.visit("/")
+      tab.resize(390, 800)
+      sign_in_by_form(tab, name, "a-password")
+      expect tab.is_visible("2 bookings are short in all.")
+      expect height_of_grid(tab) >= 400.0
+      tab.click(cell_at("chafer", "2027-03-02"))
+      expect tab.is_visible("Book the selection") and height_of_grid(tab) >= 400.0
+    }
+  })
+}
+
+// This leaves out what the bar at the bottom covers.
+fn height_of_grid(tab: BrowserTab) -> F64 {
+  (box, bar) = (tab.bounding_box(css(".pin-first")), tab.bounding_box(css(".selection")))
+  min(box.y + box.height, bar.y) - box.y
 }
 
 test "the shortcuts move the grid, start a booking, and go only where the person may" {

@@ -16,7 +16,7 @@ view GridScreen(edit from: Date? = none) at "/" in Shell {
   live last = @shown.days.last() else @shown.today
 
   <title>"Availability"</title>
-  <header>
+  <header class="grid-header">
     <hgroup>
       <h1>"Availability"</h1>
       <p>"{days.span(@shown.days.first() else @last, @last)} {@last.year}"</p>

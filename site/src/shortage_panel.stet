@@ -72,8 +72,10 @@ pub view ShortageNotice(bookings: List<BookingRow>) {
 
   <div class="alert danger shortage-notice" role="status">
     <p>
-      <a href="/bookings/{soonest.id}">"{soonest.client}, {days.short(soonest.pickup)}"</a>
-      " is short of {pieces_in(soonest.short)}."
+      <span>
+        <a href="/bookings/{soonest.id}">"{soonest.client}, {days.short(soonest.pickup)}"</a>
+        " is short of {pieces_in(soonest.short)}."
+      </span>
       if @short.size > 1 {
         " " <a href="/bookings">"{@short.size} bookings are short in all."</a>
       }

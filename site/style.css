@@ -52,7 +52,7 @@
 .shortage { display: grid; justify-items: start; gap: .6rem; padding: 1rem 1.25rem; border-radius: var(--radius); background: var(--destructive-soft) }
 .shortage h2, .wanting { color: var(--destructive); font-weight: 700 }
 .shortage > * { margin: 0 }
-.shortage ul { width: 100% }
+.effect > * { margin: 0 }
 .shortage-notice p { max-width: none }
 
 /* A table of parts is narrow enough to fit a phone as it is. */

@@ -1,4 +1,4 @@
-import test_tabs { becomes_true, css }
+import test_tabs { BrowserTab, becomes_true, css }
 import server/scenarios { TestClient, wait }
 import ./account { joined }
 import ./allotment { book, lose, share_of, too_few }
@@ -18,6 +18,9 @@ pub fn short_list(person: TestClient) -> List<Text> {
     .flat_map(row => row.short.map(it => "{row.client}: {it.count} {it.part}"))
 }
 
+// The lines that say what serving a booking first would do.
+fn preview_in(tab: BrowserTab) -> List<Text> { tab.texts(css(".effect p, .effect li")) }
+
 test "the last to book is short, until the manager serves them first" {
   play(() => {
     (manager, ann, bo) = (stocked(), joined("ann"), joined("bo"))
@@ -28,8 +31,10 @@ test "the last to book is short, until the manager serves them first" {
     expect anns_grid.count(css(".shortage-notice")) == 0
 
     expect office.is_visible("Short of 2 × Lid") and column_of(office, 3) == ["7", "7", "5", "14"]
-    expect office.texts(css(".shortage li"))
-      == ["Rotary (ann, Sat 6 Mar) would lose 2 × Lid, and go from 10 to 8 × Chafing dish"]
+    expect preview_in(office) == [
+      "Served first, it would:", "gain 2 × Lid", "go from 5 to 7 × Chafing dish",
+      "Rotary (ann, Sat 6 Mar) would:", "lose 2 × Lid", "go from 10 to 8 × Chafing dish",
+    ]
     office.click("Serve this booking first")
     expect office.count(css(".shortage")) == 0
     expect becomes_true(5s, () => anns_grid.is_visible("Rotary, Sat 6 Mar is short of 2 × Lid."))
@@ -48,11 +53,10 @@ test "the manager sees the whole sets and the pieces that would move, and then t
     lose(manager, 4, ["water_pan"])
     office = manager.open_tab("/bookings/{b}")
     expect office.is_visible("0 of 4 × Cold display")
-    expect office.is_visible(
-      "Served first, it would gain 4 × Water pan, and go from 0 to 4 × Cold display."
-    )
-    expect office.texts(css(".shortage li"))
-      == ["A (ann, Mon 1 Mar) would lose 4 × Water pan, and go from 18 to 14 × Chafing dish"]
+    expect preview_in(office) == [
+      "Served first, it would:", "gain 4 × Water pan", "go from 0 to 4 × Cold display",
+      "A (ann, Mon 1 Mar) would:", "lose 4 × Water pan", "go from 18 to 14 × Chafing dish",
+    ]
 
     office.click("Serve this booking first")
     expect share_of(ann, a) == "18 Frame, 14 Water pan, 18 Lid, 36 Burner"
@@ -68,15 +72,32 @@ test "a third booking that would gain is shown too, and isn't told that it was l
     (b, c) = (book(bo, "B", [(4, "cold")]), book(bo, "C", [(7, "coffee")]))
     lose(manager, 4, ["water_pan", "burner"])
     office = manager.open_tab("/bookings/{b}")
-    expect office.texts(css(".shortage li")) == [
-      "A (ann, Mon 1 Mar) would lose 3 × Burner, 4 × Water pan, and go from 18 to 14 × Chafing dish",
-      "C (bo, Mon 1 Mar) would gain 3 × Burner, and go from 4 to 7 × Coffee urn",
+    expect preview_in(office) == [
+      "Served first, it would:", "gain 4 × Water pan", "go from 0 to 4 × Cold display",
+      "A (ann, Mon 1 Mar) would:", "lose 3 × Burner", "lose 4 × Water pan",
+      "go from 18 to 14 × Chafing dish",
+      "C (bo, Mon 1 Mar) would:", "gain 3 × Burner", "go from 4 to 7 × Coffee urn",
     ]
 
     office.click("Serve this booking first")
     expect short_list(bo).is_empty()
     expect page_of(ann, a).history[0].text.starts_with("Left short")
     expect page_of(bo, c).history.size == 1
+  })
+}
+
+test "each set that would change has a line of its own" {
+  play(() => {
+    (manager, ann, bo) = (stocked(), joined("ann"), joined("bo"))
+    _ = book(ann, "A", [(10, "chafer")])
+    b = book(bo, "B", [(5, "chafer"), (3, "split_chafer")])
+    lose(manager, 8, ["lid"])
+    expect preview_in(manager.open_tab("/bookings/{b}"))[..4] == [
+      "Served first, it would:",
+      "gain 8 × Lid",
+      "go from 0 to 5 × Chafing dish",
+      "go from 0 to 3 × Split chafing dish",
+    ]
   })
 }
 

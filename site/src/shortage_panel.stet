@@ -37,31 +37,34 @@ view ManagersChoice(id: Text, others: List<BookingRow>) {
 view ServeFirst(outcome: Consequences, others: List<BookingRow>) {
   live decision = calls.deciding_on(outcome)
 
-  <p>"Served first, it would {describe(outcome.own)}."</p>
-  <ul>
-    for effect in outcome.others {
-      other = others.first_where(row => row.id == effect.id) else continue
-      <li>
+  <div class="effect">
+    <p>"Served first, it would:"</p>
+    <Changes effect={outcome.own}/>
+  </div>
+  for effect in outcome.others {
+    other = others.first_where(row => row.id == effect.id) else continue
+    <div class="effect">
+      <p>
         <a href="/bookings/{effect.id}">{other.client}</a>
-        " ({other.caterer}, {days.short(other.pickup)}) would {describe(effect)}"
-      </li>
-    }
-  </ul>
+        " ({other.caterer}, {days.short(other.pickup)}) would:"
+      </p>
+      <Changes effect={effect}/>
+    </div>
+  }
   <button class="primary" on.click={await Server.shortages.serve_first(@decision.seen)}>
     "Serve this booking first"
   </button>
 }
 
-// As in "lose 4 × Water pan, and go from 18 to 14 × Chafing dish".
-fn describe(effect: Effect) -> Text {
-  var clauses = List<Text>()
-  if not effect.gains.is_empty() { clauses.push("gain {pieces_in(effect.gains)}") }
-  if not effect.loses.is_empty() { clauses.push("lose {pieces_in(effect.loses)}") }
-  for change in effect.sets {
-    clauses.push("go from {change.before} to {change.after} × {change.set}")
-  }
-
-  clauses.join(", and ")
+// A line for each part and each set, as in "lose 4 × Lid" and "go from 18 to 14 × Chafing dish".
+view Changes(effect: Effect) {
+  <ul>
+    for gain in effect.gains { <li>"gain {gain.count} × {gain.part}"</li> }
+    for loss in effect.loses { <li>"lose {loss.count} × {loss.part}"</li> }
+    for i, change in effect.sets key i {
+      <li>"go from {change.before} to {change.after} × {change.set}"</li>
+    }
+  </ul>
 }
 
 // Stays at the top of the grid for as long as any booking that the person can see is short.

@@ -216,7 +216,9 @@ test "the page, the desk and the grid show when an overdue loan is expected" {
     weekend.go_to(8)
     tab = weekend.ann.open_tab("/bookings/{weekend.a}")
     expect tab.is_visible("Overdue")
-      and tab.has_text(css(".alert.warning"), "Expected on Wed 10 Mar 2027")
+    expect tab.texts(css(".alert.warning")) == [
+      "Expected on Wed 10 Mar 2027, as many days ahead as it's late. The pieces that are still out can only be booked for later days, allowing time to wash them. The manager can set a new return day.",
+    ]
     tab.visit("/")
     expect week_of(tab, "chafer")[..4] == ["4 Lid", "0 and short of Frame", "4 Lid", "18 Lid"]
     desk = weekend.manager.open_tab("/desk")

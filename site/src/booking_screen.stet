@@ -37,7 +37,7 @@ view BookingScreen(id: Text) at "/bookings/{id}" in Shell {
     </p>
   } else if @row.expected is some(day) {
     <p class="alert warning">
-      "Expected on {days.with_year(day)}, as many days ahead as it's late. Nobody can book what's still out until then and its washing. The manager can set a new return day."
+      "Expected on {days.with_year(day)}, as many days ahead as it's late. The pieces that are still out can only be booked for later days, allowing time to wash them. The manager can set a new return day."
     </p>
   }
   if not @row.short.is_empty() {

@@ -12,7 +12,7 @@ pub data Ledger {
   bins: Map<Text, Bin>,  // by part
   sets: Map<Text, List<Portion>>,
   loads: List<Load> = [],
-  entries: List<Entry> = [],               // the open bookings, in turn
+  entries: List<Entry> = [],  // the open bookings, in turn
   canceled: List<Entry> = [],
   slips: Map<(Text, Text), Slip> = Map(),  // by booking and part
 }

@@ -10,6 +10,7 @@ import ./booking { Booking, Client }
 import ./free_pieces { is_free_for }
 import ./history
 import ./order { Order, Snapshot, Terms }
+import ./roles { Role }
 import ./room { Room }
 import ./state { State }
 import ./storeroom
@@ -88,6 +89,39 @@ export mutation cancel(user: User, edit db: State, edit tx: Tx, seen: Seen<Snaps
 }
 
 export mutation undo_cancellation(user: User, edit db: State, edit tx: Tx, seen: Seen<Snapshot>) {
+  spec day = storeroom.today(old db, old tx.now)
+
+  // It's accepted just when all of these hold, so a second press is refused.
+  claim succeeds
+    == ((old db).bookings.row(seen.value.id) is some(was)
+      and (was.caterer_id == user.id or user.role >= Role.manager.rank())
+      and was.stage is :canceled
+      and day <= was.due
+      and (old tx).members.get(was.caterer_id)?.disabled == false
+      and seen.value == Snapshot(seen.value.id, was)
+      and is_free_for(old db, day, seen.value.id, Booking { ..was, stage: :booked }))
+
+  // The same booking comes back, and no other booking or client is made or changed.
+  claim if succeeds {
+    (old db).bookings.row(seen.value.id) is some(was)
+      and db.bookings.row(seen.value.id) is some(now)
+      and identical(now, Booking { ..was, stage: :booked, turn: now.turn })
+      and db.bookings.differs_only_at((old db).bookings, seen.value.id)
+      and identical(db.clients, (old db).clients)
+  }
+
+  // Its history gains one line, in the name of whoever called.
+  claim if succeeds {
+    any key: (Text, Text) {
+      key.0 == seen.value.id
+        and (old db).events.row(key) is none
+        and db.events.row(key)?.user_id == tx.user_id
+        and db.events.differs_only_at((old db).events, key)
+    }
+  }
+
+  claim if fails { identical(db, old db) }
+
   (id, today) = (seen.value.id, storeroom.today(db, tx.now))
   saved = access.booking(db, user, id)
   if saved.stage is not :canceled {
@@ -99,7 +133,9 @@ export mutation undo_cancellation(user: User, edit db: State, edit tx: Tx, seen:
   }
 
   if tx.members.get(saved.caterer_id)?.disabled != false {
-    fail calls.invalid("This booking's caterer has a disabled account, so it can't be brought back.")
+    fail calls.invalid(
+      "This booking's caterer has a disabled account, so it can't be brought back."
+    )
   }
 
   seen.check_unchanged(Snapshot(id, saved))
@@ -110,6 +146,7 @@ export mutation undo_cancellation(user: User, edit db: State, edit tx: Tx, seen:
   db.bookings.put(id, wanted)
   db.turns_retaken += 1
   history.record(edit db, edit tx, id, "Cancellation undone, and put last for whatever runs short")
+  proof free_pieces.saving_what_is_free(old db, db, today, id)
 }
 
 fn add(edit db: State, edit tx: Tx, caterer_id: Str, order: Order) -> Text {

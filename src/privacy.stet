@@ -149,3 +149,16 @@ pub fn Worlds.agree_on_canceling(edit self, tx: Tx, seen: Seen<Snapshot>) -> Pro
     )
   )
 }
+
+pub fn Worlds.agree_on_undoing(edit self, tx: Tx, seen: Seen<Snapshot>) -> ProofOnly<Bool>
+    fails nothing {
+  claim result
+
+  @agree(
+    (db, user) => dry_run(
+      db,
+      tx,
+      (edit draft, edit own_tx) => orders.undo_cancellation(user, edit draft, edit own_tx, seen),
+    )
+  )
+}

@@ -1,6 +1,6 @@
 #!/usr/bin/env python3
 """Fills the built server with two years of bookings, makes the largest one allowed,
-restarts it, runs it short, and counts the largest back in parts."""
+restarts it, undoes cancellations, runs it short, and counts the largest back in parts."""
 import datetime
 import http.cookiejar
 import json
@@ -82,6 +82,18 @@ def check():
     assert [row["cells"][5]["sets"] for row in large] == [0] * 40
 
 
+def undo_cancellations():
+    """A usual booking and the largest are canceled, and come back as they were."""
+    before = call("bookings/current")
+    for booking in before[-2:]:
+        call("orders/cancel", seen=call("booking_page/show", id=booking["id"])["snapshot"])
+        page = timed("booking_page/show", id=booking["id"])
+        assert page["offers_undoing"]
+        timed("orders/undo_cancellation", seen=page["snapshot"])
+    assert call("bookings/current") == before
+    check()
+
+
 def run_short():
     """One lid is left for all of the bookings, and each of the largest order's sets lacks a piece."""
     call("stock/correct", id="lid", step="lost", count=17)
@@ -139,7 +151,7 @@ def count_the_rest():
     assert [row["id"] for row in behind["rows"]] == [largest["id"]]
 
 
-for stage in (fill, check, run_short, lend_the_largest, count_the_rest):
+for stage in (fill, check, undo_cancellations, run_short, lend_the_largest, count_the_rest):
     server = start()
     try:
         wait_until_up()

@@ -21,6 +21,7 @@
 14. For each booking and part, what was handed over equals what's still out, back sound, broken and missing. No piece is counted in twice, even by two managers at once.
 15. Undoing a cancellation never makes a second booking or reserves its pieces twice, even when two people press at once.
 16. No line of a booking's history is lost or rewritten.
+17. A printed handover has nothing of any other booking in it, seen or unseen.
 
 ## Other rules
 - Time is counted in whole days, in the storeroom's time zone. That's UTC until the manager sets hers at the desk.
@@ -40,6 +41,7 @@
 - While a short booking waits, its page and its entry on the desk name the pieces that it lacks, and each set that it gets too few of, as "14 of 18 × Chafing dish". The manager can put it first, change it, cancel it, or hand over what there is.
 - Before she puts a booking first, she sees the pieces that each booking would gain or lose, and its whole sets before and after if their number would change. Each change has its own line. Another booking may gain too. Only one that loses something has that noted in its history.
 - A booking is handed over on one of its own days, with its share from both rounds.
+- While a dialog is open, printing gives that dialog alone, whether by the handover's Print or the browser's own command. A handover is printed without its buttons, and under its own title.
 - Once it's out, only its return day, client and note can change. Only the pieces that are still out have to be free for a later day. Once it's overdue, only the manager can change that day.
 - An overdue loan is expected as many days after today as it's late, so one that's a day late is expected tomorrow. It holds what's still out through that day and each part's washing. Its page and the desk show it as overdue, with that day.
 - A booking that isn't collected by its return day has lapsed. It lets go of its pieces, and stays listed until it's changed or canceled.

@@ -68,6 +68,15 @@
   .loan-dialog { max-width: calc(100% - .75rem); padding-inline: .75rem }
 }
 
+/* An open dialog is printed alone. What's only covered up would still be in a PDF's text, and the
+   screen behind may have other caterers' clients. If two are open, the one at the door is printed. */
+@media print {
+  body:has(dialog[open]) :not(dialog[open], dialog[open] *, :has(dialog[open])),
+  body:has(.loan-dialog) dialog:not(.loan-dialog, .sign-in-again),
+  .loan-dialog footer,
+  .signed-out { display: none !important }
+}
+
 /* Signing in */
 .welcome { display: grid; place-items: center; min-height: 100dvh; padding: 1rem; background: var(--selected) }
 .sign-in h1 { display: flex; align-items: center; gap: .5rem }

@@ -100,6 +100,18 @@ def check(tab):
     check_it_is_anns_alone(printed_from(tab, *at_the_desk))
     check_it_is_anns_alone(printed_from(tab, f"/bookings/{wedding}", "main > header button.primary"))
 
+    # The largest booking runs on over the pages, with none of its 800 parts lost and no page blank.
+    def add_set(number):
+        parts = [meg.call("stock/add", name=f"Piece {number}.{i}.", wash_days=1, owned=1) for i in range(20)]
+        contents = [{"part_id": part_id, "count": 1} for part_id in parts]
+        return meg.call("catalog/add", details={"name": f"Set {number}", "category": "Large", "contents": contents})
+
+    ann.book("Banquet", 0, **{add_set(number): 1 for number in range(40)})
+    pages = chromium.pages_of(printed_from(tab, "/desk", "[aria-label='Hand over Banquet']"))
+    listed = re.findall(r"Piece(\d+)\.(\d+)\.11", "".join(pages))
+    assert listed == [(str(number), str(i)) for number in range(40) for i in range(20)]
+    assert all("Piece" in page and "Supper" not in page for page in pages)
+
 
 if not chromium.PROGRAM:
     with open(os.environ["SKIP_FILE"], "w") as reason:

@@ -21,11 +21,13 @@ pub view LoanDialog(id: Text, direction: Direction, on.close) {
   live booking = Server.booking_page.show(id)
 
   found = @booking else return
-  title = direction.title
+  title = "{direction.title}: {found.row.client}"
 
-  <dialog.Dialog class="loan-dialog" aria-label="{title}: {found.row.client}" on.close={on.close()}>
+  // A printout takes its name and its header from this, and not from the screen behind.
+  <title>{title}</title>
+  <dialog.Dialog class="loan-dialog" aria-label={title} on.close={on.close()}>
     <hgroup>
-      <h2>"{title}: {found.row.client}"</h2>
+      <h2>{title}</h2>
       <p>"{found.row.caterer} · {found.row.sets}"</p>
     </hgroup>
     match direction {

@@ -74,7 +74,8 @@ def pages_of(pdf):
         return objects[re.search(rb"/" + name + rb" (\d+) 0 R", source)[1]]
 
     def stream(source):
-        return zlib.decompressobj().decompress(source.split(b"stream\n", 1)[1])
+        head, body = source.split(b"stream\n", 1)
+        return zlib.decompressobj().decompress(body) if b"/FlateDecode" in head else body
 
     def letters_of(font):
         letters, table = {}, stream(linked(font, b"ToUnicode")).split(b"endcodespacerange")[1]

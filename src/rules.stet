@@ -10,6 +10,7 @@ pub State is saved_state.Stored {
   fn rules(before: State, after: State, edit tx: saved_state.Tx) {
     State {
       names,
+      senders,
       parts,
       sets,
       wash,
@@ -26,6 +27,16 @@ pub State is saved_state.Stored {
 
     only_own_name = names.all_changes(before.names, (member_id, _, _) => member_id == tx.user_id)
     tx.guard_rule("only a manager can set someone else's name", only_own_name or is_manager)
+
+    senders_are_true = senders.all_changes(before.senders, (id, _, now) => {
+      if now is none { tx.members.get(id)?.invited != true } else { now == tx.user_id }
+    })
+
+    tx.guard_rule("a waiting invitation belongs to whoever last sent it", senders_are_true)
+
+    // An account can change while no row does, so this has to look at them all.
+    senders_are_managers = senders.all().values().all(id => is_in_charge(tx.members.get(id)))
+    tx.guard_rule("an invitation only waits while its sender is a manager", senders_are_managers)
 
     is_storeroom_untouched = parts.all_changes(before.parts, (_, _, _) => false)
       and sets.all_changes(before.sets, (_, _, _) => false)
@@ -278,6 +289,10 @@ spec fn revives_nothing(before: State, after: State, now: Moment) -> Bool {
       saved.due < storeroom.today(after, now)
     }
   }
+}
+
+fn is_in_charge(account: members.Member?) -> Bool {
+  account is some(member) and roles.is_manager(member.role) and not member.disabled
 }
 
 fn has_to_go_last(was: Booking?, now: Booking) -> Bool {

@@ -79,6 +79,43 @@ test "only a manager can set someone else's name" {
   expect broken_by("bo", db => db.names.put("ann", "Ann")).contains("someone else's name")
 }
 
+// Di has invited Ed. `make_edit` is Meg's, and is given their two ids.
+fn broken_with_an_invitation(make_edit: fn(edit State, edit saved_state.Tx, Str, Str)) -> Text {
+  var tx = saved_state.fake_tx("meg", Moment.epoch(), Role.manager.rank())
+  di = members.add_account(edit tx, "di@example.com", members.no_password(), database).id
+  ed = members.add_account(edit tx, "ed@example.com", members.no_password(), database).id
+  members.set_role(edit tx, di, Role.manager.rank(), members.allowed_by_app(), database)
+  var before = State {}
+  before.senders.put(ed, di)
+  var after = copy before
+  make_edit(edit after, edit tx, di, ed)
+  saved_state.run_rules(before, after, edit tx)
+  if tx.broken_rule is some(rule) { "{rule.text()}" } else { "" }
+}
+
+test "a manager can't be disabled, demoted or removed while an invitation of hers waits" {
+  (way, is_withdrawn) = (each(0..3), each(true, false))
+  expect broken_with_an_invitation((db, tx, di, ed) => {
+    match way {
+      0 => members.disable(edit tx, di, members.allowed_by_app(), database)
+      1 => members.set_role(edit tx, di, Role.caterer.rank(), members.allowed_by_app(), database)
+      else => members.remove_account(edit tx, di, members.allowed_by_app(), database)
+    }
+
+    if is_withdrawn {
+      members.withdraw_invitation(edit tx, ed, members.allowed_by_app(), database)
+      db.senders.remove(ed)
+    }
+  }) == if is_withdrawn { "" } else { "an invitation only waits while its sender is a manager" }
+}
+
+test "a waiting invitation's sender can't be forgotten or made up" {
+  expect broken_with_an_invitation((_, _, _, _) => {}) == ""
+  expect broken_with_an_invitation((db, _, _, ed) => db.senders.remove(ed)).contains("last sent it")
+  expect broken_with_an_invitation((db, _, di, _) => db.senders.put("flo", di))
+    .contains("last sent it")
+}
+
 test "only a manager changes the storeroom" {
   ladle = Part { name: "Ladle", wash_days: 1 }
   expect broken_by("meg", db => db.parts.put("ladle", ladle)) == ""

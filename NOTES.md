@@ -22,6 +22,7 @@
 15. Undoing a cancellation never makes a second booking or reserves its pieces twice, even when two people press at once.
 16. No line of a booking's history is lost or rewritten.
 17. A printed handover has nothing of any other booking in it, seen or unseen.
+18. Once a manager is disabled or demoted, no invitation of hers that was still waiting lets anyone in.
 
 ## Other rules
 - Time is counted in whole days, in the storeroom's time zone. That's UTC until the manager sets hers at the desk.
@@ -54,6 +55,8 @@
 - Losses total the broken and the missing pieces by caterer and part, for the bookings that were picked up between two days, both included, whether they're out or returned. They go by the pickup day that a booking shows, even if it was collected later. They follow the bookings' figures, so a piece that turns up sound is no longer a loss. They start with the twelve months that end today, such as 11 March to 10 March.
 - Pieces that are found or repaired go through the wash. New ones go straight to the shelf.
 - Joining is by the manager's invitation, and one account is one caterer.
+- An invitation belongs to whoever last sent it. Changing its role, or asking for its link again as a forgotten password, doesn't change that.
+- Disabling or demoting a manager deletes her waiting invitations in the same step, whatever their role. Their links never work again, and their addresses can be invited afresh. An invitation whose sender wasn't saved goes when any manager is disabled or demoted.
 - There's no limit on what one caterer may book. A disabled account's bookings stay until the manager cancels them.
 - The manager can book for a caterer. The booking and its client are then that caterer's.
 - A shortage shows on the screens of the manager and of the caterer who is short. No mail is sent about it.

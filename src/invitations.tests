@@ -1,13 +1,19 @@
 // What becomes of a manager's invitations when she's disabled or demoted. The admin is Meg.
 import calls { ExportCall }
 import random
+import tasks
 import test_tabs { css }
-import server/scenarios { TestClient, anonymous, checkpoint, kill, start }
+import server/members
+import server/password_reset
+import server/rules
+import server/saved_state
+import server/scenarios { TestClient, anonymous, checkpoint, kill, set_peer, start, wait }
 import ./account { mailed_code, signed_in }
-import ./main { play }
-import ./people { invited }
+import ./main { play, scene_settings }
+import ./people { id_of, invited }
 import ./reset
 import ./roles { Role }
+import ./state { database }
 
 with scenarios, test_tabs
 
@@ -43,7 +49,8 @@ fn lets_in(code: Str) -> Bool {
 }
 
 fn waiting(manager: TestClient) -> List<Text> {
-  manager.send(Server.people.list()).filter(it => it.is_invited).map(it => it.name).sorted()
+  invitees = manager.send(Server.people.list()).filter(it => it.is_invited)
+  invitees.map(it => Text(it.email.cut('@').0)).sorted()
 }
 
 test "a manager's waiting invitations go with her for good, and their addresses are free" {
@@ -82,6 +89,96 @@ test "an invitation stays if it was accepted, or if another manager has sent it 
     expect signed_in("ed").send(Server.account.my_name()) == "ed"
     expect waiting(meg) == ["flo"]
     expect lets_in(flo) and not lets_in(gus)
+  })
+}
+
+// Before it serves, this saves an invitation as the earlier releases did, with no sender.
+fn main_with_old_data() -> u8 {
+  if Env.get("OLD_INVITEE") is some(email) {
+    invite_with_no_sender(email) catch _ { return 1 }
+  }
+
+  main.main()
+}
+
+fn invite_with_no_sender(email: Str) {
+  with saved_state.Store = database.open(state.store_options) {
+    database.change(rules.no_caller(), (_, tx) => {
+      _ = password_reset.invite(edit tx, email, members.allowed_by_app(), database)
+    })
+  }
+}
+
+test "an invitation whose sender isn't known goes with any manager, and with nobody else" {
+  dismissal = each(Dismissal.all)
+  scenarios.run(main_with_old_data, settings: scene_settings(), () => {
+    (meg, (_, di_id), (_, bo_id)) = (signed_in("admin"), invited("di", :manager), invited("bo"))
+    (_, cy, since) = (invite(meg, "hal", :manager), invite(meg, "cy"), checkpoint())
+    start(["OLD_INVITEE=gus@example.com"])
+    gus = mailed_code("gus", since)
+
+    // Hal hasn't accepted, so he has never been a manager.
+    for id in [bo_id, id_of(meg, "hal")] { meg.send(dismissal.of(id)) }
+    reinstate(meg, di_id)
+    expect waiting(meg) == ["cy", "gus", "hal"]
+
+    meg.send(dismissal.of(di_id))
+    expect waiting(meg) == ["cy", "hal"]
+    expect not lets_in(gus) and lets_in(cy)
+  })
+}
+
+test "an invitation doesn't come back by a forgotten password, or by a mail that was held up" {
+  play(() => {
+    (meg, (di, di_id)) = (signed_in("admin"), invited("di", :manager))
+    _ = invite(di, "dee", :manager)
+    wait(11m)
+    asked = checkpoint()
+    anonymous().send(Server.reset.send_link("dee@example.com"))
+    second_link = mailed_code("dee", asked)
+    set_peer("smtp", :down)
+    di.send(Server.people.invite("ed", "ed@example.com", :manager))
+
+    meg.send(Server.people.set_disabled(di_id, true))
+    since = checkpoint()
+    set_peer("smtp", :ok)
+    anonymous().send(Server.reset.send_link("dee@example.com"))
+    _ = invite(meg, "cy")
+    wait(5m)
+    expect since.outgoing_calls("MAIL").size == 1 and not lets_in(second_link)
+  })
+}
+
+test "nothing is left waiting if she invites, and a link is used, just as she's dismissed" {
+  set_time_limit(2m)
+  (dismissal, first) = (each(Dismissal.all), each(0..3))
+  play(() => {
+    (meg, (di, di_id)) = (signed_in("admin"), invited("di", :manager))
+    link = invite(di, "ed")
+    replies = simulate(only: [], () => {
+      tasks.map_index(3, i => match (first + i) % 3 {
+        0 => meg.post_call(dismissal.of(di_id))
+        1 => di.post_call(Server.people.invite("dee", "dee@example.com", :manager))
+        else => anonymous().post_call(Server.reset.set_password(link, "a-password"))
+      })
+    })
+
+    expect replies[(3 - first) % 3].status() == 200 and replies.all(it => it.status() < 500)
+    expect waiting(meg).is_empty()
+    has_account = meg.send(Server.people.list()).any(it => it.name == "ed")
+    expect has_account == (replies[(5 - first) % 3].status() == 200)
+  })
+}
+
+test "a crash leaves a manager with both her place and her invitations, or with neither" {
+  set_time_limit(2m)
+  play(() => {
+    (meg, (di, di_id)) = (signed_in("admin"), invited("di", :manager))
+    link = invite(di, "dee", :manager)
+    _ = simulate(() => meg.post_call(Server.people.set_disabled(di_id, true)))
+    kill()
+    start([])
+    expect lets_in(link) == not meg.send(Server.people.list()).any(it => it.is_disabled)
   })
 }
 

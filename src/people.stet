@@ -71,24 +71,41 @@ Invitation is backend.Change {
 
 // Removes someone who hasn't accepted, which ends their link and frees their address.
 export mutation withdraw(staff: Staff, edit db: State, edit tx: Tx, id: Text) {
+  remove_invitee(staff, edit db, edit tx, id)
+}
+
+fn remove_invitee(staff: Staff, edit db: State, edit tx: Tx, id: Str) {
   members.withdraw_invitation(edit tx, id, members.as_staff(staff), database)
   db.names.remove(id)
   db.senders.remove(id)
 }
 
-export mutation set_role(staff: Staff, edit _db: State, edit tx: Tx, id: Text, role: Role) {
+// A manager who is losing her place could come back by any link that she has sent. If an
+// invitation's sender isn't known, it may have been her.
+fn withdraw_all_sent_by(staff: Staff, edit db: State, edit tx: Tx, id: Str) {
+  leaver = tx.members.get(id) else return
+  if leaver.invited or not roles.is_manager(leaver.role) { return }
+  for invitee in tx.members.list().items.filter(member => member.invited) {
+    sender = db.senders.get(invitee.id)
+    if sender is none or sender == id { remove_invitee(staff, edit db, edit tx, invitee.id) }
+  }
+}
+
+export mutation set_role(staff: Staff, edit db: State, edit tx: Tx, id: Text, role: Role) {
+  if role is not :manager { withdraw_all_sent_by(staff, edit db, edit tx, id) }
   members.set_role(edit tx, id, role.rank(), members.as_staff(staff), database)
 }
 
 // For someone who has left. They're signed out and can't sign in, and their rows stay.
 export mutation set_disabled(
   staff: Staff,
-  edit _db: State,
+  edit db: State,
   edit tx: Tx,
   id: Text,
   is_disabled: Bool,
 ) {
   if is_disabled {
+    withdraw_all_sent_by(staff, edit db, edit tx, id)
     members.disable(edit tx, id, members.as_staff(staff), database)
   } else {
     members.enable(edit tx, id, members.as_staff(staff), database)

@@ -66,8 +66,7 @@ def invited(manager, name):
 
 def printed_from(tab, address, button):
     tab.send("Page.navigate", url=URL + address)
-    tab.click(button)
-    tab.wait_for("dialog[open] td")
+    tab.click_until(button, "dialog[open] td")
     return tab.print()
 
 

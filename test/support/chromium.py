@@ -46,16 +46,14 @@ class Tab:
     def run(self, script):
         return self.send("Runtime.evaluate", expression=script, returnByValue=True)["result"].get("value")
 
-    def wait_for(self, selector):
-        for _ in range(600):
-            if self.run(f"document.querySelector({json.dumps(selector)}) !== null"):
+    def click_until(self, button, shown):
+        """The server draws the page, so a button is there a moment before it works."""
+        for _ in range(300):
+            self.run(f"document.querySelector({json.dumps(button)})?.click()")
+            time.sleep(0.2)
+            if self.run(f"document.querySelector({json.dumps(shown)}) !== null"):
                 return
-            time.sleep(0.05)
-        raise SystemExit(f"the page never showed {selector}")
-
-    def click(self, selector):
-        self.wait_for(selector)
-        self.run(f"document.querySelector({json.dumps(selector)}).click()")
+        raise SystemExit(f"{button} never opened {shown}")
 
     def print(self):
         """Does what the browser's own print command does, with no header or footer."""

@@ -7,7 +7,7 @@ import widgets/toasts
 import ../../src/booking_page { BookingPage, PackingRow }
 import ../../src/finds { Figures }
 import ../../src/loans { Handover, ReturnCount, Tally }
-import ./layout { Field }
+import ./layout { Field, stop_enter_from_saving }
 import ./packing_list { PackingList, unsorted }
 import ./status_badge { pieces_in }
 
@@ -76,6 +76,7 @@ view ReturnForm(booking: BookingPage, on.close) {
   <form
     edits={edit @draft}
     key={"{@begun.id} {@rows.sum(row => row.out)}"}
+    on.keydown={stop_enter_from_saving(event)}
     on.submit={
       // allow(unchecked-edit): no refresh changes `begun`
       await Server.loans.count_return(Seen.of(@begun), form)

@@ -1,6 +1,8 @@
-// A field that finds one of a list by its name, and is then empty again, ready for the next.
+// A field that finds one of a list by its name, and is then empty again, ready for the next. Enter
+// only ever picks the highlighted choice, and an empty field has none until an arrow is pressed.
 import text_search
 import widgets/combobox { Combobox, Option }
+import ./layout { stop_enter_from_saving }
 
 pub view Picker(label: Str, options: List<Option>, on.pick: Text) {
   var typed = ""
@@ -11,8 +13,9 @@ pub view Picker(label: Str, options: List<Option>, on.pick: Text) {
     placeholder="{label}…"
     text={@typed}
     options={@matches}
-    mode={:auto_highlight}
+    mode={if @typed.is_blank() { :suggest } else { :auto_highlight }}
     no_options="Nothing has that name."
+    on.keydown={stop_enter_from_saving(event)}
     on.input={@typed = value}
     on.pick={
       @typed = ""

@@ -1,10 +1,13 @@
-// The navigation bar, which is at the bottom on a phone.
+// The links between screens. The navigation bar is at the bottom on a phone.
 import test_tabs { css }
 import server/scenarios
 import ./account { joined }
+import ./allotment { lose }
 import ./catalog { stocked }
+import ./loans { Tally, hand_out, returning }
 import ./main { play }
 import ./orders { chafers }
+import ./people { invited }
 
 with scenarios, test_tabs
 
@@ -19,9 +22,48 @@ test "Availability opens the grid from each screen, on a phone too" {
     tab.resize(width, 800)
     for address in addresses {
       tab.visit(address)
-      tab.click(css("nav a", text: "Availability"))
+      tab.click(css(".shell > header nav a", text: "Availability"))
       expect tab.address() == "/" and tab.is_visible(css(".availability table"))
-      expect tab.texts(css("nav [aria-current=page]")) == ["Availability"]
+      expect tab.texts(css(".shell > header nav [aria-current=page]")) == ["Availability"]
+    }
+  })
+}
+
+test "every link has an address, and each of the bar's opens the screen that it names" {
+  set_time_limit(5m)
+  is_manager = each(false, true)
+  play(() => {
+    // There's a loss and a shortage, so that every kind of link is drawn.
+    (manager, (ann, ann_id)) = (stocked(), invited("ann"))
+    lent = ann.send(chafers(2, 1, 1, "Rotary"))
+    hand_out(manager, lent)
+    manager.send(returning(manager, lent, [Tally { part_id: "lid", back: 1 }]))
+    (_, short) = (ann.send(chafers(9, 5, 5, "Okafor")), ann.send(chafers(8, 5, 5, "Museum")))
+    lose(manager, 3, ["lid"])
+
+    var addresses: List<Text> = [
+      "/",
+      "/account",
+      "/bookings",
+      "/bookings/{short}",
+      "/losses",
+      "/losses/{ann_id}/lid",
+    ]
+    if is_manager {
+      addresses += ["/desk", "/stock", "/stock/lid", "/catalog", "/people"]
+    }
+
+    tab = (if is_manager { manager } else { ann }).open_tab("/")
+    for address in addresses {
+      tab.visit(address)
+      expect tab.count(css(".shell > header nav a")) > 0
+        and tab.texts(css("a:not([href^='/'])")).is_empty()
+    }
+
+    for section in tab.texts(css(".shell > header nav a")) {
+      tab.click(css(".shell > header nav a", text: section))
+      expect tab.texts(css(".shell > header nav [aria-current=page]")) == [section]
+        and tab.title() == section
     }
   })
 }

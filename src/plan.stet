@@ -196,7 +196,7 @@ pub fn Outlook.days_held(self, pickup: Date, due: Date) -> (Int, Int) {
 }
 
 // Why a booking can't be accepted.
-pub data Lack { key part: Text, needed: Int, free: Int, day: Date }
+pub data Lack { key part: Text, needed: Int, free: Int, day: Date } where 0 <= free < needed
 
 pub fn Outlook.lack(self, needed: Int, pickup: Date, due: Date, had: Hold) -> Lack? {
   claim (result is none) == every day: Int {

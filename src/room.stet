@@ -1,4 +1,5 @@
 // What one booking may take: whatever the others leave, and whatever it already has.
+import text_search
 import time { Date }
 import ../share/days
 import ./availability { Hold, forever }
@@ -74,6 +75,23 @@ pub fn Room.shortfalls(self, db: State, wanted: Booking) -> List<Lack> {
 }
 
 fn Room.had_of(self, part_id: Str) -> Hold { @had.get(part_id) else Hold {} }
+
+// The part that a refusal names.
+pub fn scarcest(lacks: [Lack]) -> Lack? {
+  claim (result is none) == lacks.is_empty()
+  claim if result is some(named) { lacks.has(named) }
+
+  // No other has a smaller fraction free, or the same fraction and an earlier name.
+  claim if result is some(named) {
+    every other in lacks {
+      named.free * other.needed < other.free * named.needed
+        or (named.free * other.needed == other.free * named.needed
+          and text_search.fold(named.part) <= text_search.fold(other.part))
+    }
+  }
+
+  lacks.first()
+}
 
 pub fn explain(lack: Lack) -> Text {
   "{lack.part} runs out on {days.short(lack.day)}: {lack.needed} needed, {lack.free} free."

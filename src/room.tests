@@ -1,11 +1,14 @@
 // The part that a refusal names. The sample has 18 lids, 22 water pans, 44 burners and 400 plates.
+import random
 import test_tabs { css }
 import server/scenarios
 import ./account { joined }
 import ./booking_page { cancel, change, undo }
-import ./catalog { stocked }
+import ./catalog { SetDetails, stocked }
+import ./equipment { Portion }
 import ./main { play }
 import ./orders { chafers, order_of }
+import ./stock
 
 with scenarios, test_tabs
 
@@ -59,5 +62,41 @@ test "the scarcest part has the smallest fraction free, and a tie goes by the al
     change(bo, bos, order_of([(18, "chafer"), (16, "plates")], 5, 6))
     expect ann.send(anns) fails e
       and e.message == "Lid runs out on Fri 5 Mar: 14 needed, 0 free. Nothing was saved."
+  })
+}
+
+// These are in alphabetical order, which isn't that of their bytes.
+const part_names: List<Text> = ["apron", "Basket", "Étagère", "fork", "Jug"]
+
+test "whichever parts are lacking, the refusal names the scarcest, and what it offers does fit" {
+  set_time_limit(2m)
+  seed = each(0..30)
+  play(() => {
+    (manager, ann) = (stocked(), joined("ann"))
+    var dice = random.new(u64(seed)), contents = List<Portion>()
+    var least = 12, expected = "", most = 0
+    for name in part_names {
+      // There's enough of it for `halves` / 2 sets, and six are wanted.
+      (per_set, halves) = (2 + 2 * dice.below(3), 4 + dice.below(5))
+      free = per_set * halves / 2
+      contents.push(Portion {
+        part_id: manager.send(Server.stock.add(name, 1, free)),
+        count: per_set,
+      })
+
+      if halves < least {
+        (least, most) = (halves, free / per_set)
+        expected =
+          "{name} runs out on Fri 5 Mar: {6 * per_set} needed, {free} free. Nothing was saved."
+      }
+    }
+
+    dice.shuffle(edit contents)
+    set_id =
+      manager.send(Server.catalog.add(SetDetails { name: "Picnic", category: "Tables", contents }))
+    six = order_of([(6, set_id)], 5, 5)
+    expect ann.send(Server.orders.book(six)) fails e and e.message == expected
+    id = ann.send(Server.orders.book(order_of([(most, set_id)], 5, 5)))
+    expect change(ann, id, six) fails e and e.message == expected
   })
 }

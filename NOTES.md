@@ -35,6 +35,7 @@
 - On a 390 × 800 phone, the grid gets at least half of the height, even under a shortage notice. On a phone, that notice is cut to two lines, and links to the rest.
 - A pickup is at most two years ahead, and a return at most 30 days after the pickup, or after today if that's later. A booking has up to 40 different sets, and a set up to 20 different parts.
 - Enter in "Add a set" or "Add a part" adds the highlighted choice. With none, it does nothing, and what was typed stays. An empty one highlights nothing until an arrow is pressed. Enter in a field of a count does nothing either. In any other field, it saves the form.
+- A booking, a change or an undoing that's refused for lack of pieces names the scarcest of the parts that are lacking: the one whose number free is the smallest fraction of its number needed. A tie goes to the first in the alphabet, whatever its case or accents. The form lists every part that's lacking.
 - A change is only checked for what it adds, so a short booking can always be cut. A cut keeps its turn. The manager can't overbook either, beyond the exceptions in rule 1. The form warns if there still wouldn't be enough to go round.
 - A booking keeps each set's contents as they were when that set was added to it. Raising the number books them all with the parts that the catalog now lists. A retired set stays in the bookings that have it, even if they move to other days.
 - Whoever last booked, undid a cancellation, or added a day or a piece, is short first. Adding costs the whole booking its turn, whoever makes the change, and even if the manager had put it first. The form warns of this.

@@ -142,7 +142,7 @@ fn Week.change_an_order(edit self) {
   order = page_of(caterer, row.id).order
   changed = Order { ..order, terms: @vary(order.terms) }
   quote = caterer.send(Server.quotes.quote(changed.terms, row.id)) else panic("it has terms")
-  if quote.problems.first() is some(problem) {
+  if quote.problems.min_by(problem => (fraction_free(problem), copy problem)) is some(problem) {
     expect problem.contains("runs out")
     expect change(caterer, row.id, changed) fails e and e.message.starts_with(problem)
     expect @current() == before
@@ -154,6 +154,12 @@ fn Week.change_an_order(edit self) {
   @check_quote_was_honest(row.id, changed.terms, quote)
   expect page_of(caterer, row.id).order == changed
   expect short_parts(@current()).all(part_id => short_parts(before).has(part_id))
+}
+
+// A problem ends with something like "14 needed, 8 free."
+fn fraction_free(problem: Str) -> F64 {
+  [.., needed, _, free, _] = problem.words().list() else panic("it's too short")
+  (free.to_float() else panic("not a number")) / (needed.to_float() else panic("not a number"))
 }
 
 // The form warns, and shows a quantity as too high, just when there isn't enough to go round.

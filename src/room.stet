@@ -90,7 +90,15 @@ pub fn scarcest(lacks: [Lack]) -> Lack? {
     }
   }
 
-  lacks.first()
+  var named = try lacks.first()
+  for lack in lacks {
+    // These are the two fractions, over a common denominator.
+    (its_share, least) = (i128(lack.free) * named.needed, i128(named.free) * lack.needed)
+    is_earlier = text_search.fold(lack.part) < text_search.fold(named.part)
+    if its_share < least or (its_share == least and is_earlier) { named = lack }
+  }
+
+  named
 }
 
 pub fn explain(lack: Lack) -> Text {

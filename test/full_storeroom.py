@@ -1,6 +1,6 @@
 #!/usr/bin/env python3
 """Fills the built server with two years of bookings, makes the largest one allowed,
-restarts it, undoes cancellations, runs it short, and counts the largest back in parts."""
+restarts it, refuses its twin, undoes cancellations, runs it short, and counts the largest back in parts."""
 import datetime
 import http.cookiejar
 import json
@@ -82,6 +82,18 @@ def check():
     assert [row["cells"][5]["sets"] for row in large] == [0] * 40
 
 
+def refuse_the_largest():
+    """None of its 800 parts is free, so they all tie."""
+    page = call("booking_page/show", id=call("bookings/current")[-1]["id"])
+    assert len(timed("quotes/quote", typed=page["order"]["terms"])["problems"]) == 800
+    try:
+        call("orders/book", order=page["order"])
+    except SystemExit as refusal:
+        assert "Part 0.0 runs out" in str(refusal), refusal
+    else:
+        raise SystemExit("it was booked twice")
+
+
 def undo_cancellations():
     """A usual booking and the largest are canceled, and come back as they were."""
     before = call("bookings/current")
@@ -151,7 +163,7 @@ def count_the_rest():
     assert [row["id"] for row in behind["rows"]] == [largest["id"]]
 
 
-for stage in (fill, check, undo_cancellations, run_short, lend_the_largest, count_the_rest):
+for stage in (fill, check, refuse_the_largest, undo_cancellations, run_short, lend_the_largest, count_the_rest):
     server = start()
     try:
         wait_until_up()

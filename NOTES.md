@@ -1,8 +1,8 @@
 # Notes
 
 ## Open questions
-- **What should undoing a cancellation do if the pieces are no longer free?** The ticket lists no such refusal, but rule 1 outranks it. So it's refused, even for the manager, and names the part that runs out. That includes a booking that was already short when it was canceled, and still would be.
-- **Should a booking that's brought back get its old turn?** The ticket says "just as it was", but the booking takes its pieces afresh, so by rule 8 it goes last. Otherwise it would be served ahead of someone who booked those pieces while it was canceled. After a cancellation by mistake, the manager can put it first if it runs short.
+- **Should the focus stay in "Add a set" once a set is added?** It goes to that set's quantity, where Enter saves the form, as it does in other fields. So someone who types the next name without going back to "Add a set", and presses Enter, may book too soon. Keeping the focus would stop that, but each quantity would then take a move.
+- **Does someone who is only invited as a manager count as one?** Here they don't, as they can't have invited anyone. So disabling or demoting them leaves the invitations whose sender isn't known.
 
 ## Rules that always hold
 1. A booking is accepted only if every part is free from pickup through washing. So is whatever a change adds to one, and so is one whose cancellation is undone. There are just two exceptions, both the manager's: a new day for an overdue loan, and a count's day for what's still to come.
@@ -50,7 +50,7 @@
 - An overdue loan is expected as many days after today as it's late, so one that's a day late is expected tomorrow. It holds what's still out through that day and each part's washing. Its page and the desk show it as overdue, with that day.
 - A booking that isn't collected by its return day has lapsed. It lets go of its pieces, and stays listed until it's changed or canceled.
 - A cancellation can be undone by the booking's caterer or the manager, whichever of them canceled it, any number of times. It's then the same booking, with its days, sets, client and note. Its sets keep their parts, even if the catalog has changed or retired them. Its history gains one line, which says who undid it.
-- That works through the return day, even once the pickup day has passed, and the pieces then only have to be free from today. After the return day the button is gone. It's also refused if the booking isn't canceled, if its caterer's account is disabled, or if its days or sets aren't those that the page showed.
+- That works through the return day, even once the pickup day has passed, and the pieces then only have to be free from today. After the return day the button is gone. If they aren't, it's refused whoever asks, even for a booking that was already short when it was canceled. It's also refused if the booking isn't canceled, if its caterer's account is disabled, or if its days or sets aren't those that the page showed.
 - A count says, for each part that's still out, how many are back, how many of those are broken, and how many are still to come. The rest are missing. What's back sound goes to the wash at once.
 - If anything is still to come, the count gives one day for it, from today to 30 days ahead. That becomes the return day, and the booking stays out with only those pieces, which the desk names. It can be counted any number of times, and is returned once nothing is out.
 - A count is never refused for leaving others short. It's refused if it covers more than is out, leaves everything still to come, or was begun before another count of that booking was saved. She then has to open it afresh.

@@ -30,6 +30,7 @@ pub type State {
   // Who last sent each invitation that's waiting, by the invitee's id. Older invitations have no
   // row, as their senders weren't saved.
   pub senders: store.Table<Text, Text> = store.Table(),
+
   pub parts: store.Table<Text, Part, store.InMemory, PartIndexes> = store.Table(),
   pub sets: store.Table<Text, EquipmentSet, store.InMemory, SetIndexes> = store.Table(),
   pub wash: store.Table<Text, WashLoad> = store.Table(),

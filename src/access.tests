@@ -2,21 +2,20 @@ import calls { Edit, Seen }
 import server/access_test { Customer }
 import server/scenarios { TestClient, anonymous }
 import server/two_worlds
-import ./account { joined, signed_in }
-import ./allotment { lose }
-import ./booking_page { cancel, change, page_of, undo, undoing }
-import ./catalog { stocked }
-import ./finds { finding }
-import ./loans { Tally, hand_out, returning }
+import ./bookings
+import ./helpers {
+  cancel, chafers, change, finding, hand_out, invited, joined, lose, order_of, page_of, returning,
+  short_list, signed_in, stocked, undo, undoing,
+}
+import ./loans { Tally }
 import ./losses
 import ./main { play }
 import ./order { Order }
-import ./orders { chafers, order_of }
-import ./people { invited }
+import ./orders
+import ./people
 import ./quotes
-import ./shortages { short_list }
+import ./shortages
 import ./stock
-import ./bookings
 
 // This fails if a caterer can see or change what's another's, or use what's only for a manager. It
 // finds each export by itself.

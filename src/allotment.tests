@@ -1,35 +1,12 @@
 // Whole sets first, and then loose pieces. Ann books before Bo, and today is March 1.
 import test_tabs { css }
-import server/scenarios { TestClient, wait }
-import ./account { joined }
-import ./booking_page { page_of }
-import ./catalog { stocked }
+import server/scenarios { wait }
 import ./equipment { Quantity }
-import ./loans { hand_out }
+import ./helpers { book, hand_out, joined, lose, share_of, short_list, stocked, too_few }
 import ./main { play }
-import ./orders { order_of }
-import ./shortages { short_list }
 import ./stock
 
 with scenarios
-
-pub fn book(caterer: TestClient, client: Str, items: [(Quantity, Str)], day: Int = 1) -> Text {
-  caterer.send(Server.orders.book(order_of(items, day, day, client)))
-}
-
-pub fn lose(manager: TestClient, count: Count, part_ids: [Str]) {
-  for part_id in part_ids { manager.send(Server.stock.correct(part_id, :lost, count)) }
-}
-
-// A booking's share, or what it was handed, as in "18 Frame, 14 Lid".
-pub fn share_of(person: TestClient, id: Str) -> Text {
-  page_of(person, id).packing.map(row => "{row.gets} {row.part}").join(", ")
-}
-
-// The sets that a booking gets too few of, as in "14 of 18 Chafing dish".
-pub fn too_few(person: TestClient, id: Str) -> List<Text> {
-  page_of(person, id).row.short_sets.map(it => "{it.whole} of {it.booked} {it.set}")
-}
 
 test "pans that would have no lids go to a later booking's whole sets" {
   is_in_turn = each(true, false)

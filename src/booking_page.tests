@@ -1,35 +1,17 @@
 // Changing and canceling a booking.
-import calls { Edit, ExportCall, Seen }
+import calls { Edit, Seen }
 import test_tabs { css }
-import server/scenarios { TestClient }
-import ./account { joined }
-import ./catalog { SetDetails, stocked }
+import server/scenarios
+import ./bookings
+import ./catalog { SetDetails }
 import ./equipment { Portion }
 import ./grid
+import ./helpers { cancel, chafers, change, invited, joined, order_of, page_of, stocked }
 import ./main { play }
-import ./orders { chafers, order_of }
-import ./people { invited }
+import ./orders
 import ./quotes
 
 with scenarios, test_tabs
-
-pub fn page_of(person: TestClient, id: Str) -> BookingPage {
-  person.send(Server.booking_page.show(id))
-}
-
-pub fn cancel(person: TestClient, id: Str) {
-  person.send(Server.orders.cancel(Seen.of(page_of(person, id).snapshot)))
-}
-
-pub fn undoing(person: TestClient, id: Str) -> ExportCall<()> {
-  Server.orders.undo_cancellation(Seen.of(page_of(person, id).snapshot))
-}
-
-pub fn undo(person: TestClient, id: Str) { person.send(undoing(person, id)) }
-
-pub fn change(person: TestClient, id: Str, order: Order) {
-  _ = person.send(Server.orders.change(id, Edit.of(page_of(person, id).order, order)))
-}
 
 test "a caterer grows a booking into what's left, and then cancels it" {
   play(() => {

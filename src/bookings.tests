@@ -1,19 +1,11 @@
-import test_tabs { BrowserTab, css }
+import test_tabs { css }
 import server/scenarios { wait }
-import ./account { joined }
-import ./booking_page { cancel }
-import ./catalog { stocked }
-import ./loans { hand_out, returning }
+import ./helpers { cancel, chafers, column_of, hand_out, joined, order_of, returning, stocked }
 import ./main { play }
-import ./orders { chafers, order_of }
+import ./orders
 import ./quotes
 
 with scenarios, test_tabs
-
-// What's in one column of the screen's table, counting from 1.
-pub fn column_of(tab: BrowserTab, number: Int) -> List<Text> {
-  tab.texts(css("tbody td:nth-child({number})"))
-}
 
 test "a caterer lists only their own bookings, and the manager lists everyone's" {
   play(() => {

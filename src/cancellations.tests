@@ -2,19 +2,18 @@
 import calls { Edit }
 import test_tabs { becomes_true, css }
 import server/scenarios { TestClient, anonymous, kill, start, wait }
-import ./account { joined }
-import ./allotment { lose }
-import ./booking_page { cancel, change, page_of, undo, undoing }
-import ./catalog { SetDetails, stocked }
+import ./bookings
+import ./catalog { SetDetails }
 import ./equipment { Portion }
-import ./grid { week_of }
-import ./loans { hand_out }
+import ./grid
+import ./helpers {
+  cancel, chafers, change, column_of, hand_out, invited, joined, lose, march, order_of, page_of,
+  short_list, stocked, undo, undoing, week_of,
+}
 import ./main { play }
 import ./order { Order }
-import ./orders { chafers, march, order_of }
-import ./people { invited }
-import ./shortages { short_list }
-import ./bookings { column_of }
+import ./orders
+import ./people
 
 with scenarios, test_tabs
 

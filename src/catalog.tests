@@ -1,18 +1,11 @@
 import test_tabs { css, role }
-import server/scenarios { TestClient }
-import ./account { signed_in }
+import server/scenarios
 import ./equipment { Portion }
+import ./helpers { signed_in, stocked }
 import ./main { play }
 import ./sample
 
 with scenarios
-
-// Loads the sample catalog, and returns the manager.
-pub fn stocked() -> TestClient {
-  manager = signed_in("admin")
-  manager.send(Server.sample.load())
-  manager
-}
 
 test "the manager loads the sample, adds a set, and then edits it" with test_tabs {
   play(() => {

@@ -1,13 +1,10 @@
 // Where Enter saves a form, and where it mustn't.
 import test_tabs { BrowserTab, css, role }
 import server/scenarios { TestClient }
-import ./account { joined }
-import ./booking_page { page_of }
 import ./bookings { BookingRow }
-import ./catalog { CatalogRow, stocked }
-import ./loans { hand_out, lids_of }
+import ./catalog { CatalogRow }
+import ./helpers { chafers, hand_out, joined, lids_of, page_of, stocked }
 import ./main { play }
-import ./orders { chafers }
 
 with scenarios, test_tabs
 

@@ -1,24 +1,12 @@
-import calls { ExportCall }
 import test_tabs { becomes_true, css }
-import server/scenarios { TestClient }
-import ./booking_page { page_of }
+import server/scenarios
 import ./counts { Counts }
-import ./loans { Weekend, lids, lids_of }
+import ./helpers { finding, lids, lids_of, page_of }
+import ./loans { Weekend }
 import ./main { play }
 import ./stock
 
 with scenarios, test_tabs
-
-pub fn finding(
-  manager: TestClient,
-  id: Str,
-  count: Count,
-  broken: Count = 0,
-  part_id: Str = "lid",
-) -> ExportCall<()> {
-  seen = Seen.of(Figures { id, packing: page_of(manager, id).packing })
-  Server.finds.record(seen, Find { part_id, count, broken })
-}
 
 test "missing lids turn up, but no more than the booking or the stock has missing" {
   play(() => {

@@ -1,19 +1,10 @@
 import test_tabs { BrowserTab, becomes_true, css, open_blank_tab }
 import server/scenarios
-import ./account { joined, sign_in_by_form }
-import ./allotment { lose }
-import ./catalog { stocked }
+import ./helpers { cell_at, chafers, joined, lose, order_of, sign_in_by_form, stocked, week_of }
 import ./main { play }
-import ./orders { chafers, order_of }
+import ./orders
 
 with scenarios, test_tabs
-
-pub fn cell_at(set: Str, day: Str) -> Text { css("[data-set='{set}'][data-day='{day}']") }
-
-// What a set's first seven cells show, as in "18 Lid".
-pub fn week_of(tab: BrowserTab, set: Str) -> List<Text> {
-  tab.texts(css("[data-set='{set}']"))[..7]
-}
 
 test "each cell shows the complete sets and the scarcest part, and follows others' bookings" {
   play(() => {

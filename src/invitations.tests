@@ -8,9 +8,10 @@ import server/password_reset
 import server/rules
 import server/saved_state
 import server/scenarios { TestClient, anonymous, checkpoint, kill, set_peer, start, wait }
-import ./account { mailed_code, signed_in }
+import ./account
+import ./helpers { id_of, invited, mailed_code, signed_in }
 import ./main { play, scene_settings }
-import ./people { id_of, invited }
+import ./people
 import ./reset
 import ./roles { Role }
 import ./state { database }

@@ -1,56 +1,23 @@
 import calls { ExportCall }
 import test_tabs { becomes_true, css }
 import server/scenarios { TestClient, kill, start, wait }
-import ./account { joined }
-import ./booking_page { cancel, change, page_of }
-import ./bookings { column_of }
-import ./catalog { stocked }
+import ./bookings
 import ./counts { Counts }
-import ./grid { week_of }
+import ./grid
+import ./helpers {
+  cancel, chafers, change, column_of, hand_out, handing_over, invited, joined, lids, lids_of, march,
+  order_of, page_of, returning, short_list, stocked, week_of,
+}
 import ./main { play }
-import ./orders { chafers, march, order_of }
-import ./people { invited }
-import ./shortages { short_list }
 import ./stock
 import ./storeroom
 import ./washing
 
 with scenarios, test_tabs
 
-pub fn handing_over(manager: TestClient, id: Str) -> ExportCall<()> {
-  shown = page_of(manager, id)
-  Server.loans.hand_over(Seen.of(Handover { snapshot: shown.snapshot, packing: shown.packing }))
-}
-
-pub fn hand_out(manager: TestClient, id: Str) { manager.send(handing_over(manager, id)) }
-
-// Everything comes back whole, apart from the parts in `exceptions`.
-pub fn returning(
-  manager: TestClient,
-  id: Str,
-  exceptions: [Tally] = [],
-  day: Date? = none,
-) -> ExportCall<()> {
-  shown = page_of(manager, id)
-  tallies = shown.packing.filter(row => row.out > 0).map(row => {
-    exceptions.first_where(it => it.part_id == row.part_id)
-      else Tally { part_id: row.part_id, back: row.out }
-  })
-
-  Server.loans.count_return(Seen.of(shown.outstanding), ReturnCount { tallies, day })
-}
-
-// A booking's lids: handed over, still out, back sound, broken and missing.
-pub fn lids_of(person: TestClient, id: Str) -> List<Int> {
-  row = page_of(person, id).packing.first_where(it => it.part_id == "lid") else panic("it has lids")
-  [row.gets, row.out, row.returned, row.broken, row.missing]
-}
-
-pub fn shelve_everything(manager: TestClient) {
+fn shelve_everything(manager: TestClient) {
   manager.send(Server.washing.shelve(manager.send(Server.washing.list()).map(load => load.id)))
 }
-
-pub fn lids(manager: TestClient) -> Counts { manager.send(Server.stock.one("lid")).counts }
 
 // It's Saturday 6 March. Ann's booking A, for 14 chafing dishes, went out yesterday and is due
 // today. Bo's B has 10 on Sunday, his C has 12 on Tuesday, and his D has 12 next Saturday.

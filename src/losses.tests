@@ -1,13 +1,9 @@
 import test_tabs { css }
 import server/scenarios { TestClient, anonymous }
-import ./account { joined }
-import ./allotment { book }
-import ./catalog { stocked }
 import ./counts
-import ./finds { finding }
-import ./loans { Tally, Weekend, hand_out, returning }
+import ./helpers { book, chafers, finding, hand_out, joined, march, returning, stocked }
+import ./loans { Tally, Weekend }
 import ./main { play }
-import ./orders { chafers, march }
 import ./stock
 
 with scenarios, test_tabs

@@ -1,13 +1,9 @@
 // The links between screens. The navigation bar is at the bottom on a phone.
 import test_tabs { css }
 import server/scenarios
-import ./account { joined }
-import ./allotment { lose }
-import ./catalog { stocked }
-import ./loans { Tally, hand_out, returning }
+import ./helpers { chafers, hand_out, invited, joined, lose, returning, stocked }
+import ./loans { Tally }
 import ./main { play }
-import ./orders { chafers }
-import ./people { invited }
 
 with scenarios, test_tabs
 

@@ -1,32 +1,11 @@
 // A scene starts on Monday, March 1. The sample has 18 lids, 22 water pans, 24 frames and 44
 // burners, and a chafing dish takes one of each and a second burner.
-import calls { ExportCall }
 import tasks
 import server/scenarios { anonymous, kill, start }
-import ../share/days
-import ./account { joined }
-import ./catalog { stocked }
-import ./equipment { Quantity }
+import ./helpers { chafers, joined, order_of, stocked }
 import ./main { play }
-import ./order { Item, Terms }
 
 with scenarios
-
-pub fn march(day: Int) -> Date { days.plus(Date { year: 2027, month: 3, day: 1 }, day - 1) }
-
-pub fn order_of(items: [(Quantity, Str)], pickup: Int, due: Int, client: Str = "Wedding") -> Order {
-  listed = items.map(((quantity, set_id)) => Item { set_id, quantity })
-  Order { terms: Terms { pickup: march(pickup), due: march(due), items: listed }, client }
-}
-
-pub fn chafers(
-  quantity: Quantity,
-  pickup: Int,
-  due: Int,
-  client: Str = "Wedding",
-) -> ExportCall<Text> {
-  Server.orders.book(order_of([(quantity, "chafer")], pickup, due, client))
-}
 
 test "sets that share a part compete for it, within one booking and between two" {
   play(() => {

@@ -4,22 +4,23 @@
 import calls { CallError, Edit, Seen }
 import random
 import server/scenarios { TestClient, wait }
-import ./account { joined }
-import ./booking_page { BookingPage, PackingRow, cancel, change, page_of, undo }
+import ./booking_page { BookingPage, PackingRow }
 import ./bookings { BookingRow }
-import ./catalog { SetDetails, stocked }
+import ./catalog { SetDetails }
 import ./counts { Step }
 import ./equipment { Portion }
-import ./finds { finding }
 import ./grid
+import ./helpers {
+  cancel, change, finding, hand_out, joined, march, page_of, returning, stocked, undo,
+}
 import ./ledger { Bin, Ledger }
-import ./loans { Tally, hand_out, returning }
+import ./loans { Tally }
 import ./losses
 import ./main { play }
 import ./order { Item, Order, Terms }
-import ./orders { march, order_of }
+import ./orders
 import ./quotes { Quote }
-import ./shortages { Consequences, Effect }
+import ./shortages { Effect }
 import ./stock { PartDetails }
 import ./washing
 

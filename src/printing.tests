@@ -2,12 +2,10 @@
 // counts here too. test/printed_handover.py reads a real one.
 import test_tabs { BrowserTab, css, wait }
 import server/scenarios
-import ./account { joined }
-import ./catalog { stocked }
-import ./loans { Tally, hand_out, returning }
+import ./helpers { chafers, hand_out, invited, joined, march, returning, stocked }
+import ./loans { Tally }
 import ./main { play }
-import ./orders { chafers, march }
-import ./people { invited }
+import ./people
 
 with scenarios, test_tabs
 

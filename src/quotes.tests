@@ -1,11 +1,7 @@
 import test_tabs { BrowserTab, becomes_true, css, wait }
 import server/scenarios { TestClient }
-import ./account { joined }
-import ./catalog { stocked }
-import ./grid { cell_at, week_of }
-import ./loans { hand_out }
+import ./helpers { cell_at, chafers, hand_out, joined, stocked, week_of }
 import ./main { play }
-import ./orders { chafers }
 import ./stock
 
 with scenarios, test_tabs

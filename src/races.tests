@@ -3,22 +3,20 @@
 import calls { Edit, ExportCall, Seen }
 import tasks
 import server/scenarios { Reply, TestClient }
-import ./account { joined }
-import ./allotment { book, lose, share_of }
-import ./booking_page { page_of, undoing }
+import ./bookings
 import ./cancellations { Wedding }
-import ./catalog { stocked }
 import ./counts { Counts }
-import ./finds { finding }
 import ./grid
-import ./loans { Weekend, hand_out, handing_over, lids, lids_of, returning }
+import ./helpers {
+  book, chafers, finding, hand_out, handing_over, invited, joined, lids, lids_of, lose, march,
+  order_of, page_of, returning, share_of, stocked, undoing,
+}
+import ./loans { Weekend }
 import ./main { play }
 import ./order { Order }
-import ./orders { chafers, march, order_of }
-import ./people { invited }
+import ./orders
 import ./shortages
 import ./washing
-import ./bookings
 
 with scenarios
 

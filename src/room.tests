@@ -2,12 +2,11 @@
 import random
 import test_tabs { css }
 import server/scenarios
-import ./account { joined }
-import ./booking_page { cancel, change, undo }
-import ./catalog { SetDetails, stocked }
+import ./catalog { SetDetails }
 import ./equipment { Portion }
+import ./helpers { cancel, chafers, change, joined, order_of, stocked, undo }
 import ./main { play }
-import ./orders { chafers, order_of }
+import ./orders
 import ./stock
 
 with scenarios, test_tabs

@@ -1,22 +1,14 @@
 import test_tabs { BrowserTab, becomes_true, css }
-import server/scenarios { TestClient, wait }
-import ./account { joined }
-import ./allotment { book, lose, share_of, too_few }
-import ./booking_page { cancel, change, page_of }
-import ./bookings { column_of }
-import ./catalog { stocked }
-import ./grid { week_of }
+import server/scenarios { wait }
+import ./helpers {
+  book, cancel, chafers, change, column_of, joined, lose, order_of, page_of, share_of, short_list,
+  stocked, too_few, week_of,
+}
 import ./main { play }
-import ./orders { chafers, order_of }
+import ./orders
 import ./stock
 
 with scenarios, test_tabs
-
-// Each short booking's client and what it lacks, as in "Rotary: 2 Lid".
-pub fn short_list(person: TestClient) -> List<Text> {
-  person.send(Server.bookings.current())
-    .flat_map(row => row.short.map(it => "{row.client}: {it.count} {it.part}"))
-}
 
 // The lines that say what serving a booking first would do.
 fn preview_in(tab: BrowserTab) -> List<Text> { tab.texts(css(".effect p, .effect li")) }

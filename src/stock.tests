@@ -1,10 +1,7 @@
 import test_tabs { css }
 import server/scenarios
-import ./account { signed_in }
-import ./catalog { stocked }
-import ./loans { hand_out }
+import ./helpers { chafers, hand_out, signed_in, stocked }
 import ./main { play }
-import ./orders { chafers }
 
 with scenarios
 

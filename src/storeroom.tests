@@ -1,13 +1,12 @@
 // The manager's desk.
 import test_tabs { css, open_blank_tab }
 import server/scenarios { TestClient, wait }
-import ./account { joined, sign_in_by_form }
-import ./booking_page { cancel, page_of }
-import ./catalog { stocked }
-import ./loans { hand_out, returning }
+import ./helpers {
+  cancel, chafers, hand_out, joined, march, order_of, page_of, returning, short_list,
+  sign_in_by_form, stocked,
+}
 import ./main { play }
-import ./orders { chafers, march, order_of }
-import ./shortages { short_list }
+import ./orders
 
 with scenarios, test_tabs
 

@@ -1,6 +1,6 @@
 import server/scenarios { wait }
-import ./account { signed_in }
 import ./counts { Counts }
+import ./helpers { signed_in }
 import ./main { play }
 import ./stock
 import ./storeroom

@@ -7,46 +7,15 @@ import ./catalog { SetDetails }
 import ./equipment { Portion }
 import ./grid
 import ./helpers {
-  cancel, chafers, change, column_of, hand_out, invited, joined, lose, march, order_of, page_of,
-  short_list, stocked, undo, undoing, week_of,
+  cancel, chafers, change, column_of, hand_out, joined, lose, order_of, page_of, short_list,
+  stocked, undo, undoing, week_of,
 }
 import ./main { play }
-import ./order { Order }
 import ./orders
 import ./people
+import ./stories { Wedding, okafor_order }
 
 with scenarios, test_tabs
-
-// The only booking is Ann's A, from Friday to Saturday.
-pub data Wedding { manager: TestClient, ann: TestClient, ann_id: Text, a: Text }
-
-fn okafor_order() -> Order {
-  Order { ..order_of([(14, "chafer"), (2, "plates")], 5, 6, "Okafor wedding"), note: "Side door" }
-}
-
-pub fn Wedding.new() -> Wedding {
-  (manager, (ann, ann_id)) = (stocked(), invited("ann"))
-  a = ann.send(Server.orders.book(okafor_order()))
-  Wedding { manager, ann, ann_id, a }
-}
-
-pub fn Wedding.canceled() -> Wedding {
-  wedding = Wedding()
-  cancel(wedding.ann, wedding.a)
-  wedding
-}
-
-// The chafing dishes that the grid offers on Friday, Saturday and Sunday.
-pub fn Wedding.offered(self) -> List<Int> {
-  rows = @manager.send(Server.grid.show(march(5))).rows
-  chafer = rows.first_where(row => row.id == "chafer") else panic("it's in the sample")
-  chafer.cells[..3].map(cell => cell.sets)
-}
-
-// Who did what to A, oldest first, by the first word of each line.
-pub fn Wedding.history(self) -> List<Text> {
-  page_of(@manager, @a).history.reversed().map(past => "{past.by}: {past.text.cut(' ').0}")
-}
 
 // Returns the reason, after checking that the refusal changed nothing.
 fn Wedding.refusal_to(self, person: TestClient) -> Text {

@@ -2,9 +2,9 @@ import test_tabs { becomes_true, css }
 import server/scenarios
 import ./counts { Counts }
 import ./helpers { finding, lids, lids_of, page_of }
-import ./loans { Weekend }
 import ./main { play }
 import ./stock
+import ./stories { Weekend }
 
 with scenarios, test_tabs
 

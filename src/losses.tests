@@ -2,9 +2,10 @@ import test_tabs { css }
 import server/scenarios { TestClient, anonymous }
 import ./counts
 import ./helpers { book, chafers, finding, hand_out, joined, march, returning, stocked }
-import ./loans { Tally, Weekend }
+import ./loans { Tally }
 import ./main { play }
 import ./stock
+import ./stories { Weekend }
 
 with scenarios, test_tabs
 

@@ -2,7 +2,7 @@
 import ./booking { Loan }
 import ./counts { Counts }
 import ./equipment { WashLoad }
-import ./state { lid, lids_for }
+import ./sample_rows { lid, lids_for }
 
 // How many of the ten lids the rule would let a new booking take for one day.
 fn most_allowed(before: State, day: Int) -> Int {

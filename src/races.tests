@@ -4,18 +4,17 @@ import calls { Edit, ExportCall, Seen }
 import tasks
 import server/scenarios { Reply, TestClient }
 import ./bookings
-import ./cancellations { Wedding }
 import ./counts { Counts }
 import ./grid
 import ./helpers {
   book, chafers, finding, hand_out, handing_over, invited, joined, lids, lids_of, lose, march,
   order_of, page_of, returning, share_of, stocked, undoing,
 }
-import ./loans { Weekend }
 import ./main { play }
 import ./order { Order }
 import ./orders
 import ./shortages
+import ./stories { Wedding, Weekend }
 import ./washing
 
 with scenarios

@@ -1,7 +1,7 @@
 import ./availability { Supply }
 import ./equipment { Part, Quantity }
 import ./plan { Outlook }
-import ./state { lids_for }
+import ./sample_rows { lids_for }
 
 // It's day 0, and lids take a day to wash. Each booking is a number of lids, a pickup and a return.
 fn lids_given(supply: Supply, wanted: [(Quantity, Int, Int)]) -> List<Int> {

@@ -4,7 +4,7 @@ import server/scenarios { TestClient, anonymous }
 import server/two_worlds
 import ./bookings
 import ./helpers {
-  cancel, chafers, change, finding, hand_out, invited, joined, lose, order_of, page_of, returning,
+  cancel, chafers, change, finding, hand_out, id_of, joined, lose, order_of, page_of, returning,
   short_list, signed_in, stocked, undo, undoing,
 }
 import ./loans { Tally }
@@ -36,7 +36,7 @@ test "each route keeps users apart" with scenarios {
 test "only a manager can tell what a caterer's email address is" with scenarios {
   set_time_limit(5m)
   two_worlds.run(play, worlds => {
-    (admin, (bo, _)) = (stocked(), invited("bo"))
+    (admin, bo) = (stocked(), joined("bo"))
     _ = bo.send(chafers(1, 6, 6))
     _ = worlds.secretly_either(
       owner: admin,
@@ -114,8 +114,8 @@ test "a caterer can't tell which of the others made a booking, even when it leav
 test "a caterer can't tell whether another broke pieces or lost them" with scenarios {
   set_time_limit(5m)
   two_worlds.run(play, worlds => {
-    (manager, (ann, ann_id), bo) = (stocked(), invited("ann"), joined("bo"))
-    lent = ann.send(chafers(5, 1, 1))
+    (manager, ann, bo) = (stocked(), joined("ann"), joined("bo"))
+    (ann_id, lent) = (id_of(manager, "ann"), ann.send(chafers(5, 1, 1)))
     hand_out(manager, lent)
     _ = worlds.secretly_either(
       owner: manager,
@@ -172,9 +172,10 @@ const members_only: Text =
 // This is called for each of two users, on one server. If the test can't make an export work, it
 // prints a line to add here, and a release waits for that.
 fn set_up_users(name: Str) -> Customer {
-  ((user, user_id), signed_out, admin) = (invited(name), joined("old-{name}"), signed_in("admin"))
+  (user, signed_out, admin) = (joined(name), joined("old-{name}"), signed_in("admin"))
   expect signed_out.post("/_calls/sign_out", "").status() == 204
-  (leaver, leaver_id) = invited("left-{name}", :manager)
+  leaver = joined("left-{name}", :manager)
+  (user_id, leaver_id) = (id_of(admin, name), id_of(admin, "left-{name}"))
   order = order_of([(2, "chafer")], 1, 2, "{name}'s client")
   id = user.send(Server.orders.book(order))
   _ = user.send(Server.orders.change(id, Edit.of(order, order)))

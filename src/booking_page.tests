@@ -6,7 +6,7 @@ import ./bookings
 import ./catalog { SetDetails }
 import ./equipment { Portion }
 import ./grid
-import ./helpers { cancel, chafers, change, invited, joined, order_of, page_of, stocked }
+import ./helpers { cancel, chafers, change, id_of, joined, order_of, page_of, stocked }
 import ./main { play }
 import ./orders
 import ./quotes
@@ -79,16 +79,16 @@ test "only its caterer or a manager can change a booking, and not from a page th
     (manager, ann, bo) = (stocked(), joined("ann"), joined("bo"))
     id = ann.send(chafers(10, 6, 6))
     (seen, fewer) = (page_of(ann, id), order_of([(4, "chafer")], 6, 6))
-    (changing, canceling) = (
+    (cutting, canceling) = (
       Server.orders.change(id, Edit.of(seen.order, fewer)),
       Server.orders.cancel(Seen.of(seen.snapshot)),
     )
-    expect bo.send(changing) fails e and e.kind is :not_found
+    expect bo.send(cutting) fails e and e.kind is :not_found
     expect bo.send(canceling) fails e and e.kind is :not_found
 
     change(manager, id, order_of([(7, "chafer")], 6, 6))
     expect page_of(ann, id).history.map(event => event.by) == ["Manager", "ann"]
-    expect ann.send(changing) fails e and e.code == "changed_elsewhere"
+    expect ann.send(cutting) fails e and e.code == "changed_elsewhere"
     expect ann.send(canceling) fails e and e.code == "changed_elsewhere"
   })
 }
@@ -118,7 +118,7 @@ test "a booking keeps its parts when the set is changed and retired" {
 
 test "the manager books for a caterer, whose booking it then is" {
   play(() => {
-    (manager, (ann, ann_id)) = (stocked(), invited("ann"))
+    (manager, ann) = (stocked(), joined("ann"))
     tab = manager.open_tab("/bookings")
     tab.click("New booking")
     tab.type("Booked for", "ann")
@@ -129,7 +129,7 @@ test "the manager books for a caterer, whose booking it then is" {
     expect ann.send(Server.bookings.current()).map(row => "{row.client}: {row.sets}")
       == ["Rotary: 1 × Coffee urn"]
 
-    order = order_of([(1, "chafer")], 6, 6)
+    (ann_id, order) = (id_of(manager, "ann"), order_of([(1, "chafer")], 6, 6))
     expect joined("bo").send(Server.orders.book_for(ann_id, order)) fails e and e.kind is :forbidden
     expect manager.send(Server.orders.book_for("nobody", order)) fails e and e.kind is :invalid
   })

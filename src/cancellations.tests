@@ -7,8 +7,8 @@ import ./catalog { SetDetails }
 import ./equipment { Portion }
 import ./grid
 import ./helpers {
-  cancel, chafers, change, column_of, hand_out, joined, lose, order_of, page_of, short_list,
-  stocked, undo, undoing, week_of,
+  cancel, chafers, chafers_left, change, column_of, hand_out, id_of, joined, lose, order_of,
+  page_of, short_list, stocked, undo, undoing, week_of,
 }
 import ./main { play }
 import ./orders
@@ -34,7 +34,7 @@ test "a booking comes back as it was, even after a restart, and its history gain
     Wedding { ann, a, .. } = wedding
     booked = page_of(ann, a)
     cancel(ann, a)
-    expect wedding.offered() == [18, 18, 18]
+    expect chafers_left(wedding.manager, 5, 7) == [18, 18, 18]
     canceled = page_of(ann, a)
     kill()
     start([])
@@ -45,7 +45,7 @@ test "a booking comes back as it was, even after a restart, and its history gain
     expect (page.row, page.packing) == (booked.row, booked.packing)
     expect ann.send(Server.bookings.current()) == [booked.row]
     expect ann.send(Server.bookings.finished()).is_empty()
-    expect wedding.offered() == [4, 4, 18]
+    expect chafers_left(wedding.manager, 5, 7) == [4, 4, 18]
     expect wedding.history() == ["ann: Booked", "ann: Canceled", "ann: Cancellation"]
     expect page.history[1..] == canceled.history
   })
@@ -69,7 +69,8 @@ test "its caterer and the manager can each undo the other's cancellation" {
 test "nobody else can undo it, and nor can the manager while its caterer is disabled" {
   play(() => {
     (wedding, bo) = (Wedding.canceled(), joined("bo"))
-    Wedding { manager, ann_id, a, .. } = wedding
+    Wedding { manager, a, .. } = wedding
+    ann_id = id_of(manager, "ann")
     expect page_of(bo, "nothing") fails e and e.message == wedding.refusal_to(bo)
     expect bo.send(undoing(manager, a)) fails e and e.kind is :not_found
     expect anonymous().send(undoing(manager, a)) fails e and e.kind is :signed_out
@@ -134,7 +135,8 @@ test "it's refused, even to the manager, while someone else has its pieces" {
 
     change(bo, b, order_of([(4, "chafer")], 6, 7))
     undo(wedding.ann, wedding.a)
-    expect wedding.offered() == [4, 0, 14] and short_list(wedding.manager).is_empty()
+    expect chafers_left(wedding.manager, 5, 7) == [4, 0, 14]
+      and short_list(wedding.manager).is_empty()
   })
 }
 
@@ -269,6 +271,6 @@ test "a press whose reply is lost undoes it once, and isn't reported as refused"
     tab.click("Undo cancellation")
     wait(10s)
     expect tab.is_visible("Cancel booking") and not tab.screen().contains("isn't canceled")
-    expect wedding.history().size == 3 and wedding.offered() == [4, 4, 18]
+    expect wedding.history().size == 3 and chafers_left(wedding.manager, 5, 7) == [4, 4, 18]
   })
 }

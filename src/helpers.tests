@@ -5,6 +5,7 @@
 // the result, or fails as it would on the page. `post_call` returns the whole reply. A helper whose
 // name ends in "ing" only makes its call, so that a test can send it late, twice or in a race.
 import calls { Edit, ExportCall, Seen }
+import random
 import test_tabs { BrowserTab, css }
 import time { Date }
 import server/scenarios {
@@ -17,6 +18,7 @@ import ./bookings
 import ./counts { Count, Counts }
 import ./equipment { Quantity }
 import ./finds { Figures, Find }
+import ./grid
 import ./loans { Handover, ReturnCount, Tally }
 import ./order { Item, Order, Terms }
 import ./orders
@@ -34,14 +36,18 @@ pub fn signed_in(name: Str) -> TestClient {
   as_user(name).with_login(anonymous().post_call(signing_in))
 }
 
-pub fn joined(name: Str) -> TestClient { invited(name).0 }
+// Returns the code in their link, which they haven't used yet.
+pub fn invite(manager: TestClient, name: Str, role: Role = :caterer) -> Text {
+  since = checkpoint()
+  manager.send(Server.people.invite(name, "{name}@example.com", role))
+  mailed_code(name, since)
+}
 
-// Returns someone whom the manager has invited, and their account's id.
-pub fn invited(name: Str, role: Role = :caterer) -> (TestClient, Text) {
-  (admin, since) = (signed_in("admin"), checkpoint())
-  admin.send(Server.people.invite(name, "{name}@example.com", role))
-  anonymous().send(Server.reset.set_password(mailed_code(name, since), "a-password"))
-  (signed_in(name), id_of(admin, name))
+// Someone who has accepted the admin's invitation, and signed in.
+pub fn joined(name: Str, role: Role = :caterer) -> TestClient {
+  code = invite(signed_in("admin"), name, role)
+  anonymous().send(Server.reset.set_password(code, "a-password"))
+  signed_in(name)
 }
 
 pub fn id_of(staff: TestClient, name: Str) -> Text {
@@ -49,13 +55,12 @@ pub fn id_of(staff: TestClient, name: Str) -> Text {
   copy (everyone.first_where(it => it.email == "{name}@example.com") else panic("not listed")).id
 }
 
-// Returns the code in the newest mail to them, which starts with that or with a link that ends in
-// it.
+// Returns the code in the newest mail to them, which starts with a link that ends in it.
 pub fn mailed_code(name: Str, since: Checkpoint) -> Text {
   to_them: Text = "MAIL {name.lower_ascii()}@example.com"
   expect becomes_true(20s, () => not since.outgoing_calls(to_them).is_empty())
   line = copy last_as_reply(since.outgoing_calls(to_them)).body.lines()[0]
-  Text(line.cut('#').1 else line)
+  Text(line.cut('#').1 else panic("it has a link"))
 }
 
 // ## The stock
@@ -100,8 +105,12 @@ pub fn page_of(person: TestClient, id: Str) -> BookingPage {
   person.send(Server.booking_page.show(id))
 }
 
+pub fn changing(person: TestClient, id: Str, order: Order) -> ExportCall<Order> {
+  Server.orders.change(id, Edit.of(page_of(person, id).order, order))
+}
+
 pub fn change(person: TestClient, id: Str, order: Order) {
-  _ = person.send(Server.orders.change(id, Edit.of(page_of(person, id).order, order)))
+  _ = person.send(changing(person, id, order))
 }
 
 pub fn cancel(person: TestClient, id: Str) {
@@ -113,6 +122,13 @@ pub fn undoing(person: TestClient, id: Str) -> ExportCall<()> {
 }
 
 pub fn undo(person: TestClient, id: Str) { person.send(undoing(person, id)) }
+
+// The chafing dishes that the grid offers on each day from `first` through `last`.
+pub fn chafers_left(person: TestClient, first: Int, last: Int) -> List<Int> {
+  rows = person.send(Server.grid.show(march(first))).rows
+  chafer = rows.first_where(row => row.id == "chafer") else panic("it's in the sample")
+  chafer.cells[..last - first + 1].map(cell => cell.sets)
+}
 
 // ## Loans
 
@@ -192,4 +208,10 @@ pub fn cell_at(set: Str, day: Str) -> Text { css("[data-set='{set}'][data-day='{
 // What a set's first seven cells show, as in "18 Lid".
 pub fn week_of(tab: BrowserTab, set: Str) -> List<Text> {
   tab.texts(css("[data-set='{set}']"))[..7]
+}
+
+// ## Random runs
+
+pub fn pick<T: Copy + Owned>(edit dice: random.Rng, choices: [T]) -> T {
+  choices[dice.below(choices.size)]
 }

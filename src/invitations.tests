@@ -9,7 +9,7 @@ import server/rules
 import server/saved_state
 import server/scenarios { TestClient, anonymous, checkpoint, kill, set_peer, start, wait }
 import ./account
-import ./helpers { id_of, invited, mailed_code, signed_in }
+import ./helpers { id_of, invite, joined, mailed_code, pick, signed_in }
 import ./main { play, scene_settings }
 import ./people
 import ./reset
@@ -32,13 +32,6 @@ fn reinstate(manager: TestClient, id: Str) {
   manager.send(Server.people.set_role(id, :manager))
 }
 
-// Returns the code in their link.
-fn invite(manager: TestClient, name: Str, role: Role = :caterer) -> Text {
-  since = checkpoint()
-  manager.send(Server.people.invite(name, "{name}@example.com", role))
-  mailed_code(name, since)
-}
-
 // This uses the link up.
 fn lets_in(code: Str) -> Bool {
   anonymous().send(Server.reset.set_password(code, "a-password")) catch refusal {
@@ -57,7 +50,8 @@ fn waiting(manager: TestClient) -> List<Text> {
 test "a manager's waiting invitations go with her for good, and their addresses are free" {
   dismissal = each(Dismissal.all)
   play(() => {
-    (meg, (di, di_id)) = (signed_in("admin"), invited("di", :manager))
+    (meg, di) = (signed_in("admin"), joined("di", :manager))
+    di_id = id_of(meg, "di")
     (alias, old_link, cy) = (invite(di, "dee", :manager), invite(di, "ed"), invite(meg, "cy"))
     tab = meg.open_tab("/people")
     tab.click(
@@ -82,7 +76,8 @@ test "a manager's waiting invitations go with her for good, and their addresses 
 test "an invitation stays if it was accepted, or if another manager has sent it since" {
   (dismissal, role) = (each(Dismissal.all), each(Role.all))
   play(() => {
-    (meg, (di, di_id)) = (signed_in("admin"), invited("di", :manager))
+    (meg, di) = (signed_in("admin"), joined("di", :manager))
+    di_id = id_of(meg, "di")
     expect lets_in(invite(di, "ed", role))
     _ = (invite(di, "flo", role), invite(meg, "gus", role))
     (flo, gus) = (invite(meg, "flo", role), invite(di, "gus", role))
@@ -113,13 +108,14 @@ fn invite_with_no_sender(email: Str) {
 test "an invitation whose sender isn't known goes with any manager, and with nobody else" {
   dismissal = each(Dismissal.all)
   scenarios.run(main_with_old_data, settings: scene_settings(), () => {
-    (meg, (_, di_id), (_, bo_id)) = (signed_in("admin"), invited("di", :manager), invited("bo"))
+    (meg, _, _) = (signed_in("admin"), joined("di", :manager), joined("bo"))
+    di_id = id_of(meg, "di")
     (_, cy, since) = (invite(meg, "hal", :manager), invite(meg, "cy"), checkpoint())
     start(["OLD_INVITEE=gus@example.com"])
     gus = mailed_code("gus", since)
 
     // Hal hasn't accepted, so he has never been a manager.
-    for id in [bo_id, id_of(meg, "hal")] { meg.send(dismissal.of(id)) }
+    for name in ["bo", "hal"] { meg.send(dismissal.of(id_of(meg, name))) }
     reinstate(meg, di_id)
     expect waiting(meg) == ["cy", "gus", "hal"]
 
@@ -131,7 +127,8 @@ test "an invitation whose sender isn't known goes with any manager, and with nob
 
 test "an invitation doesn't come back by a forgotten password, or by a mail that was held up" {
   play(() => {
-    (meg, (di, di_id)) = (signed_in("admin"), invited("di", :manager))
+    (meg, di) = (signed_in("admin"), joined("di", :manager))
+    di_id = id_of(meg, "di")
     _ = invite(di, "dee", :manager)
     wait(11m)
     asked = checkpoint()
@@ -154,7 +151,8 @@ test "nothing is left waiting if she invites, and a link is used, just as she's 
   set_time_limit(2m)
   (dismissal, first) = (each(Dismissal.all), each(0..3))
   play(() => {
-    (meg, (di, di_id)) = (signed_in("admin"), invited("di", :manager))
+    (meg, di) = (signed_in("admin"), joined("di", :manager))
+    di_id = id_of(meg, "di")
     link = invite(di, "ed")
     replies = simulate(only: [], () => {
       tasks.map_index(3, i => match (first + i) % 3 {
@@ -174,7 +172,8 @@ test "nothing is left waiting if she invites, and a link is used, just as she's 
 test "a crash leaves a manager with both her place and her invitations, or with neither" {
   set_time_limit(2m)
   play(() => {
-    (meg, (di, di_id)) = (signed_in("admin"), invited("di", :manager))
+    (meg, di) = (signed_in("admin"), joined("di", :manager))
+    di_id = id_of(meg, "di")
     link = invite(di, "dee", :manager)
     _ = simulate(() => meg.post_call(Server.people.set_disabled(di_id, true)))
     kill()
@@ -190,7 +189,7 @@ test "whatever the managers do to each other, a link works just while its sender
     var office = Office { dice: random.new(u64(seed)) }
     office.accounts["admin"] = Account { role: :manager }
     for name in ["di", "mo"] {
-      _ = invited(name, :manager)
+      _ = joined(name, :manager)
       office.accounts[name] = Account { role: :manager }
     }
 
@@ -208,8 +207,6 @@ data Office { dice: random.Rng, accounts: Map<Text, Account> = Map(), links: Lis
 
 data Account { role: Role, is_invited: Bool = false, is_disabled: Bool = false }
 data Link { code: Text, to: Text, sender: Text, is_dead: Bool = false }
-
-fn Office.pick<T: Copy + Owned>(edit self, choices: [T]) -> T { choices[@dice.below(choices.size)] }
 
 fn Office.managers(self) -> List<Text> {
   @accounts.keys().filter(name => @accounts[name] == Account { role: :manager })
@@ -231,10 +228,10 @@ fn Office.end_links_to(edit self, name: Str) {
 }
 
 fn Office.take_a_step(edit self) {
-  (actor, role) = (@pick(@managers()), @pick(Role.all))
+  (actor, role) = (pick(edit @dice, @managers()), pick(edit @dice, Role.all))
   manager = signed_in(actor)
   others = manager.send(Server.people.list()).filter(it => it.may_change)
-  target = @pick(others)
+  target = pick(edit @dice, others)
   name = Text(target.email.cut('@').0)
   match @dice.below(10) {
     0..=2 => @invite(manager, actor, "guest{@links.size}", role)
@@ -244,7 +241,7 @@ fn Office.take_a_step(edit self) {
       @delete(name)
     }
     5 if not @links.is_empty() => {
-      link = @pick(@links)
+      link = pick(edit @dice, @links)
       expect lets_in(link.code) == not link.is_dead
       if not link.is_dead {
         @accounts[link.to].is_invited = false

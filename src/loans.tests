@@ -1,10 +1,9 @@
 import test_tabs { becomes_true, css }
 import server/scenarios { TestClient, kill, start, wait }
 import ./counts { Counts }
-import ./grid
 import ./helpers {
-  cancel, chafers, change, column_of, hand_out, handing_over, invited, joined, lids, lids_of, march,
-  order_of, page_of, returning, short_list, stocked, week_of,
+  cancel, chafers, chafers_left, change, column_of, hand_out, handing_over, joined, lids, lids_of,
+  march, order_of, page_of, returning, short_list, stocked, week_of,
 }
 import ./main { play }
 import ./stock
@@ -202,9 +201,7 @@ test "a booking that's back but for ten lids stays out, and holds only those" {
     expect page_of(ann, a).row.status is :out and page_of(ann, a).row.due == march(8)
     expect lids(manager) == Counts { owned: 18, shelved: 4, out: 10, washing: 4 }
     expect short_list(manager) == ["B: 2 Lid"] and weekend.short() == ["B: 8 of 10"]
-    chafer =
-      ann.send(Server.grid.show(march(8))).rows.first_where(row => row.id == "chafer") else never
-    expect chafer.cells[..3].map(cell => cell.sets) == [8, 6, 18]
+    expect chafers_left(ann, 8, 10) == [8, 6, 18]
   })
 }
 
@@ -332,7 +329,7 @@ test "a count that's open while another is saved is refused, however often it's 
   (has_typed, reloads) = each((true, true), (true, false), (false, false))
   play(() => {
     weekend = Weekend.without_ten_lids()
-    tab = invited("max", :manager).0.open_tab("/bookings/{weekend.a}")
+    tab = joined("max", :manager).open_tab("/bookings/{weekend.a}")
     tab.click("Count the return")
     if has_typed { tab.type("Lid back", "4") }
     weekend.manager.send(weekend.counting(4, to_come: 6, day: 8))

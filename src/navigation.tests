@@ -1,7 +1,7 @@
 // The links between screens. The navigation bar is at the bottom on a phone.
 import test_tabs { css }
 import server/scenarios
-import ./helpers { chafers, hand_out, invited, joined, lose, returning, stocked }
+import ./helpers { chafers, hand_out, id_of, joined, lose, returning, stocked }
 import ./loans { Tally }
 import ./main { play }
 
@@ -30,7 +30,7 @@ test "every link has an address, and each of the bar's opens the screen that it 
   is_manager = each(false, true)
   play(() => {
     // There's a loss and a shortage, so that every kind of link is drawn.
-    (manager, (ann, ann_id)) = (stocked(), invited("ann"))
+    (manager, ann) = (stocked(), joined("ann"))
     lent = ann.send(chafers(2, 1, 1, "Rotary"))
     hand_out(manager, lent)
     manager.send(returning(manager, lent, [Tally { part_id: "lid", back: 1 }]))
@@ -43,7 +43,7 @@ test "every link has an address, and each of the bar's opens the screen that it 
       "/bookings",
       "/bookings/{short}",
       "/losses",
-      "/losses/{ann_id}/lid",
+      "/losses/{id_of(manager, "ann")}/lid",
     ]
     if is_manager {
       addresses += ["/desk", "/stock", "/stock/lid", "/catalog", "/people"]

@@ -1,6 +1,6 @@
 import test_tabs { open_tab }
 import server/scenarios { anonymous, checkpoint }
-import ./helpers { id_of, invited, mailed_code, signed_in }
+import ./helpers { id_of, joined, mailed_code, signed_in }
 import ./main { play }
 import ./people
 import ./reset
@@ -26,7 +26,7 @@ test "a manager invites another, demotes them, and disables them" with scenarios
 
 test "a caterer can't invite anyone, give a role or disable an account" with scenarios {
   play(() => {
-    ((ann, _), _) = (invited("ann"), invited("bo"))
+    (ann, _) = (joined("ann"), joined("bo"))
     inviting = Server.people.invite("cy", "cy@example.com", :caterer)
     expect ann.send(inviting) fails e and e.kind is :forbidden
     for person in signed_in("admin").send(Server.people.list()) {
@@ -38,7 +38,8 @@ test "a caterer can't invite anyone, give a role or disable an account" with sce
 
 test "a manager can disable another, even the first, but not themselves" with scenarios {
   play(() => {
-    ((ann, ann_id), first) = (invited("ann", :manager), signed_in("admin"))
+    (ann, first) = (joined("ann", :manager), signed_in("admin"))
+    ann_id = id_of(ann, "ann")
     ann.send(Server.people.set_disabled(id_of(ann, "admin"), true))
     expect first.send(Server.people.list()) fails e and e.kind is :signed_out
     expect ann.send(Server.people.set_disabled(ann_id, true)) fails e and e.kind is :forbidden

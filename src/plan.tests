@@ -11,7 +11,7 @@ import ./counts { Step }
 import ./equipment { Portion }
 import ./grid
 import ./helpers {
-  cancel, change, finding, hand_out, joined, march, page_of, returning, stocked, undo,
+  cancel, change, finding, hand_out, joined, march, page_of, pick, returning, stocked, undo,
 }
 import ./ledger { Bin, Ledger }
 import ./loans { Tally }
@@ -68,8 +68,6 @@ fn Week.new(seed: u64) -> Week {
 const set_ids: List<Text> = ["chafer", "soup", "cold", "coffee", "juice", "guest_linen"]
 const scarce_parts: List<Text> = ["lid", "water_pan", "urn", "tap"]
 
-fn Week.pick<T: Copy + Owned>(edit self, choices: [T]) -> T { choices[@dice.below(choices.size)] }
-
 fn Week.take_a_step(edit self) {
   match @dice.below(23) {
     0..=4 => @book()
@@ -94,7 +92,7 @@ fn allowing_refusal(step: fn() fails CallError) {
 
 // Takes up to three sets, working out from the grid how many of each there's room for.
 fn Week.book(edit self) {
-  caterer = @pick(@caterers.values())
+  caterer = pick(edit @dice, @caterers.values())
   first = @dice.below(4)
   last = first + @dice.below(3)
   (pickup, due) = (march(@today + first), march(@today + last))
@@ -123,7 +121,7 @@ fn Week.book(edit self) {
     expect caterer.send(Server.grid.show()) == before
     if most == 0 { continue }
 
-    quantity = @pick([most, most.ceil_div(2), most.ceil_div(4)])
+    quantity = pick(edit @dice, [most, most.ceil_div(2), most.ceil_div(4)])
     items.push(Item { set_id: row.id, quantity })
     for part in row.parts { taken.get_or_insert(part.id, 0) += quantity * part.per_set }
   }
@@ -138,7 +136,7 @@ fn Week.change_an_order(edit self) {
   before = @current()
   waiting = before.filter(row => row.status is :booked | :to_collect)
   if waiting.is_empty() { return }
-  row = @pick(waiting)
+  row = pick(edit @dice, waiting)
   caterer = copy @caterers[row.caterer]
   order = page_of(caterer, row.id).order
   changed = Order { ..order, terms: @vary(order.terms) }
@@ -182,16 +180,21 @@ fn Week.vary(edit self, terms: Terms) -> Terms {
   }
 
   // This adds a set, drops one, or changes how many there are.
-  set_id = if @dice.below(3) == 0 { @pick(set_ids) } else { @pick(terms.items).set_id }
+  set_id = if @dice.below(3) == 0 {
+    pick(edit @dice, set_ids)
+  } else {
+    pick(edit @dice, terms.items).set_id
+  }
+
   had = terms.items.first_where(item => item.set_id == set_id)?.quantity else 0
   var items = terms.items.filter(item => item.set_id != set_id)
-  quantity = @pick([0, had / 2, had + 1, had + 3])
+  quantity = pick(edit @dice, [0, had / 2, had + 1, had + 3])
   if quantity > 0 or items.is_empty() { items.push(Item { set_id, quantity: max(quantity, 1) }) }
   Terms { ..terms, items }
 }
 
 fn Week.change_a_washing_time(edit self) {
-  part_id = @pick(scarce_parts)
+  part_id = pick(edit @dice, scarce_parts)
   was = @manager.send(Server.stock.one(part_id)).details
   now = PartDetails { ..was, wash_days: 1 + @dice.below(4) }
   _ = @manager.send(Server.stock.update(part_id, Edit.of(was, now)))
@@ -200,8 +203,8 @@ fn Week.change_a_washing_time(edit self) {
 
 // This adds a part to a set, drops one, or changes how many it takes. No booking may notice.
 fn Week.change_a_set(edit self) {
-  (before, part_id, count) = (@current(), @pick(scarce_parts), @dice.below(3))
-  set = @pick(@manager.send(Server.catalog.list()).filter(it => set_ids.has(it.id)))
+  (before, part_id, count) = (@current(), pick(edit @dice, scarce_parts), @dice.below(3))
+  set = pick(edit @dice, @manager.send(Server.catalog.list()).filter(it => set_ids.has(it.id)))
   var contents = set.details.contents.filter(portion => portion.part_id != part_id)
   if count > 0 { contents.push(Portion { part_id, count }) }
   now = SetDetails { ..set.details, contents }
@@ -223,8 +226,8 @@ fn Week.shelve_what_is_due(edit self) {
 }
 
 fn Week.correct_stock(edit self) {
-  part_id = @pick(scarce_parts)
-  step = @pick([Step.lost, :broke, :found, :repaired])
+  part_id = pick(edit @dice, scarce_parts)
+  step = pick(edit @dice, [Step.lost, :broke, :found, :repaired])
   count = 1 + @dice.below(3)
   @manager.send(Server.stock.correct(part_id, step, count))
   @ledger.correct(part_id, step, count)
@@ -233,7 +236,7 @@ fn Week.correct_stock(edit self) {
 fn Week.act_on_a_booking(edit self) {
   rows = @current()
   if rows.is_empty() { return }
-  row = @pick(rows)
+  row = pick(edit @dice, rows)
   match (@dice.below(4), row.status) {
     (0, _) => {
       order = page_of(@caterers[row.caterer], row.id).order
@@ -268,8 +271,8 @@ fn Week.act_on_a_booking(edit self) {
 fn Week.call_off_an_event(edit self) {
   waiting = @current().filter(row => row.status is :booked | :to_collect)
   if waiting.is_empty() { return }
-  row = @pick(waiting)
-  cancel(@pick([@manager, @caterers[row.caterer]]), row.id)
+  row = pick(edit @dice, waiting)
+  cancel(pick(edit @dice, [@manager, @caterers[row.caterer]]), row.id)
   @ledger.cancel(row.id)
 }
 
@@ -278,10 +281,13 @@ fn Week.undo_a_cancellation(edit self) {
   if @ledger.canceled.is_empty() { return }
 
   // It's one of the last two, as the older ones have mostly lapsed.
-  id = @pick(@ledger.canceled[max(@ledger.canceled.size - 2, 0)..].map(entry => entry.id))
+  id = pick(
+    edit @dice,
+    @ledger.canceled[max(@ledger.canceled.size - 2, 0)..].map(entry => entry.id),
+  )
   (page, before) = (page_of(@manager, id), @current())
   is_in_time = march(@today) <= page.row.due
-  person = @pick([@manager, @caterers[page.row.caterer]])
+  person = pick(edit @dice, [@manager, @caterers[page.row.caterer]])
   expect page.offers_undoing == is_in_time
   var undone = copy @ledger
   undone.undo(id)
@@ -302,7 +308,7 @@ fn Week.undo_a_cancellation(edit self) {
 fn Week.count_a_return(edit self) {
   loans = @current().filter(row => row.status is :out | :due_back | :overdue)
   if loans.is_empty() { return }
-  id = @pick(loans).id
+  id = pick(edit @dice, loans).id
   var parts = copy page_of(@manager, id).outstanding.pieces
   was_out = parts.sum(out => out.count)
   @dice.shuffle(edit parts)
@@ -311,7 +317,7 @@ fn Week.count_a_return(edit self) {
   var tallies = List<Tally>()
   for out in parts {
     back = out.count * @dice.below(4) / 4
-    to_come = @pick([0, (out.count - back) / 2, out.count - back])
+    to_come = pick(edit @dice, [0, (out.count - back) / 2, out.count - back])
     tallies.push(Tally { part_id: out.part_id, back, broken: back / 3, to_come })
   }
 
@@ -329,7 +335,7 @@ fn Week.count_a_return(edit self) {
 fn Week.find_missing_pieces(edit self) {
   keys = @ledger.slips.keys().filter(key => @ledger.slips[key].missing > 0)
   if keys.is_empty() { return }
-  (id, part_id) = @pick(keys)
+  (id, part_id) = pick(edit @dice, keys)
   most = min(@ledger.slips[(id, part_id)].missing, @ledger.bins[part_id].missing)
   expect @manager.send(finding(@manager, id, most + 1, part_id: part_id)) fails e
     and e.message.contains("has only")

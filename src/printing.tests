@@ -2,7 +2,7 @@
 // counts here too. test/printed_handover.py reads a real one.
 import test_tabs { BrowserTab, css, wait }
 import server/scenarios
-import ./helpers { chafers, hand_out, invited, joined, march, returning, stocked }
+import ./helpers { chafers, hand_out, id_of, joined, march, returning, stocked }
 import ./loans { Tally }
 import ./main { play }
 import ./people
@@ -66,11 +66,11 @@ test "a handover prints alone, even if a new booking was begun while it loaded" 
 
 test "once the session has ended, a handover that was open isn't printed" {
   play(() => {
-    (manager, ann, (di, di_id)) = (stocked(), joined("ann"), invited("di", :manager))
+    (manager, ann, di) = (stocked(), joined("ann"), joined("di", :manager))
     _ = ann.send(chafers(4, 1, 1, "Okafor"))
     tab = di.open_tab("/desk")
     tab.click("Hand over Okafor")
-    manager.send(Server.people.set_disabled(di_id, true))
+    manager.send(Server.people.set_disabled(id_of(manager, "di"), true))
     wait(1m)
     check_prints_only(tab, css(".sign-in-again"))
     expect not tab.title().contains("Okafor")

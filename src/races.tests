@@ -1,17 +1,15 @@
 // Two people who act at the same moment, on what they both saw a moment before. Either may win, but
 // the other has to be refused and leave no trace. The sample has 18 lids and 22 water pans.
-import calls { Edit, ExportCall, Seen }
+import calls { ExportCall, Seen }
 import tasks
 import server/scenarios { Reply, TestClient }
 import ./bookings
 import ./counts { Counts }
-import ./grid
 import ./helpers {
-  book, chafers, finding, hand_out, handing_over, invited, joined, lids, lids_of, lose, march,
-  order_of, page_of, returning, share_of, stocked, undoing,
+  book, chafers, chafers_left, changing, finding, hand_out, handing_over, joined, lids, lids_of,
+  lose, order_of, page_of, returning, share_of, stocked, undoing,
 }
 import ./main { play }
-import ./order { Order }
 import ./orders
 import ./shortages
 import ./stories { Wedding, Weekend }
@@ -37,23 +35,13 @@ fn race<A: Owned, B: Owned>(
   Race { is_won_by_first: replies[place].status() < 300, refusal }
 }
 
-fn changing(person: TestClient, id: Str, order: Order) -> ExportCall<Order> {
-  Server.orders.change(id, Edit.of(page_of(person, id).order, order))
-}
-
-fn sets_left(person: TestClient, set_id: Str, day: Int) -> Int {
-  rows = person.send(Server.grid.show(march(day))).rows
-  (rows.first_where(row => row.id == set_id) else panic("it's in the sample")).cells[0].sets
-}
-
 test "two different sets race for the part that they share" {
   set_time_limit(2m)
   play(() => {
     (_, ann, bo) = (stocked(), joined("ann"), joined("bo"))
     end = race(ann, chafers(12, 6, 6), bo, Server.orders.book(order_of([(11, "cold")], 5, 6)))
     expect end.refusal.contains("Water pan runs out on Sat 6 Mar")
-    expect [5, 6].map(day => sets_left(ann, "chafer", day))
-      == if end.is_won_by_first { [18, 6] } else { [11, 11] }
+    expect chafers_left(ann, 5, 6) == if end.is_won_by_first { [18, 6] } else { [11, 11] }
   })
 }
 
@@ -71,7 +59,7 @@ test "a change races a new booking for the last pieces" {
     }
 
     expect end.refusal.contains(reason)
-    expect page_of(ann, id).order == saved and sets_left(ann, "chafer", 6) == left
+    expect page_of(ann, id).order == saved and chafers_left(ann, 6, 6) == [left]
   })
 }
 
@@ -84,8 +72,7 @@ test "a longer loan races another booking's move to the same day" {
     longer = changing(ann, lent, order_of([(12, "chafer")], 1, 2))
     end = race(ann, longer, bo, changing(bo, later, order_of([(10, "chafer")], 2, 2)))
     expect end.refusal.contains("Lid runs out on Tue 2 Mar")
-    expect [2, 3].map(day => sets_left(ann, "chafer", day))
-      == if end.is_won_by_first { [6, 8] } else { [8, 18] }
+    expect chafers_left(ann, 2, 3) == if end.is_won_by_first { [6, 8] } else { [8, 18] }
   })
 }
 
@@ -106,7 +93,7 @@ test "a handover races a change, and what's out is always what the booking says"
     expect page_of(ann, id).row.sets == "{booked} × Chafing dish"
     expect page_of(ann, id).row.status == if out > 0 { :due_back } else { :to_collect }
     expect lids(manager) == Counts { owned: 18, shelved: 18 - out, out }
-    expect sets_left(ann, "chafer", 1) == 18 - booked
+    expect chafers_left(ann, 1, 1) == [18 - booked]
   })
 }
 
@@ -121,7 +108,7 @@ test "a handover races a cancellation, and no piece leaves with a canceled booki
     expect end.refusal.contains("This booking is already {stage}")
     expect page_of(ann, id).snapshot.stage.name == stage
     expect lids(manager) == Counts { owned: 18, shelved: 18 - out, out }
-    expect sets_left(ann, "chafer", 1) == 18 - out
+    expect chafers_left(ann, 1, 1) == [18 - out]
   })
 }
 
@@ -136,7 +123,7 @@ test "its caterer and the manager undo a cancellation at once, and it comes back
     expect wedding.history() == ["ann: Booked", "ann: Canceled", "{winner}: Cancellation"]
     expect manager.send(Server.bookings.current()).map(row => row.id) == [a]
     expect manager.send(Server.bookings.finished()).is_empty()
-    expect wedding.offered() == [4, 4, 18]
+    expect chafers_left(wedding.manager, 5, 7) == [4, 4, 18]
   })
 }
 
@@ -148,7 +135,8 @@ test "undoing a cancellation races a new booking for the pieces that it let go" 
     end = race(ann, undoing(ann, a), bo, chafers(5, 6, 6))
     expect end.refusal.contains("Lid runs out on Sat 6 Mar")
     expect page_of(ann, a).row.status == if end.is_won_by_first { :booked } else { :canceled }
-    expect wedding.offered() == if end.is_won_by_first { [4, 4, 18] } else { [18, 13, 18] }
+    expect chafers_left(wedding.manager, 5, 7)
+      == if end.is_won_by_first { [4, 4, 18] } else { [18, 13, 18] }
   })
 }
 
@@ -175,7 +163,7 @@ test "a handover races a decision to serve another first, and no pan goes to bot
 test "two managers who do the same job at once only do it once" {
   set_time_limit(2m)
   play(() => {
-    (manager, (deputy, _)) = (stocked(), invited("max", :manager))
+    (manager, deputy) = (stocked(), joined("max", :manager))
     id = deputy.send(chafers(5, 1, 1))
     (job, reason, counts) = match each(0, 1, 2) {
       0 => (handing_over(manager, id), "already out", Counts { owned: 18, shelved: 13, out: 5 })
@@ -202,7 +190,7 @@ test "of two managers who count the same lids at once, only one counts them in" 
   // Two lids back and two to come would still fit after either count.
   (back, to_come) = each((4, 6), (2, 2))
   play(() => {
-    (weekend, (deputy, _)) = (Weekend.without_ten_lids(), invited("max", :manager))
+    (weekend, deputy) = (Weekend.without_ten_lids(), joined("max", :manager))
     end = race(
       weekend.manager,
       weekend.counting(4, to_come: 6, day: 8),
@@ -220,7 +208,7 @@ test "of two managers who count the same lids at once, only one counts them in" 
 test "of two managers who record the same lids as turned up, only one counts them in" {
   set_time_limit(2m)
   play(() => {
-    (weekend, (deputy, _)) = (Weekend(), invited("max", :manager))
+    (weekend, deputy) = (Weekend(), joined("max", :manager))
     Weekend { manager, a, .. } = weekend
     manager.send(weekend.counting(4))
     found = finding(manager, a, 3)

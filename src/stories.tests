@@ -3,10 +3,7 @@ import calls { ExportCall }
 import server/scenarios { TestClient, wait }
 import ./bookings
 import ./counts { Count }
-import ./grid
-import ./helpers {
-  cancel, chafers, hand_out, invited, joined, march, order_of, page_of, returning, stocked,
-}
+import ./helpers { cancel, chafers, hand_out, joined, march, order_of, page_of, returning, stocked }
 import ./loans { Tally }
 import ./order { Order }
 import ./orders
@@ -83,29 +80,22 @@ pub fn Weekend.short(self) -> List<Text> {
 // ## A wedding
 
 // The only booking is Ann's A, from Friday to Saturday.
-pub data Wedding { manager: TestClient, ann: TestClient, ann_id: Text, a: Text }
+pub data Wedding { manager: TestClient, ann: TestClient, a: Text }
 
 pub fn okafor_order() -> Order {
   Order { ..order_of([(14, "chafer"), (2, "plates")], 5, 6, "Okafor wedding"), note: "Side door" }
 }
 
 pub fn Wedding.new() -> Wedding {
-  (manager, (ann, ann_id)) = (stocked(), invited("ann"))
+  (manager, ann) = (stocked(), joined("ann"))
   a = ann.send(Server.orders.book(okafor_order()))
-  Wedding { manager, ann, ann_id, a }
+  Wedding { manager, ann, a }
 }
 
 pub fn Wedding.canceled() -> Wedding {
   wedding = Wedding()
   cancel(wedding.ann, wedding.a)
   wedding
-}
-
-// The chafing dishes that the grid offers on Friday, Saturday and Sunday.
-pub fn Wedding.offered(self) -> List<Int> {
-  rows = @manager.send(Server.grid.show(march(5))).rows
-  chafer = rows.first_where(row => row.id == "chafer") else panic("it's in the sample")
-  chafer.cells[..3].map(cell => cell.sets)
 }
 
 // Who did what to A, oldest first, by the first word of each line.

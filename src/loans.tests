@@ -348,3 +348,16 @@ test "a count that's open while another is saved is refused, however often it's 
     expect lids_of(weekend.ann, weekend.a) == [14, 0, 14, 0, 0]
   })
 }
+
+test "a loan's figures and its count fit a screen of any width" {
+  set_time_limit(2m)
+  play(() => {
+    weekend = Weekend()
+    tab = weekend.manager.open_tab("/bookings/{weekend.a}")
+    tab.click("Count the return")
+    for width in [320, 769, 1152] {
+      tab.resize(width, 800)
+      for box in tab.bounding_boxes(css(".pieces th")) { expect box.x + box.width <= F64(width) }
+    }
+  })
+}

@@ -131,19 +131,3 @@ test "a caterer's screen has their losses alone, and a visitor is asked to sign 
     expect anonymous().open_tab("/losses").count(css(".sign-in")) == 1
   })
 }
-
-test "the manager's seven sections, a loan's figures and its count fit a screen of any width" {
-  set_time_limit(2m)
-  play(() => {
-    weekend = Weekend()
-    tab = weekend.manager.open_tab("/bookings/{weekend.a}")
-    tab.click("Count the return")
-    for width in [320, 769, 1152] {
-      tab.resize(width, 800)
-      expect tab.count(css(".shell nav a")) == 7
-      for box in tab.bounding_boxes(css(".shell > header :is(a, button), .pieces th")) {
-        expect box.x + box.width <= F64(width)
-      }
-    }
-  })
-}

@@ -4,6 +4,7 @@ import server/scenarios
 import ./helpers { chafers, hand_out, id_of, joined, lose, returning, stocked }
 import ./loans { Tally }
 import ./main { play }
+import ./stories { Weekend }
 
 with scenarios, test_tabs
 
@@ -60,6 +61,33 @@ test "every link has an address, and each of the bar's opens the screen that it 
       tab.click(css(".shell > header nav a", text: section))
       expect tab.texts(css(".shell > header nav [aria-current=page]")) == [section]
         and tab.title() == section
+    }
+  })
+}
+
+test "a caterer can't open the manager's screens" {
+  play(() => {
+    (_, tab) = (stocked(), joined("ann").open_tab("/account"))
+    expect tab.texts(css("nav a")) == ["Availability", "Bookings", "Losses"]
+    for address in ["/desk", "/stock", "/stock/lid", "/catalog", "/people"] {
+      tab.visit(address)
+      expect tab.is_visible("Back to the storeroom")
+    }
+  })
+}
+
+test "the manager's seven sections fit a screen of any width" {
+  set_time_limit(2m)
+  play(() => {
+    weekend = Weekend()
+    tab = weekend.manager.open_tab("/bookings/{weekend.a}")
+    tab.click("Count the return")
+    for width in [320, 769, 1152] {
+      tab.resize(width, 800)
+      expect tab.count(css(".shell nav a")) == 7
+      for box in tab.bounding_boxes(css(".shell > header :is(a, button)")) {
+        expect box.x + box.width <= F64(width)
+      }
     }
   })
 }

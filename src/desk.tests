@@ -1,0 +1,76 @@
+// The manager's desk.
+import test_tabs { css, open_blank_tab }
+import server/scenarios { wait }
+import ./helpers { chafers, hand_out, joined, order_of, returning, sign_in_by_form, stocked }
+import ./main { play }
+import ./orders
+
+with scenarios, test_tabs
+
+test "the desk lists the day's work, and the manager does it there" {
+  play(() => {
+    (manager, ann) = (stocked(), joined("ann"))
+    (late, coffee) = (
+      ann.send(chafers(12, 1, 1, "Late")),
+      ann.send(Server.orders.book(order_of([(2, "coffee")], 1, 1))),
+    )
+    for (quantity, day, client) in [
+      (1, 8, "Monday"), (1, 9, "Far off"), (8, 3, "Brunch"), (3, 2, "Lunch"),
+    ] {
+      _ = ann.send(chafers(quantity, day, day, client))
+    }
+
+    for id in [late, copy coffee] { hand_out(manager, id) }
+    manager.send(returning(manager, coffee))
+    wait(24h)
+
+    tab = manager.open_tab("/desk")
+    expect tab.texts(css(".stats dd")) == ["1", "1", "1", "8"]
+    expect tab.texts(css(".shortage strong")) == ["Brunch is short of 2 × Lid"]
+    expect tab.texts(css("#going li p"))
+      == ["Lunch To collect", "Brunch Booked Short", "Monday Booked"]
+    expect tab.texts(css("#coming li p")) == ["Late Overdue"]
+
+    tab.click("Shelve all that's due")
+    expect tab.texts(css("#wash strong")) == ["2 × Urn", "2 × Tap"]
+    expect tab.texts(css("#wash .badge")) == ["Due Wed 3 Mar", "Due Wed 3 Mar"]
+    for button in [
+      "Shelve 2 × Urn", "Hand over Lunch", "Mark as out", "Count in Late", "Send to the wash",
+    ] {
+      tab.click(button)
+    }
+
+    expect tab.texts(css(".stats dd")) == ["0", "0", "1", "62"]
+    expect tab.texts(css("#coming li p")) == ["Lunch Due back today"]
+  })
+}
+
+test "the manager moves the storeroom to her own time zone" {
+  play(() => {
+    tab = open_blank_tab()
+    tab.set_time_zone("Pacific/Honolulu")
+    tab.visit("/desk")
+    sign_in_by_form(tab, "admin", "a-password")
+    tab.click("Use Pacific/Honolulu")
+    expect tab.is_visible("Sun 28 Feb 2027") and tab.is_visible("Nothing is out.")
+  })
+}
+
+test "the desk says why a loan that's out keeps the date from going back" {
+  play(() => {
+    manager = stocked()
+    lent = manager.send(chafers(1, 1, 1))
+    hand_out(manager, lent)
+    tab = open_blank_tab()
+    tab.set_time_zone("Pacific/Honolulu")
+    tab.visit("/desk")
+    sign_in_by_form(tab, "admin", "a-password")
+    tab.click("Use Pacific/Honolulu")
+    expect tab.screen().contains("Try again when both zones have the same date.")
+    expect tab.is_visible("Mon 1 Mar 2027")
+
+    manager.send(returning(manager, lent))
+    tab.click("Use Pacific/Honolulu")
+    expect tab.is_visible("Sun 28 Feb 2027")
+  })
+}

@@ -2,45 +2,14 @@
 """Fills the built server with two years of bookings, makes the largest one allowed,
 restarts it, refuses its twin, undoes cancellations, runs it short, and counts the largest back in parts."""
 import datetime
-import http.cookiejar
-import json
-import os
-import subprocess
+import sys
 import time
-import urllib.request
-import uuid
 
-URL = os.environ["URL"].rstrip("/")
-LOGIN = {"email": "meg@example.com", "password": "a-long-enough-password"}
-browser = urllib.request.build_opener(
-    urllib.request.ProxyHandler({}), urllib.request.HTTPCookieProcessor(http.cookiejar.CookieJar())
-)
+sys.dont_write_bytecode = True
+from support import server
 
-
-def start():
-    settings = {"ADMIN_EMAIL": LOGIN["email"], "ADMIN_PASSWORD": LOGIN["password"]}
-    return subprocess.Popen(
-        [os.environ["PROGRAM"]], env=os.environ | settings, stderr=subprocess.DEVNULL
-    )
-
-
-def wait_until_up():
-    for _ in range(300):
-        try:
-            return browser.open(f"{URL}/healthz").close()
-        except OSError:
-            time.sleep(0.1)
-    raise SystemExit("the server didn't start")
-
-
-def call(route, **arguments):
-    headers = {"Content-Type": "application/json", "Origin": URL, "Idempotency-Key": str(uuid.uuid4())}
-    request = urllib.request.Request(f"{URL}/_calls/{route}", json.dumps(arguments).encode(), headers)
-    try:
-        with browser.open(request) as reply:
-            return json.loads(reply.read() or "null")
-    except urllib.error.HTTPError as refusal:
-        raise SystemExit(f"{route}: {refusal.code} {refusal.read().decode()}")
+meg = server.Person()
+call = meg.call
 
 
 def timed(route, **arguments):
@@ -64,7 +33,7 @@ def add_largest_set(number):
 
 
 def fill():
-    call("account/sign_in", **LOGIN)
+    meg.sign_in("Meg")
     call("sample/load")
     usual = ["chafer", "coffee", "plates", "guest_linen"]
     for number in range(999):
@@ -88,7 +57,7 @@ def refuse_the_largest():
     assert len(timed("quotes/quote", typed=page["order"]["terms"])["problems"]) == 800
     try:
         call("orders/book", order=page["order"])
-    except SystemExit as refusal:
+    except server.Refusal as refusal:
         assert "Part 0.0 runs out" in str(refusal), refusal
     else:
         raise SystemExit("it was booked twice")
@@ -164,10 +133,5 @@ def count_the_rest():
 
 
 for stage in (fill, check, refuse_the_largest, undo_cancellations, run_short, lend_the_largest, count_the_rest):
-    server = start()
-    try:
-        wait_until_up()
+    with server.running():
         stage()
-    finally:
-        server.kill()
-        server.wait()

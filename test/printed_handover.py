@@ -1,86 +1,38 @@
 #!/usr/bin/env python3
 """Prints a handover to a PDF, and reads the file's text. A scene can't, as it has no paper."""
-import http.cookiejar
-import json
 import os
 import re
-import subprocess
 import sys
-import time
-import urllib.request
-import uuid
 from datetime import date, timedelta
 
 sys.dont_write_bytecode = True
-from support import chromium
-
-URL = os.environ["URL"].rstrip("/")
-PASSWORD = "a-long-enough-password"
+from support import chromium, server
 
 
-class Person:
-    def __init__(self):
-        self.cookies = http.cookiejar.CookieJar()
-        self.opener = urllib.request.build_opener(
-            urllib.request.ProxyHandler({}), urllib.request.HTTPCookieProcessor(self.cookies)
-        )
-
-    def call(self, route, **arguments):
-        headers = {"Content-Type": "application/json", "Origin": URL, "Idempotency-Key": str(uuid.uuid4())}
-        request = urllib.request.Request(f"{URL}/_calls/{route}", json.dumps(arguments).encode(), headers)
-        with self.opener.open(request) as reply:
-            return json.loads(reply.read() or "null")
-
-    def book(self, client, days_ahead, **sets):
-        day = date.fromisoformat(self.call("storeroom/calendar")["today"]) + timedelta(days_ahead)
-        items = [{"set_id": set_id, "quantity": quantity} for set_id, quantity in sets.items()]
-        terms = {"pickup": str(day), "due": str(day + timedelta(1)), "items": items}
-        return self.call("orders/book", order={"terms": terms, "client": client})
-
-
-def eventually(find):
-    for _ in range(300):
-        try:
-            return find()
-        except (OSError, IndexError):
-            time.sleep(0.1)
-    raise SystemExit("the server didn't start, or sent no invitation")
-
-
-def signed_in(name):
-    person = Person()
-    eventually(lambda: person.call("account/sign_in", email=f"{name}@example.com", password=PASSWORD))
-    return person
-
-
-def invited(manager, name):
-    def codes():
-        with open("server.log") as log:
-            return re.findall(r"/reset#([\w-]+)", log.read())
-
-    earlier = len(codes())
-    manager.call("people/invite", name=name, email=f"{name.lower()}@example.com", role="caterer")
-    Person().call("reset/set_password", code=eventually(lambda: codes()[earlier]), password=PASSWORD)
-    return signed_in(name.lower())
+def book(caterer, client, days_ahead, **sets):
+    day = date.fromisoformat(caterer.call("storeroom/calendar")["today"]) + timedelta(days_ahead)
+    items = [{"set_id": set_id, "quantity": quantity} for set_id, quantity in sets.items()]
+    terms = {"pickup": str(day), "due": str(day + timedelta(1)), "items": items}
+    return caterer.call("orders/book", order={"terms": terms, "client": client})
 
 
 def printed_from(tab, address, button):
-    tab.send("Page.navigate", url=URL + address)
+    tab.send("Page.navigate", url=server.URL + address)
     tab.click_until(button, "dialog[open] td")
     return tab.print()
 
 
 def check(tab):
-    meg = signed_in("meg")
+    meg = server.Person().sign_in("Meg")
     meg.call("sample/load")
-    ann, bo = invited(meg, "Ann"), invited(meg, "Bo")
-    wedding = ann.book("Okafor wedding", 0, chafer=14, plates=2)
-    bo.book("Rotary lunch", 0, coffee=2)
-    bo.book("Mayor's gala", 2, punch=1)
-    party = meg.call("booking_page/show", id=bo.book("Harbor Bank party", 0, juice=1))
+    ann, bo = server.joined(meg, "Ann"), server.joined(meg, "Bo")
+    wedding = book(ann, "Okafor wedding", 0, chafer=14, plates=2)
+    book(bo, "Rotary lunch", 0, coffee=2)
+    book(bo, "Mayor's gala", 2, punch=1)
+    party = meg.call("booking_page/show", id=book(bo, "Harbor Bank party", 0, juice=1))
     meg.call("loans/hand_over", seen={"snapshot": party["snapshot"], "packing": party["packing"]})
     for cookie in meg.cookies:
-        tab.send("Network.setCookie", name=cookie.name, value=cookie.value, url=URL, secure=cookie.secure)
+        tab.send("Network.setCookie", name=cookie.name, value=cookie.value, url=server.URL, secure=cookie.secure)
 
     def check_it_is_anns_alone(pdf):
         expected = """
@@ -95,7 +47,7 @@ def check(tab):
     at_the_desk = ("/desk", "[aria-label='Hand over Okafor wedding']")
     check_it_is_anns_alone(printed_from(tab, *at_the_desk))
     for number in range(18):
-        bo.book(f"Supper {number}", number % 6, glasses=1)
+        book(bo, f"Supper {number}", number % 6, glasses=1)
     check_it_is_anns_alone(printed_from(tab, *at_the_desk))
     check_it_is_anns_alone(printed_from(tab, f"/bookings/{wedding}", "main > header button.primary"))
 
@@ -105,7 +57,7 @@ def check(tab):
         contents = [{"part_id": part_id, "count": 1} for part_id in parts]
         return meg.call("catalog/add", details={"name": f"Set {number}", "category": "Large", "contents": contents})
 
-    ann.book("Banquet", 0, **{add_set(number): 1 for number in range(40)})
+    book(ann, "Banquet", 0, **{add_set(number): 1 for number in range(40)})
     pages = chromium.pages_of(printed_from(tab, "/desk", "[aria-label='Hand over Banquet']"))
     listed = re.findall(r"Piece(\d+)\.(\d+)\.11", "".join(pages))
     assert listed == [(str(number), str(i)) for number in range(40) for i in range(20)]
@@ -117,15 +69,9 @@ if not chromium.PROGRAM:
         reason.write("it needs Chromium")
     sys.exit()
 
-settings = {"ADMIN_EMAIL": "meg@example.com", "ADMIN_PASSWORD": PASSWORD, "SMTP": "log"}
-with open("server.log", "w") as log:
-    server = subprocess.Popen([os.environ["PROGRAM"]], env=os.environ | settings, stdout=log, stderr=log)
-try:
+with server.running():
     tab = chromium.Tab()
     try:
         check(tab)
     finally:
         tab.close()
-finally:
-    server.kill()
-    server.wait()

@@ -6,9 +6,10 @@ import ./bookings
 import ./catalog { SetDetails }
 import ./equipment { Portion }
 import ./grid
-import ./helpers { cancel, chafers, change, id_of, joined, order_of, page_of, stocked }
+import ./helpers { cancel, chafers, change, id_of, invite, joined, order_of, page_of, stocked }
 import ./main { play }
 import ./orders
+import ./people
 import ./quotes
 
 with scenarios, test_tabs
@@ -157,5 +158,22 @@ test "sets that are added to a booking need every part that the catalog now list
     expect page_of(ann, id).packing.map(row => row.needed) == [1, 1, 1, 2]
     change(ann, id, order_of([(14, "chafer")], 7, 7))
     expect page_of(ann, id).packing.map(row => row.needed) == [14, 14, 14, 28, 14]
+  })
+}
+
+test "the manager is only offered, and can only book for, a caterer who can sign in" {
+  play(() => {
+    (manager, _, _, _) = (stocked(), joined("ann"), joined("bo"), joined("di", :manager))
+    _ = invite(manager, "cy")
+    manager.send(Server.people.set_disabled(id_of(manager, "bo"), true))
+    tab = manager.open_tab("/bookings")
+    tab.click("New booking")
+    expect tab.texts(css("dialog select option")) == ["Myself", "ann"]
+
+    for name in ["bo", "cy"] {
+      for_them = Server.orders.book_for(id_of(manager, name), order_of([(1, "chafer")], 6, 6))
+      expect manager.send(for_them) fails e
+        and e.message == "You can only book for someone who can sign in."
+    }
   })
 }

@@ -1,7 +1,8 @@
 // The manager's desk.
 import test_tabs { css, open_blank_tab }
 import server/scenarios { wait }
-import ./helpers { chafers, hand_out, joined, order_of, returning, sign_in_by_form, stocked }
+import ./helpers { chafers, hand_out, joined, march, order_of, returning, sign_in_by_form, stocked }
+import ./loans { Tally }
 import ./main { play }
 import ./orders
 
@@ -72,5 +73,28 @@ test "the desk says why a loan that's out keeps the date from going back" {
     manager.send(returning(manager, lent))
     tab.click("Use Pacific/Honolulu")
     expect tab.is_visible("Sun 28 Feb 2027")
+  })
+}
+
+test "the desk and the history list what's to come, and whom that leaves short, part by part" {
+  set_time_limit(2m)
+  play(() => {
+    (manager, ann, bo) = (stocked(), joined("ann"), joined("bo"))
+    (lent, _) = (ann.send(chafers(14, 1, 1)), bo.send(chafers(18, 2, 2, "Rotary lunch")))
+    hand_out(manager, lent)
+    late = [
+      Tally { part_id: "water_pan", back: 8, to_come: 6 },
+      Tally { part_id: "lid", back: 11, to_come: 3 },
+      Tally { part_id: "burner", back: 18, to_come: 10 },
+    ]
+    manager.send(returning(manager, lent, late, march(3)))
+
+    expect manager.open_tab("/desk").texts(css(".shortage strong, .short-sets, .awaited")) == [
+      "Rotary lunch is short of 2 × Burner, 3 × Lid, 2 × Water pan",
+      "Whole sets: 15 of 18 × Chafing dish",
+      "Still to come: 10 × Burner, 3 × Lid, 6 × Water pan",
+    ]
+    expect ann.open_tab("/bookings/{lent}").texts(css(".history p"))[0]
+      == "Counted in: 51 to the wash, 0 broken, 0 missing. Still to come on Wed 3 Mar: 10 × Burner, 3 × Lid, 6 × Water pan"
   })
 }

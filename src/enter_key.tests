@@ -182,3 +182,14 @@ test "no field of a count saves it, whichever Enter is pressed" {
     expect lids_of(manager, id) == [14, 4, 9, 0, 1]
   })
 }
+
+test "the focus moves to a set that's added to a booking, but not to a part that's added to a set" {
+  form = each(PickingForm.all)
+  play(() => {
+    tab = form.open(stocked())
+    expect tab.is_focused(match form {
+      :new_booking | :changed_booking => "How many of {form.one}"
+      :new_set | :changed_set => "Add a part"
+    })
+  })
+}

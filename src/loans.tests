@@ -1,11 +1,13 @@
 import test_tabs { becomes_true, css }
 import server/scenarios { TestClient, kill, start, wait }
 import ./counts { Counts }
+import ./finds { Figures, Find }
 import ./helpers {
-  cancel, chafers, chafers_left, change, column_of, hand_out, handing_over, joined, lids, lids_of,
-  march, order_of, page_of, returning, short_list, stocked, week_of,
+  book, cancel, chafers, chafers_left, change, column_of, hand_out, handing_over, joined, lids,
+  lids_of, lose, march, order_of, page_of, returning, short_list, stocked, week_of,
 }
 import ./main { play }
+import ./shortages
 import ./stock
 import ./stories { Weekend }
 import ./washing
@@ -358,6 +360,39 @@ test "a loan's figures and its count fit a screen of any width" {
     for width in [320, 769, 1152] {
       tab.resize(width, 800)
       for box in tab.bounding_boxes(css(".pieces th")) { expect box.x + box.width <= F64(width) }
+    }
+  })
+}
+
+test "a booking with none of its pieces left isn't handed over, and is still to collect" {
+  play(() => {
+    (manager, ann) = (stocked(), joined("ann"))
+    id = book(ann, "A", [(1, "buffet_linen")])
+    lose(manager, 40, ["tablecloth"])
+    lose(manager, 12, ["skirt"])
+    expect hand_out(manager, id) fails e and e.message == "There's nothing left to hand over."
+    expect page_of(ann, id).row.status is :to_collect
+  })
+}
+
+test "a booking that doesn't exist isn't handed over, counted, found for or served first" {
+  id: Text = each("nothing", "")
+  play(() => {
+    manager = stocked()
+    real = page_of(manager, manager.send(chafers(1, 1, 1)))
+    handover = Handover { snapshot: Snapshot { ..real.snapshot, id }, packing: real.packing }
+    figures = Figures { id, packing: real.packing }
+    for call in [
+      Server.loans.hand_over(Seen.of(handover)),
+      Server.loans.count_return(Seen.of(Outstanding { id, pieces: [] }), ReturnCount {
+        tallies: [],
+      }),
+      Server.finds.record(Seen.of(figures), Find { part_id: "lid", count: 1 }),
+      Server.shortages.serve_first(Seen.of(manager.send(Server.shortages.if_served_first(id)))),
+    ] {
+      expect manager.send(call) fails e
+        and e.kind is :not_found
+        and e.message == "There's no such booking."
     }
   })
 }

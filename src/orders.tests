@@ -1,9 +1,14 @@
 // A scene starts on Monday, March 1. The sample has 18 lids, 22 water pans, 24 frames and 44
 // burners, and a chafing dish takes one of each and a second burner.
 import tasks
+import test_tabs
 import server/scenarios { anonymous, kill, start }
-import ./helpers { chafers, joined, order_of, stocked }
+import ./bookings
+import ./catalog { SetDetails }
+import ./equipment { Portion }
+import ./helpers { chafers, joined, march, order_of, stocked }
 import ./main { play }
+import ./stock
 
 with scenarios
 
@@ -90,5 +95,40 @@ test "impossible days, unknown sets and visitors are refused" {
       and e.message == "That set isn't in the catalog."
     expect anonymous().send(chafers(1, 6, 6)) fails e and e.kind is :signed_out
     _ = ann.send(chafers(1, 1, 31))
+  })
+}
+
+test "a booking takes up to 999 of a set, however many are free" with test_tabs {
+  play(() => {
+    (manager, ann) = (stocked(), joined("ann"))
+    fork = Portion { part_id: manager.send(Server.stock.add("Fork", 1, 2000)), count: 1 }
+    _ = manager.send(Server.catalog.add(SetDetails {
+      name: "Fork",
+      category: "Tables",
+      contents: [fork],
+    }))
+
+    tab = ann.open_tab("/bookings")
+    tab.click("New booking")
+    tab.type("Add a set", "fork")
+    tab.press("enter")
+    tab.type("Client", "Gala")
+    tab.type("How many of Fork", "1000")
+    tab.click("Book")
+    expect tab.is_visible("Enter a number from 1 to 999.")
+    expect ann.send(Server.bookings.current()).is_empty()
+
+    tab.type("How many of Fork", "999")
+    tab.click("Book")
+    expect ann.send(Server.bookings.current()).map(row => row.sets) == ["999 × Fork"]
+  })
+}
+
+test "a pickup can be two years ahead, and not a day more" {
+  play(() => {
+    (_, ann) = (stocked(), joined("ann"))
+    expect "{march(732)}" == "2029-03-01"
+    _ = ann.send(chafers(1, 732, 732))
+    expect ann.send(chafers(1, 733, 733)) fails e and e.message == "Book at most two years ahead."
   })
 }

@@ -1,6 +1,6 @@
 import test_tabs { BrowserTab, becomes_true, css, wait }
 import server/scenarios { TestClient }
-import ./helpers { cell_at, chafers, hand_out, joined, stocked, week_of }
+import ./helpers { cell_at, chafers, hand_out, joined, lose, stocked, week_of }
 import ./main { play }
 import ./stock
 
@@ -118,5 +118,24 @@ test "the manager is told if an overdue loan's new day runs into another booking
     expect tab.has_text(css(".verdict.warning"), "Lid runs out on Thu 4 Mar: 12 needed, 8 free.")
     tab.type("Return", "2027-03-03")
     expect tab.count(css(".verdict.success")) == 1
+  })
+}
+
+test "a short booking's form is red for more than it has, and yellow for what it may keep" {
+  play(() => {
+    (manager, ann, bo) = (stocked(), joined("ann"), joined("bo"))
+    (_, id) = (ann.send(chafers(10, 6, 6)), bo.send(chafers(8, 6, 6)))
+    lose(manager, 3, ["lid"])
+    tab = bo.open_tab("/bookings/{id}")
+    tab.click("Change")
+    for (typed, tone, verdict) in [
+      ("9", "danger", "Lid runs out on Sat 6 Mar: 9 needed, 8 free."),
+      ("8", "warning", "Lid runs out on Sat 6 Mar: 8 needed, 5 free."),
+      ("5", "success", "Every part is free from pickup through washing."),
+    ] {
+      tab.type("How many of Chafing dish", typed)
+      expect tab.texts(css(".verdict.{tone} p:last-child")) == [verdict]
+      expect tab.texts(css(".form-lines small")) == ["Up to 5, limited by Lid"]
+    }
   })
 }

@@ -85,3 +85,12 @@ test "the stock table and its bar show a part's pieces in all five places" with 
     expect drawn == [8.0, 4.0, 3.0, 1.0, 2.0]
   })
 }
+
+test "a part's page lists its latest 50 moves" with test_tabs {
+  play(() => {
+    manager = stocked()
+    for count in 1..=60 { manager.send(Server.stock.correct("lid", :bought, count)) }
+    expect manager.open_tab("/stock/lid").texts(css(".history strong"))
+      == List.filled_by(50, i => "Bought: {60 - i}")
+  })
+}

@@ -1,14 +1,10 @@
 import test_tabs { open_tab }
-import server/scenarios { Reply, anonymous, checkpoint, start }
+import server/scenarios { anonymous, start }
 import ./bookings
-import ./helpers { chafers, invite, joined, mailed_code, sign_in_by_form, signed_in, stocked }
+import ./helpers { chafers, invite, joined, sign_in_by_form, signed_in, stocked }
 import ./main { play }
 import ./people
 import ./reset
-
-fn post_join(name: Str, code: Text?) -> Reply {
-  anonymous().post_call(Server.account.join(name, "{name}@example.com", "a-password", code))
-}
 
 test "signing in takes the right password, which its owner can change" with scenarios, test_tabs {
   play(() => {
@@ -21,17 +17,6 @@ test "signing in takes the right password, which its owner can change" with scen
     tab.type("New password", "another-password")
     tab.click("Change password")
     expect tab.is_visible("Your password has been changed.")
-  })
-}
-
-test "nobody joins without the code that was mailed to their address" with scenarios {
-  play(() => {
-    since = checkpoint()
-    _ = post_join("ann", none)
-    code = if anyone_may_join { mailed_code("ann", since) } else { "" }
-    refusal = if anyone_may_join { "That code is wrong" } else { "You need an invitation" }
-    expect post_join("bo", code).contains(refusal)
-    expect anonymous().send(Server.account.sign_in("bo@example.com", "a-password")) fails _
   })
 }
 

@@ -1,20 +1,19 @@
 // Which bookings are short, once the pieces have been shared out among them.
 import time { Date }
+import ../share/part_counts { PartCount }
 import ./booking { Booking, Line }
 import ./counts { Count }
 import ./plan { Plan }
 import ./sharing { Share }
 import ./state { State }
 
-// How many pieces of a part a booking has to do without.
-pub data Shortage { key part_id: Text, part: Text, count: Count }
-
 // A set that a booking gets too few of.
 pub data ShortSet { key set_id: Text, set: Text, whole: Int, booked: Int }
 
-// This has only the bookings that are short, by id.
+// This has only the bookings that are short, by id. Their `shortages` are the pieces that they have
+// to do without.
 pub data Allotment {
-  shortages: Map<Text, List<Shortage>> = Map(),
+  shortages: Map<Text, List<PartCount>> = Map(),
   short_sets: Map<Text, List<ShortSet>> = Map(),
 }
 
@@ -41,9 +40,9 @@ pub fn Allotment.new(db: State, today: Date, first: Str = "") -> Allotment {
   allotted
 }
 
-fn shortages_in(share: Share, on_hand: Plan) -> List<Shortage> {
+fn shortages_in(share: Share, on_hand: Plan) -> List<PartCount> {
   share.short
-    .map((part_id, count) => Shortage { part_id, part: on_hand.parts[part_id].part.name, count })
+    .map((part_id, count) => PartCount { part_id, part: on_hand.parts[part_id].part.name, count })
     .filter(shortage => shortage.count > 0)
     .sorted_by(shortage => shortage.part_id)
 }
@@ -56,7 +55,7 @@ fn short_sets_in(share: Share, db: State) -> List<ShortSet> {
   })
 }
 
-pub fn Allotment.shortages_of(self, booking_id: Str) -> List<Shortage> {
+pub fn Allotment.shortages_of(self, booking_id: Str) -> List<PartCount> {
   @shortages.get(booking_id) else []
 }
 

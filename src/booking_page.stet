@@ -1,11 +1,12 @@
 // All that's shown about one booking.
 import fields
 import server/backend { Now, User }
+import ../share/part_counts { PartCount }
 import ./access
 import ./account
 import ./allotment { Allotment }
 import ./booking { Booking, Loan, pieces_for }
-import ./bookings { BookingRow, PiecesOut }
+import ./bookings { BookingRow }
 import ./free_pieces { asked_for }
 import ./order { Order, Snapshot, Terms }
 import ./state { State }
@@ -22,7 +23,7 @@ pub data BookingPage {
 }
 
 // What a count begins from. Each count leaves less out, so this tells whether another came first.
-pub data Outstanding { id: Text, pieces: List<PiecesOut> }
+pub data Outstanding { id: Text, pieces: List<PartCount> }
 
 pub spec fn Outstanding.is_true_of(self, db: State) -> Bool {
   every out in @pieces { db.loans.row((@id, out.part_id))?.out == out.count }

@@ -2,11 +2,11 @@
 import fields
 import time { Date }
 import server/backend { Now, User }
+import ../share/part_counts { PartCount }
 import ./access
 import ./account
-import ./allotment { Allotment, ShortSet, Shortage }
+import ./allotment { Allotment, ShortSet }
 import ./booking { Booking, Client }
-import ./counts { Count }
 import ./history
 import ./state { State }
 import ./storeroom
@@ -31,14 +31,12 @@ pub data BookingRow {
   expected: Date?,  // only for a loan that's overdue
   sets: Text,
   status: Status,
-  short: List<Shortage>,
+  short: List<PartCount>,
   short_sets: List<ShortSet>,
-  to_come: List<PiecesOut>,  // only for a loan that has been counted in part
+  to_come: List<PartCount>,  // only for a loan that has been counted in part
 }
 
 pub BookingRow is fields.Fields
-
-pub data PiecesOut { key part_id: Text, part: Text, count: Count }
 
 export query current(user: User, now: Now, db: State) -> List<BookingRow> {
   today = storeroom.today(db, now)
@@ -95,7 +93,7 @@ fn has_been_counted(db: State, id: Str) -> Bool {
 }
 
 // The parts of which a booking still has pieces.
-pub fn pieces_out(db: State, id: Str) -> List<PiecesOut> {
+pub fn pieces_out(db: State, id: Str) -> List<PartCount> {
   claim every out in result {
     out.count > 0 and db.loans.row((id, out.part_id))?.out == out.count
   }
@@ -108,14 +106,14 @@ pub fn pieces_out(db: State, id: Str) -> List<PiecesOut> {
 
   loans = db.loans.all().under(id).to_list()
   prove every (key, loan) in loans { key.0 == id and db.loans.row((id, key.1)) == loan }
-  var found = List<PiecesOut>()
+  var found = List<PartCount>()
   for done, (key, loan) in loans {
     invariant every out in found {
       any earlier in loans[..done] { earlier.0.1 == out.part_id }
     }
 
     if loan.out > 0 {
-      found.push(PiecesOut { part_id: key.1, part: db.part_name(key.1), count: loan.out })
+      found.push(PartCount { part_id: key.1, part: db.part_name(key.1), count: loan.out })
     }
   }
 

@@ -3,6 +3,7 @@ import calls { Edit }
 import fields
 import unicode
 import server/backend { Staff, Tx }
+import ../share/part_counts { PartCount }
 import ./equipment { Contents, EquipmentSet, Name }
 import ./pieces
 import ./state { State }
@@ -21,8 +22,15 @@ fn SetDetails.new(set: EquipmentSet) -> SetDetails {
 
 export query list(_: Staff, db: State) -> List<CatalogRow> {
   db.sets.all().to_list().map(((id, set)) => {
-    portions = set.contents.map(portion => "{portion.count} × {db.part_name(portion.part_id)}")
-    CatalogRow { id, details: SetDetails(set), summary: portions.join(", ") }
+    portions = set.contents.map(portion => {
+      PartCount {
+        part_id: portion.part_id,
+        part: db.part_name(portion.part_id),
+        count: portion.count,
+      }
+    })
+
+    CatalogRow { id, details: SetDetails(set), summary: part_counts.listed(portions) }
   })
 }
 

@@ -3,10 +3,11 @@ import calls { Seen }
 import time { Date }
 import server/backend { Staff, Tx }
 import ../share/days
+import ../share/part_counts { PartCount }
 import ./allotment { Allotment }
 import ./booking { Booking, Loan, Stage }
 import ./booking_page { Outstanding, PackingRow }
-import ./bookings { PiecesOut }
+import ./bookings
 import ./counts { Count }
 import ./free_pieces { asked_for }
 import ./history
@@ -174,7 +175,7 @@ fn check_is_current(db: State, seen: Seen<Outstanding>) {
   )
 }
 
-fn check_covers(lent: [PiecesOut], tallies: [Tally]) {
+fn check_covers(lent: [PartCount], tallies: [Tally]) {
   proved require lent.all_distinct(out => out.part_id)
   claim if succeeds { tallies.all_distinct(tally => tally.part_id) }
   claim if succeeds {
@@ -207,8 +208,7 @@ fn summary_of(db: State, before: Outstanding, tallies: [Tally], due: Date) -> Te
   missing = before.pieces.sum(out => out.count) - back - rest.sum(out => out.count)
   summary = "Counted in: {back - broken} to the wash, {broken} broken, {missing} missing"
   if rest.is_empty() { return summary }
-  named = rest.map(out => "{out.count} × {out.part}").join(", ")
-  "{summary}. Still to come on {days.short(due)}: {named}"
+  "{summary}. Still to come on {days.short(due)}: {part_counts.listed(rest)}"
 }
 
 spec fn is_counted_in(tally: Tally, before: Loan?, after: Loan?) -> Bool {

@@ -2,7 +2,8 @@
 import calls { Seen }
 import time { Date }
 import server/backend { Now, Staff, Tx }
-import ./allotment { Allotment, Shortage }
+import ../share/part_counts { PartCount }
+import ./allotment { Allotment }
 import ./booking { Booking }
 import ./history
 import ./loans
@@ -15,8 +16,8 @@ pub data Consequences { own: Effect, others: List<Effect> }
 
 pub data Effect {
   key id: Text,
-  gains: List<Shortage>,
-  loses: List<Shortage>,
+  gains: List<PartCount>,
+  loses: List<PartCount>,
   sets: List<SetChange>,
 }
 
@@ -65,9 +66,9 @@ fn effect_on(db: State, id: Str, before: Allotment, after: Allotment) -> Effect 
 }
 
 // The pieces that a booking gets in one allotment, and not in another.
-fn lost_between(better: Allotment, worse: Allotment, id: Str) -> List<Shortage> {
+fn lost_between(better: Allotment, worse: Allotment, id: Str) -> List<PartCount> {
   worse.shortages_of(id).filter_map(shortage => {
     count = shortage.count - better.short_by(id, shortage.part_id)
-    if count > 0 { some(Shortage { ..shortage, count }) } else { none }
+    if count > 0 { some(PartCount { ..shortage, count }) } else { none }
   })
 }

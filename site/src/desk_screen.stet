@@ -2,12 +2,13 @@
 import locale
 import time { Date }
 import ../../share/days
-import ../../src/bookings { BookingRow, PiecesOut }
+import ../../share/part_counts
+import ../../src/bookings { BookingRow }
 import ../../src/storeroom
 import ../../src/washing
 import ./loan_dialogs { Direction, LoanDialog }
 import ./shell { Shell }
-import ./status_badge { StatusBadge, pieces_in, whole_sets_in }
+import ./status_badge { StatusBadge, whole_sets_in }
 import ./wash_list { WashList }
 
 view DeskScreen() at "/desk" in Shell {
@@ -69,10 +70,6 @@ view DeskScreen() at "/desk" in Shell {
 
 fn is_out(row: BookingRow) -> Bool { row.status is :out | :due_back | :overdue }
 
-fn still_to_come(pieces: [PiecesOut]) -> Text {
-  pieces.map(out => "{out.count} × {out.part}").join(", ")
-}
-
 view ShortList(rows: List<BookingRow>) {
   <div class="shortage">
     <h2>"Who gets what remains?"</h2>
@@ -80,7 +77,7 @@ view ShortList(rows: List<BookingRow>) {
       for row in rows {
         <li>
           <div>
-            <strong>"{row.client} is short of {pieces_in(row.short)}"</strong>
+            <strong>"{row.client} is short of {part_counts.listed(row.short)}"</strong>
             <p class="short-sets">"Whole sets: " <span>{whole_sets_in(row.short_sets)}</span></p>
             <small>"{row.caterer} · {days.span(row.pickup, row.due)}"</small>
           </div>
@@ -107,7 +104,7 @@ view DoorRow(row: BookingRow, day: Date, on.open) {
       <small>"{days.short(day)} · {row.caterer}"</small>
       <small>{row.sets}</small>
       if not row.to_come.is_empty() {
-        <small class="awaited">"Still to come: {still_to_come(row.to_come)}"</small>
+        <small class="awaited">"Still to come: {part_counts.listed(row.to_come)}"</small>
       }
       if row.expected is some(expected) {
         <small class="awaited">"Expected on {days.short(expected)}"</small>

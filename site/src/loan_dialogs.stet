@@ -4,12 +4,12 @@ import editing { Draft }
 import extra/data_table
 import widgets/dialog
 import widgets/toasts
+import ../../share/part_counts
 import ../../src/booking_page { BookingPage, PackingRow }
 import ../../src/finds { Figures }
 import ../../src/loans { Handover, ReturnCount, Tally }
 import ./layout { Field, stop_enter_from_saving }
 import ./packing_list { PackingList, unsorted }
-import ./status_badge { pieces_in }
 
 pub table Direction | title: Str {
   going_out         | "Hand over"
@@ -51,7 +51,7 @@ view HandoverForm(booking: BookingPage, on.close) {
   >
     <PackingList booking={booking}/>
     if not booking.row.short.is_empty() {
-      <p class="alert warning">"It will go out without {pieces_in(booking.row.short)}."</p>
+      <p class="alert warning">"It will go out without {part_counts.listed(booking.row.short)}."</p>
     }
     <footer>
       <button type="button" class="ghost" on.click={Window.print()}>"Print"</button>

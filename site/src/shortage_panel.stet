@@ -1,13 +1,14 @@
 // What a short booking lacks, and for a manager, what it would cost the others to make that up.
 import calls
 import ../../share/days
+import ../../share/part_counts
 import ../../src/bookings { BookingRow }
 import ../../src/shortages { Consequences, Effect }
-import ./status_badge { pieces_in, whole_sets_in }
+import ./status_badge { whole_sets_in }
 
 pub view ShortagePanel(booking: BookingRow, others: List<BookingRow>, is_manager: Bool) {
   <div class="shortage">
-    <h2>"Short of {pieces_in(booking.short)}"</h2>
+    <h2>"Short of {part_counts.listed(booking.short)}"</h2>
     <p class="short-sets">"Whole sets: " <strong>{whole_sets_in(booking.short_sets)}</strong></p>
     if is_manager {
       <ManagersChoice id={booking.id} others={others}/>
@@ -59,8 +60,8 @@ view ServeFirst(outcome: Consequences, others: List<BookingRow>) {
 // A line for each part and each set, as in "lose 4 × Lid" and "go from 18 to 14 × Chafing dish".
 view Changes(effect: Effect) {
   <ul>
-    for gain in effect.gains { <li>"gain {gain.count} × {gain.part}"</li> }
-    for loss in effect.loses { <li>"lose {loss.count} × {loss.part}"</li> }
+    for gain in effect.gains { <li>"gain {gain.in_words()}"</li> }
+    for loss in effect.loses { <li>"lose {loss.in_words()}"</li> }
     for i, change in effect.sets key i {
       <li>"go from {change.before} to {change.after} × {change.set}"</li>
     }
@@ -77,7 +78,7 @@ pub view ShortageNotice(bookings: List<BookingRow>) {
     <p>
       <span>
         <a href="/bookings/{soonest.id}">"{soonest.client}, {days.short(soonest.pickup)}"</a>
-        " is short of {pieces_in(soonest.short)}."
+        " is short of {part_counts.listed(soonest.short)}."
       </span>
       if @short.size > 1 {
         " " <a href="/bookings">"{@short.size} bookings are short in all."</a>

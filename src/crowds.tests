@@ -25,7 +25,7 @@ test "a crowded storeroom is shared out, and takes an order for all of its parts
   expect Allotment(before, today).shortages.is_empty()
 
   largest = booking_of(crowd.parts, pickup: 0, days: 31)
-  expect Room(before, today, "new").lacks(before, largest).is_empty()
+  expect Room(before, today, "new").lacks(before, largest, :added_pieces).is_empty()
   var after = copy before
   after.bookings.insert("new", largest)
   expect overbooking.takes_only_what_is_free(before, after, "new", today)

@@ -180,7 +180,7 @@ fn add(edit db: State, edit tx: Tx, caterer_id: Str, order: Order) -> Text {
 fn check_is_free(db: State, today: Date, id: Str, wanted: Booking) {
   claim succeeds == is_free_for(db, today, id, wanted)
 
-  if room.scarcest(Room(db, today, id).lacks(db, wanted)) is some(lack) {
+  if room.scarcest(Room(db, today, id).lacks(db, wanted, :added_pieces)) is some(lack) {
     fail calls.invalid("{room.explain(lack)} Nothing was saved.")
   }
 }

@@ -57,8 +57,12 @@ fn quote_for(user: User, db: State, today: Date, terms: Terms, id: Text?) -> Quo
 
   free = Room(db, today, id else "")
   Quote {
-    problems: if is_overdue { [] } else { free.lacks(db, wanted).map(lack => room.explain(lack)) },
-    warnings: free.shortfalls(db, wanted).map(lack => room.explain(lack)),
+    problems: if is_overdue {
+      []
+    } else {
+      free.lacks(db, wanted, :added_pieces).map(lack => room.explain(lack))
+    },
+    warnings: free.lacks(db, wanted, :all_pieces).map(lack => room.explain(lack)),
     most: if wanted.stage is :booked {
       wanted.lines.map(line => most_of(db, line, wanted, free))
     } else {

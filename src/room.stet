@@ -41,34 +41,32 @@ pub fn Room.pieces(self, part_id: Str, pickup: Date, due: Date) -> Count {
   outlook.left.limit(from, until).count
 }
 
+// Which of a booking's pieces to look for. It may keep those that it already holds, even if they've
+// since run short, so only the added ones can get it refused. Looking for them all tells whether
+// there's enough to go round.
+pub type Sought = added_pieces | all_pieces
+
 // The parts that there aren't enough of for the booking to become `wanted`.
-pub fn Room.lacks(self, db: State, wanted: Booking) -> List<Lack> {
+pub fn Room.lacks(self, db: State, wanted: Booking, sought: Sought) -> List<Lack> {
   proved require @is_in(db)
-  claim result.is_empty() == is_free_for(db, @today, @id, wanted)
+  claim if sought is :added_pieces { result.is_empty() == is_free_for(db, @today, @id, wanted) }
 
   var found = List<Lack>()
   pieces = plan.pieces_of(db, @id, wanted)
   for part_id, needed in pieces {
-    invariant found.is_empty() == every other_id: Text {
-      _rest.has(other_id) or has_enough_of(db, @today, @id, wanted, other_id)
+    invariant if sought is :added_pieces {
+      found.is_empty() == every other_id: Text {
+        _rest.has(other_id) or has_enough_of(db, @today, @id, wanted, other_id)
+      }
     }
 
-    lack = @others.parts[part_id].lack(needed, wanted.pickup, wanted.due, @had_of(part_id))
-    prove (lack is none) == has_enough_of(db, @today, @id, wanted, part_id)
+    kept = if sought is :added_pieces { @had_of(part_id) } else { Hold {} }
+    lack = @others.parts[part_id].lack(needed, wanted.pickup, wanted.due, kept)
+    prove if sought is :added_pieces {
+      (lack is none) == has_enough_of(db, @today, @id, wanted, part_id)
+    }
+
     found.push(lack else continue)
-  }
-
-  found
-}
-
-// The parts of which the others leave too few for `wanted`, even if it may keep what it has of
-// them.
-pub fn Room.shortfalls(self, db: State, wanted: Booking) -> List<Lack> {
-  var found = List<Lack>()
-  for part_id, needed in plan.pieces_of(db, @id, wanted) {
-    found.push(
-      @others.parts[part_id].lack(needed, wanted.pickup, wanted.due, Hold {}) else continue
-    )
   }
 
   found

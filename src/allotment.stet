@@ -12,13 +12,16 @@ pub data ShortSet { key set_id: Text, set: Text, whole: Int, booked: Int }
 
 // This has only the bookings that are short, by id. Their `shortages` are the pieces that they have
 // to do without.
-pub data Allotment {
-  shortages: Map<Text, List<PartCount>> = Map(),
-  short_sets: Map<Text, List<ShortSet>> = Map(),
+pub data Allotment { shortages: Map<Text, List<PartCount>>, short_sets: Map<Text, List<ShortSet>> }
+
+// Only a booking that waits to be collected can be short. So this serves for looking at any other,
+// and saves sharing everything out.
+pub fn Allotment.with_nobody_short() -> Allotment {
+  Allotment { shortages: Map(), short_sets: Map() }
 }
 
 // With `first`, it's as if that booking had the first turn.
-pub fn Allotment.new(db: State, today: Date, first: Str = "") -> Allotment {
+pub fn Allotment.new(db: State, today: Date, first: Str? = none) -> Allotment {
   // What's out is never shared again, and a booking that has lapsed isn't waiting.
   var on_hand = plan.before_bookings(db, today), queue = List<(Text, Booking)>()
   for (id, booking) in take db.bookings.all_with_key(it => it.open, true).to_list() {
@@ -30,7 +33,7 @@ pub fn Allotment.new(db: State, today: Date, first: Str = "") -> Allotment {
   }
 
   queue.sort_by(((id, booking)) => (id != first, booking.turn))
-  var allotted = Allotment {}
+  var allotted = Allotment.with_nobody_short()
   for share in sharing.share_out(on_hand, queue) {
     if share.lines.all(filled => filled.sets == filled.line.quantity) { continue }
     allotted.shortages[share.id] = shortages_in(share, on_hand)

@@ -48,8 +48,9 @@ export query current(user: User, now: Now, db: State) -> List<BookingRow> {
 // A finished booking looks the same on any day. Without `now`, this long list is only worked out
 // again when something is saved.
 export query finished(user: User, db: State) -> List<BookingRow> {
+  allotted = Allotment.with_nobody_short()
   with_clients(db, user, is_open: false)
-    .map(((id, booking, client)) => row(db, booking.due, id, booking, client))
+    .map(((id, booking, client)) => row(db, booking.due, id, booking, client, allotted))
 }
 
 fn with_clients(db: State, user: User, is_open: Bool) -> List<(Text, Booking, Client)> {
@@ -63,7 +64,7 @@ pub fn row(
   id: Str,
   booking: Booking,
   client: Client,
-  allotted: Allotment = Allotment {},
+  allotted: Allotment,
 ) -> BookingRow {
   BookingRow {
     id,

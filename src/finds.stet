@@ -41,8 +41,12 @@ export mutation record(_: Staff, edit db: State, edit tx: Tx, seen: Seen<Figures
   saved = db.bookings.get(id) else fail calls.not_found("There's no such booking.")
   loan = db.loans.get((id, part_id))
     else fail calls.invalid("That part didn't go out with this booking.")
+
+  // It has a loan, so it has been handed over. Its figures are then its loans', whoever is short
+  // now.
+  packing = booking_page.packing_list(db, Allotment.with_nobody_short(), id, saved)
   seen.check_unchanged(
-    Figures { id, packing: booking_page.packing_list(db, Allotment {}, id, saved) },
+    Figures { id, packing },
     message: "This booking's figures have just changed, so nothing was saved. Close this, and see what's still missing.",
   )
 

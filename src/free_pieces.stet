@@ -37,15 +37,16 @@ spec fn is_late(before: State, after: State, today: Date, id: Text) -> Bool {
 }
 
 // Whether booking `id` can be saved as `wanted`: every part is free from pickup through washing,
-// apart from what that booking already holds.
-pub spec fn is_free_for(db: State, today: Date, id: Text, wanted: Booking) -> Bool {
+// apart from what that booking already holds. Here and below, an `id` that's none stands for a
+// booking that hasn't been saved, and so holds nothing.
+pub spec fn is_free_for(db: State, today: Date, id: Text?, wanted: Booking) -> Bool {
   every part_id: Text { has_enough_of(db, today, id, wanted, part_id) }
 }
 
 pub spec fn has_enough_of(
   db: State,
   today: Date,
-  id: Text,
+  id: Text?,
   wanted: Booking,
   part_id: Text,
 ) -> Bool {
@@ -69,10 +70,10 @@ pub spec fn asked_for(lines: [Line], part_id: Str) -> Int {
   })
 }
 
-pub spec fn taken_by(db: State, id: Text, booking: Booking, part_id: Text) -> Int {
+pub spec fn taken_by(db: State, id: Text?, booking: Booking, part_id: Text) -> Int {
   match booking.stage {
     :booked => asked_for(booking.lines, part_id)
-    :out => db.loans.row((id, part_id))?.out else 0
+    :out => if id is some(lent_id) { db.loans.row((lent_id, part_id))?.out else 0 } else { 0 }
     :returned | :canceled => 0
   }
 }
@@ -95,10 +96,11 @@ pub spec fn keeps_on(db: State, today: Date, booking: Booking, part_id: Text, da
     and day < clean_on(db, booking, part_id)
 }
 
-pub spec fn held_by(db: State, today: Date, id: Text, part_id: Text, day: Int) -> Int {
+pub spec fn held_by(db: State, today: Date, id: Text?, part_id: Text, day: Int) -> Int {
   claim result >= 0
 
-  booking = db.bookings.row(id) else return 0
+  saved_id = id else return 0
+  booking = db.bookings.row(saved_id) else return 0
   if keeps_on(db, today, booking, part_id, day) { taken_by(db, id, booking, part_id) } else { 0 }
 }
 
@@ -120,7 +122,7 @@ pub spec fn in_the_wash(loads: [(Text, WashLoad)], today: Date, part_id: Text, d
 }
 
 // The pieces that aren't broken, missing, in the wash, or held by any booking but `id`.
-pub spec fn free_for(db: State, today: Date, id: Str, part_id: Text, day: Int) -> Int {
+pub spec fn free_for(db: State, today: Date, id: Str?, part_id: Text, day: Int) -> Int {
   part = db.parts.row(part_id) else return 0
   usable(part)
     - in_the_wash(db.wash.entries(), today, part_id, day)
@@ -131,7 +133,7 @@ pub spec fn held_by_others(
   db: State,
   today: Date,
   rows: [(Text, Booking)],
-  id: Str,
+  id: Str?,
   part_id: Text,
   day: Int,
 ) -> Int {
@@ -146,7 +148,7 @@ proof fn others_hold_no_less(
   other_db: State,
   other_rows: [(Text, Booking)],
   today: Date,
-  id: Str,
+  id: Str?,
   part_id: Text,
   day: Int,
 ) {
@@ -172,7 +174,7 @@ proof fn others_hold_no_less(
   }
 }
 
-pub proof fn only_open_bookings_count(db: State, today: Date, open: [(Text, Booking)], id: Str) {
+pub proof fn only_open_bookings_count(db: State, today: Date, open: [(Text, Booking)], id: Str?) {
   require open.all_distinct(row => row.0)
   require every row in db.bookings.entries() {
     if row.1.stage is :booked | :out {

@@ -34,7 +34,7 @@ pub spec fn count_in(holds: Map<Text, Hold>, part_id: Text, day: Int) -> Int {
 }
 
 // A booking that's being changed is left out, so that it doesn't compete with itself.
-pub fn Plan.new(db: State, today: Date, leaving_out: Str = "") -> Plan {
+pub fn Plan.new(db: State, today: Date, leaving_out: Str? = none) -> Plan {
   claim result.is_of(db, today)
 
   // It misses nothing that's spoken for, and counts nothing twice.
@@ -165,14 +165,17 @@ pub fn Plan.holds_of(self, db: State, today: Date, id: Str, booking: Booking) ->
 
 // Once a booking is out, it has the pieces that were handed over, which may be fewer than it asked
 // for.
-pub fn pieces_of(db: State, id: Str, booking: Booking) -> Map<Text, Int> {
+pub fn pieces_of(db: State, id: Str?, booking: Booking) -> Map<Text, Int> {
   claim every part_id: Text {
     (result.get(part_id) else 0) == taken_by(db, id, booking, part_id)
   }
 
   match booking.stage {
     :booked => pieces_for(booking.lines)
-    :out => Map.of(db.loans.all().under(id).to_list(), ((key, loan)) => (key.1, Int(loan.out)))
+    :out => {
+      lent_id = id else return Map()
+      Map.of(db.loans.all().under(lent_id).to_list(), ((key, loan)) => (key.1, Int(loan.out)))
+    }
     :returned | :canceled => Map()
   }
 }

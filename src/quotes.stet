@@ -55,7 +55,7 @@ fn quote_for(user: User, db: State, today: Date, terms: Terms, id: Text?) -> Quo
     (terms.new_booking(db, today, user.id), false, false)
   }
 
-  free = Room(db, today, id else "")
+  free = Room(db, today, id)
   Quote {
     problems: if is_overdue {
       []

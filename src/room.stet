@@ -9,7 +9,7 @@ import ./free_pieces { free_for, has_enough_of, held_by, is_free_for }
 import ./plan { Lack, Plan, count_in }
 import ./state { State }
 
-pub data Room { id: Text, today: Date, others: Plan, had: Map<Text, Hold> }
+pub data Room { id: Text?, today: Date, others: Plan, had: Map<Text, Hold> }
 
 pub spec fn Room.is_in(self, db: State) -> Bool {
   @others.is_of(db, @today) and every part_id: Text {
@@ -20,13 +20,13 @@ pub spec fn Room.is_in(self, db: State) -> Bool {
   }
 }
 
-// `id` needn't be that of a saved booking.
-pub fn Room.new(db: State, today: Date, id: Str) -> Room {
+// A booking that's only being quoted has no `id`, and one that's being made has no row yet.
+pub fn Room.new(db: State, today: Date, id: Text?) -> Room {
   claim result.is_in(db) and result.id == id and identical(result.today, today)
 
   others = Plan(db, today, leaving_out: id)
-  had = if db.bookings.get(id) is some(saved) {
-    others.holds_of(db, today, id, saved)
+  had = if id is some(saved_id) and db.bookings.get(saved_id) is some(saved) {
+    others.holds_of(db, today, saved_id, saved)
   } else {
     Map()
   }

@@ -1,12 +1,14 @@
 // Changing and canceling a booking.
 import calls { Edit, Seen }
 import test_tabs { css }
-import server/scenarios
+import server/scenarios { wait }
 import ./bookings
 import ./catalog { SetDetails }
 import ./equipment { Portion }
 import ./grid
-import ./helpers { cancel, chafers, change, id_of, invite, joined, order_of, page_of, stocked }
+import ./helpers {
+  cancel, chafers, change, hand_out, id_of, invite, joined, order_of, page_of, stocked,
+}
 import ./main { play }
 import ./orders
 import ./people
@@ -175,5 +177,19 @@ test "the manager is only offered, and can only book for, a caterer who can sign
       expect manager.send(for_them) fails e
         and e.message == "You can only book for someone who can sign in."
     }
+  })
+}
+
+test "a note can be corrected once its booking has lapsed or is overdue" {
+  is_collected = each(true, false)
+  play(() => {
+    (manager, ann) = (stocked(), joined("ann"))
+    id = ann.send(chafers(5, 1, 1))
+    if is_collected { hand_out(manager, id) }
+    wait(24h)
+    before = page_of(ann, id)
+    corrected = Order { ..before.order, note: "Side door" }
+    change(ann, id, corrected)
+    expect page_of(ann, id) == BookingPage { ..before, order: corrected }
   })
 }

@@ -200,10 +200,11 @@ pub proof fn saving_what_is_free(before: State, after: State, today: Date, id: T
     (before.parts, before.wash, before.loans),
   )
   require after.bookings.differs_only_at(before.bookings, id)
-  require after.bookings.row(id) is some(saved)
-    and today <= saved.due
-    and is_free_for(before, today, id, saved)
-  claim overbooks_nothing(before, after, today, is_manager: false)
+  claim if after.bookings.row(id) is some(saved)
+      and today <= saved.due
+      and is_free_for(before, today, id, saved) {
+    overbooks_nothing(before, after, today, is_manager: false)
+  }
 
   prove every part_id: Text {
     every day: Int {

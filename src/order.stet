@@ -60,11 +60,9 @@ pub fn Terms.new_booking(self, db: State, today: Date, caterer_id: Str) -> Booki
 pub fn Terms.applied_to(self, saved: Booking, db: State, today: Date) -> Booking {
   claim if succeeds { @are_those_of(result) and today <= result.due }
   claim if succeeds {
-    result.caterer_id == saved.caterer_id and result.stage == saved.stage
-  }
-
-  claim if succeeds and saved.stage is :booked {
-    result.turn == if result.asks_for_more_than(saved) { db.next_turn() } else { saved.turn }
+    result.caterer_id == saved.caterer_id
+      and result.stage == saved.stage
+      and result.turn == saved.turn
   }
 
   claim if succeeds and saved.stage is :out { result == Booking { ..saved, due: @due } }
@@ -76,11 +74,7 @@ pub fn Terms.applied_to(self, saved: Booking, db: State, today: Date) -> Booking
   if @pickup != saved.pickup { @check_pickup(today) }
   @check_due(today)
   lines = @items.map(item => item.line(db, saved.lines.first_where(it => it.set_id == item.set_id)))
-  var wanted = Booking { ..saved, pickup: @pickup, due: @due, lines }
-
-  // Otherwise any old booking would be a way to get ahead of those who asked first.
-  if saved.stage is :booked and wanted.asks_for_more_than(saved) { wanted.turn = db.next_turn() }
-  wanted
+  Booking { ..saved, pickup: @pickup, due: @due, lines }
 }
 
 fn Terms.check_pickup(self, today: Date) {

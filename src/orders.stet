@@ -10,6 +10,7 @@ import ./booking { Booking, Client }
 import ./free_pieces { is_free_for }
 import ./history
 import ./order { Order, Snapshot, Terms }
+import ./proposal { Proposal }
 import ./roles { Role }
 import ./room { Room }
 import ./state { State }
@@ -45,6 +46,12 @@ export mutation change(
     db.bookings.row(id) is some(row) and result.terms.are_those_of(row)
   }
 
+  // A waiting booking goes last if it now asks for more, and otherwise keeps its turn.
+  claim if succeeds and (old db).bookings.row(id) is some(was) and was.stage is :booked {
+    db.bookings.row(id) is some(row)
+      and row.turn == if row.asks_for_more_than(was) { (old db).next_turn() } else { was.turn }
+  }
+
   claim if fails { identical(db, old db) }
 
   (saved, client) = (access.booking(db, user, id), access.client(db, user, id))
@@ -54,26 +61,28 @@ export mutation change(
 
   order = edited.over(Order { terms: Terms(saved), client: client.name, note: client.note })
   today = storeroom.today(db, tx.now)
-  if order.terms != Terms(saved) {
-    access.check_may_reschedule(user, saved, today)
-    wanted = order.terms.applied_to(saved, db, today)
 
-    // An overdue loan's pieces are away whoever needs them, so its new day may leave others short.
-    if not saved.is_overdue(today) { check_is_free(db, today, id, wanted) }
-    db.bookings.put(id, wanted)
-    history.record(edit db, edit tx, id, "Changed to {history.terms_of(db, wanted)}")
-    if wanted.turn != saved.turn {
-      db.turns_retaken += 1
-      history.record(edit db, edit tx, id, "Put last for whatever runs short, as it asked for more")
-    }
+  // Terms that stay as they are aren't judged again, so that a client or a note can be corrected
+  // even once the booking has lapsed or is overdue.
+  if order.terms != Terms(saved) {
+    proposal = Proposal.to_change(user, db, today, saved, order.terms)
+    if proposal.has_to_be_free { check_is_free(db, today, id, proposal.wanted) }
+    save_change(edit db, edit tx, id, proposal)
   }
 
   db.clients.put(id, Private(saved.caterer_id, Client { name: order.client, note: order.note }))
-  if order.terms != Terms(saved) and not saved.is_overdue(today) {
-    proof free_pieces.saving_what_is_free(old db, db, today, id)
-  }
-
+  proof free_pieces.saving_what_is_free(old db, db, today, id)
   order
+}
+
+fn save_change(edit db: State, edit tx: Tx, id: Str, proposal: Proposal) {
+  history.record(edit db, edit tx, id, "Changed to {history.terms_of(db, proposal.wanted)}")
+  if proposal.loses_turn {
+    db.save_last_in_turn(id, proposal.wanted)
+    history.record(edit db, edit tx, id, "Put last for whatever runs short, as it asked for more")
+  } else {
+    db.bookings.put(id, proposal.wanted)
+  }
 }
 
 export mutation cancel(user: User, edit db: State, edit tx: Tx, seen: Seen<Snapshot>) {
@@ -141,10 +150,9 @@ export mutation undo_cancellation(user: User, edit db: State, edit tx: Tx, seen:
   seen.check_unchanged(Snapshot(id, saved))
 
   // It let go of its pieces, so it asks for them afresh, behind anyone who has booked since.
-  wanted = Booking { ..saved, stage: :booked, turn: db.next_turn() }
+  wanted = Booking { ..saved, stage: :booked }
   check_is_free(db, today, id, wanted)
-  db.bookings.put(id, wanted)
-  db.turns_retaken += 1
+  db.save_last_in_turn(id, wanted)
   history.record(edit db, edit tx, id, "Cancellation undone, and put last for whatever runs short")
   proof free_pieces.saving_what_is_free(old db, db, today, id)
 }

@@ -7,6 +7,7 @@ import ./booking { Booking, Line, pieces_for }
 import ./complete_sets { Pile, Yield }
 import ./equipment { Contents }
 import ./order { Terms }
+import ./proposal { Proposal }
 import ./room { Room }
 import ./state { State }
 import ./storeroom
@@ -46,23 +47,17 @@ export query quote(user: User, now: Now, db: State, typed: Terms?, id: Text? = n
 }
 
 fn quote_for(user: User, db: State, today: Date, terms: Terms, id: Text?) -> Quote {
-  (wanted, loses_turn, is_overdue) = if id is some(saved_id) {
-    saved = access.booking(db, user, saved_id)
-    access.check_may_reschedule(user, saved, today)
-    changed = terms.applied_to(saved, db, today)
-    (copy changed, changed.turn != saved.turn, saved.is_overdue(today))
+  Proposal { wanted, loses_turn, has_to_be_free } = if id is some(saved_id) {
+    Proposal.to_change(user, db, today, access.booking(db, user, saved_id), terms)
   } else {
-    (terms.new_booking(db, today, user.id), false, false)
+    Proposal.to_book(user, db, today, terms)
   }
 
   free = Room(db, today, id)
+  problems = if has_to_be_free { free.lacks(db, wanted, :added_pieces) } else { [] }
   Quote {
-    problems: if is_overdue {
-      []
-    } else {
-      free.lacks(db, wanted, :added_pieces).map(lack => room.explain(lack))
-    },
-    warnings: free.lacks(db, wanted, :all_pieces).map(lack => room.explain(lack)),
+    problems: problems.map(room.explain),
+    warnings: free.lacks(db, wanted, :all_pieces).map(room.explain),
     most: if wanted.stage is :booked {
       wanted.lines.map(line => most_of(db, line, wanted, free))
     } else {

@@ -48,6 +48,13 @@ pub State is store.Tables
 // Bookings are never removed, so this is after every turn that has been taken.
 pub fn State.next_turn(self) -> Int { @bookings.size() + @turns_retaken }
 
+// Saves a booking that already has a row, and sends it to the back. Only a new row moves the next
+// turn on by itself, so this has to count the one that it takes.
+pub fn State.save_last_in_turn(edit self, id: Str, booking: Booking) {
+  @bookings.put(id, Booking { ..booking, turn: @next_turn() })
+  @turns_retaken += 1
+}
+
 // Parts and sets are never removed, so every id in a saved row has one.
 pub fn State.part_name(self, id: Str) -> Text { @parts.get(id)?.name else "Unknown part" }
 pub fn State.set_name(self, id: Str) -> Text { @sets.get(id)?.name else "Unknown set" }

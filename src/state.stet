@@ -1,6 +1,8 @@
 // What the server saves. Rows are held in memory, and each change is synced to a log on disk before
 // the reply is sent. rules.stet has the rules that each change has to follow.
 part rules
+part account_rules
+part booking_rules
 part loan_rules
 part stock_rules
 

@@ -1,6 +1,35 @@
-// How a part's counts may change. These compare the saved rows, and don't use counts.stet's table
-// of steps, so they'd notice a slip in that table or a mutation that went round it.
+// The rules about a part's counts and its wash. These compare the saved rows, and don't use
+// counts.stet's table of steps, so they'd notice a slip in that table or a mutation that went round
+// it.
 part of state
+
+inline fn check_stock(before: State, after: State, edit tx: saved_state.Tx, today: Date) {
+  is_clean = only_shelves_what_is_clean(before, after)
+  kept_clean = tx.keeps_rule("nothing reaches the shelf unwashed", is_clean)
+  proved require kept_clean
+
+  has_time = allows_time_to_wash(before, after, today)
+  kept_time = tx.keeps_rule("a load is due after its part's washing time", has_time)
+  proved require kept_time
+
+  is_accounted_for = accounts_for_what_is_owned(before, after)
+  kept_owned = tx.keeps_rule("only buying and giving up change what's owned", is_accounted_for)
+  proved require kept_owned
+}
+
+inline fn check_wash_agrees(before: State, after: State, edit checks: saved_state.Checks) {
+  washing_adds_up = after.wash.totals_match(
+    before.wash,
+    key: load => load.part_id,
+    amount: load => load.count,
+    totals: after.parts,
+    totals_before: before.parts,
+    total: part => part.counts.washing,
+  )
+  kept_washing_total =
+    checks.keeps_rule("what's counted as washing is in the wash", washing_adds_up)
+  proved require kept_washing_total
+}
 
 // The shelf gains no more than has left the wash or is new. So pieces can't go into the wash and
 // out of it in one change, either.

@@ -76,6 +76,10 @@ export mutation change(
 }
 
 fn save_change(edit db: State, edit tx: Tx, id: Str, proposal: Proposal) {
+  // So whatever was checked of the proposal is true of what's saved.
+  claim db.bookings.row(id) is some(row)
+    and identical(row, Booking { ..proposal.wanted, turn: row.turn })
+
   history.record(edit db, edit tx, id, "Changed to {history.terms_of(db, proposal.wanted)}")
   if proposal.loses_turn {
     db.save_last_in_turn(id, proposal.wanted)

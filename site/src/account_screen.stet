@@ -1,6 +1,6 @@
 // A user's own account.
 import ../../src/account
-import ./layout { Field }
+import ./form_parts { Field }
 import ./shell { Shell }
 
 view AccountScreen() at "/account" in Shell {

@@ -8,7 +8,8 @@ import ../../src/storeroom
 import ../../src/washing
 import ./loan_dialogs { Direction, LoanDialog }
 import ./shell { Shell }
-import ./status_badge { StatusBadge, whole_sets_in }
+import ./shortage_panel { whole_sets_in }
+import ./status_badge { StatusBadge }
 import ./wash_list { WashList }
 
 view DeskScreen() at "/desk" in Shell {

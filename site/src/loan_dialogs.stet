@@ -8,8 +8,9 @@ import ../../share/part_counts
 import ../../src/booking_page { BookingPage, PackingRow }
 import ../../src/finds { Figures }
 import ../../src/loans { Handover, ReturnCount, Tally }
-import ./layout { Field, stop_enter_from_saving }
-import ./packing_list { PackingList, unsorted }
+import ./columns { unsorted }
+import ./form_parts { Field, stop_enter_from_saving }
+import ./packing_list { PackingList }
 
 pub table Direction | title: Str {
   going_out         | "Hand over"

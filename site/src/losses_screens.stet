@@ -4,7 +4,7 @@ import extra/data_table { DataTable, column }
 import ../../share/days
 import ../../src/account
 import ../../src/losses { Period }
-import ./layout { Field }
+import ./form_parts { Field }
 import ./shell { Shell }
 
 view LossesScreen(edit from: Date? = none, edit to: Date? = none) at "/losses" in Shell {

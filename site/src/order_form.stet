@@ -8,7 +8,7 @@ import widgets/combobox { Combobox, Option }
 import ../../src/booking { ClientName }
 import ../../src/order { Item, Items, Order, Snapshot }
 import ../../src/quotes { Choices, Most, Quote, SetChoice }
-import ./layout { Field }
+import ./form_parts { Field }
 import ./picker { Picker }
 
 // `saved` is none for a new booking.

@@ -2,6 +2,7 @@
 import extra/data_table { Column }
 import ../../src/booking_page { BookingPage, PackingRow }
 import ../../src/bookings { Status }
+import ./columns { unsorted }
 
 pub view PackingList(booking: BookingPage) {
   live columns =
@@ -13,11 +14,6 @@ pub view PackingList(booking: BookingPage) {
       <span class.wanting={is_bad_news(row, field)}>{@table.cell_text(row, field)}</span>
     }
   </data_table.Table>
-}
-
-// The parts stay in the order of the booking's sets, which is the order to pack them in.
-pub fn unsorted(field: Str, label: Str) -> Column {
-  data_table.column(field, label, sortable: false)
 }
 
 fn columns_at(status: Status) -> List<Column> {

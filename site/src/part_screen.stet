@@ -4,9 +4,9 @@ import locale
 import widgets/toasts
 import ../../src/counts { Counts }
 import ../../src/stock { Correction, PartDetails, PastMove }
-import ./layout { Field }
+import ./counts_bar { CountsBar }
+import ./form_parts { Field }
 import ./shell { Shell }
-import ./stock_screen { CountsBar }
 
 view PartScreen(id: Text) at "/stock/{id}" in Shell {
   live part = await Server.stock.one(id)

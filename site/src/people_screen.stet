@@ -3,7 +3,7 @@
 import extra/data_table { column }
 import ../../src/people { Person }
 import ../../src/roles { Role }
-import ./layout { Field }
+import ./form_parts { Field }
 import ./shell { Shell }
 
 view PeopleScreen() at "/people" in Shell {

@@ -2,7 +2,7 @@
 // only ever picks the highlighted choice, and an empty field has none until an arrow is pressed.
 import text_search
 import widgets/combobox { Combobox, Option }
-import ./layout { stop_enter_from_saving }
+import ./form_parts { stop_enter_from_saving }
 
 pub view Picker(label: Str, options: List<Option>, on.pick: Text) {
   var typed = ""

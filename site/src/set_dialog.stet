@@ -6,7 +6,7 @@ import widgets/dialog
 import ../../src/catalog { CatalogRow, SetDetails }
 import ../../src/equipment { Portion }
 import ../../src/stock { StockRow }
-import ./layout { Field }
+import ./form_parts { Field }
 import ./picker { Picker }
 
 pub view SetDialog(saved: CatalogRow?, parts: List<StockRow>, on.close) {

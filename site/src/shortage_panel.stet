@@ -2,9 +2,9 @@
 import calls
 import ../../share/days
 import ../../share/part_counts
+import ../../src/allotment { ShortSet }
 import ../../src/bookings { BookingRow }
 import ../../src/shortages { Consequences, Effect }
-import ./status_badge { whole_sets_in }
 
 pub view ShortagePanel(booking: BookingRow, others: List<BookingRow>, is_manager: Bool) {
   <div class="shortage">
@@ -18,6 +18,11 @@ pub view ShortagePanel(booking: BookingRow, others: List<BookingRow>, is_manager
       </p>
     }
   </div>
+}
+
+// As in "14 of 18 × Chafing dish".
+pub fn whole_sets_in(short: [ShortSet]) -> Text {
+  short.map(it => "{it.whole} of {it.booked} × {it.set}").join(", ")
 }
 
 view ManagersChoice(id: Text, others: List<BookingRow>) {

@@ -1,5 +1,4 @@
 // Where a booking stands, in a word or two.
-import ../../src/allotment { ShortSet }
 import ../../src/bookings { BookingRow, Status }
 
 pub table label_of(status: Status) -> Str {
@@ -25,8 +24,4 @@ table tone_of(status: Status) -> Literal {
 pub view StatusBadge(booking: BookingRow) {
   <span class="badge {tone_of(booking.status)}">{label_of(booking.status)}</span>
   if not booking.short.is_empty() { " " <span class="badge danger">"Short"</span> }
-}
-
-pub fn whole_sets_in(short: [ShortSet]) -> Text {
-  short.map(it => "{it.whole} of {it.booked} × {it.set}").join(", ")
 }

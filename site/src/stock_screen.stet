@@ -1,9 +1,9 @@
 // Every part that the storeroom owns, and where its pieces are.
 import extra/data_table { DataTable, column }
 import widgets/dialog
-import ../../src/counts { Counts }
 import ../../src/stock
-import ./layout { Field }
+import ./counts_bar { CountsBar }
+import ./form_parts { Field }
 import ./shell { Shell }
 
 view StockScreen() at "/stock" in Shell {
@@ -45,19 +45,8 @@ view StockScreen() at "/stock" in Shell {
   if @is_adding { <NewPartDialog on.close={@is_adding = false}/> }
 }
 
-pub fn wash_time(days: Int) -> Text {
+fn wash_time(days: Int) -> Text {
   if days == 1 { "Overnight" } else { "{days} days" }
-}
-
-// The figures are always beside this, so it's hidden from screen readers.
-pub view CountsBar(counts: Counts) {
-  <div class="counts-bar" aria-hidden="true">
-    <span class="place-shelved" title="Shelved" style.flex-grow="{counts.shelved}"></span>
-    <span class="place-out" title="Out" style.flex-grow="{counts.out}"></span>
-    <span class="place-washing" title="Washing" style.flex-grow="{counts.washing}"></span>
-    <span class="place-broken" title="Broken" style.flex-grow="{counts.broken}"></span>
-    <span class="place-missing" title="Missing" style.flex-grow="{counts.missing}"></span>
-  </div>
 }
 
 view NewPartDialog(on.close) {

@@ -2,13 +2,12 @@
 // decides.
 import calls
 import editing { Draft }
-import icons { Icon }
 import text_search
 import widgets/combobox { Combobox, Option }
 import ../../src/booking { ClientName }
 import ../../src/order { Item, Items, Order, Snapshot }
 import ../../src/quotes { Choices, Most, Quote, SetChoice }
-import ./form_parts { Field }
+import ./form_parts { Field, QuantityLine }
 import ./picker { Picker }
 
 // `saved` is none for a new booking.
@@ -43,17 +42,14 @@ view ItemFields(edit items: Draft<Items>, sets: List<SetChoice>, most: List<Most
   <ul class="form-lines">
     for i, item in @items {
       name = sets.first_where(set => set.id == item.set_id.text())?.name else "Unknown set"
-      <li>
-        <div>
-          <input
-            type="number"
-            min="1"
-            aria-label="How many of {name}"
-            value={edit @items[i].quantity}
-            required
-            autofocus
-          />
-        </div>
+      <QuantityLine
+        name={name}
+        aria-label="How many of {name}"
+        value={edit @items[i].quantity}
+        required
+        autofocus
+        on.remove={_ = @items.remove(i)}
+      >
         <div>
           <strong>{name}</strong>
           if most.first_where(it => it.set_id == item.set_id.text()) is some(limit) {
@@ -64,15 +60,7 @@ view ItemFields(edit items: Draft<Items>, sets: List<SetChoice>, most: List<Most
             </small>
           }
         </div>
-        <button
-          type="button"
-          class="icon ghost"
-          aria-label="Remove {name}"
-          on.click={_ = @items.remove(i)}
-        >
-          <Icon name={icons.x}/>
-        </button>
-      </li>
+      </QuantityLine>
     }
   </ul>
   <Picker

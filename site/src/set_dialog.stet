@@ -1,12 +1,11 @@
 // The form that adds a set to the catalog, or changes one.
 import editing { Draft }
-import icons { Icon }
 import widgets/combobox { Option }
 import widgets/dialog
 import ../../src/catalog { CatalogRow, SetDetails }
 import ../../src/equipment { Portion }
 import ../../src/stock { StockRow }
-import ./form_parts { Field }
+import ./form_parts { Field, QuantityLine }
 import ./picker { Picker }
 
 pub view SetDialog(saved: CatalogRow?, parts: List<StockRow>, on.close) {
@@ -39,25 +38,14 @@ pub view SetDialog(saved: CatalogRow?, parts: List<StockRow>, on.close) {
         for i, portion in @draft.contents {
           name =
             parts.first_where(part => part.id == portion.part_id.text())?.name else "Unknown part"
-          <li>
-            <div>
-              <input
-                type="number"
-                min="1"
-                aria-label="Pieces of {name}"
-                value={edit @draft.contents[i].count}
-              />
-            </div>
+          <QuantityLine
+            name={name}
+            aria-label="Pieces of {name}"
+            value={edit @draft.contents[i].count}
+            on.remove={_ = @draft.contents.remove(i)}
+          >
             <span>{name}</span>
-            <button
-              type="button"
-              class="icon ghost"
-              aria-label="Remove {name}"
-              on.click={_ = @draft.contents.remove(i)}
-            >
-              <Icon name={icons.x}/>
-            </button>
-          </li>
+          </QuantityLine>
         }
       </ul>
       <Picker

@@ -69,7 +69,7 @@
 }
 
 /* An open dialog is printed alone. What's only covered up would still be in a PDF's text, and the
-   screen behind may have other caterers' clients. If two are open, the one at the door is printed.
+   screen behind may have other caterers' clients. If two are open, the loan's is printed.
    The build warns that these selectors are slow, but they only apply while printing. */
 @media print {
   body:has(dialog[open]) :not(dialog[open], dialog[open] *, :has(dialog[open])),

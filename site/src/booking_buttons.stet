@@ -3,14 +3,14 @@ import calls
 import widgets/dialog
 import ../../src/booking_page { BookingPage }
 import ../../src/orders
-import ./loan_dialogs { Direction, LoanDialog }
+import ./loan_dialogs { LoanJob, LoanDialog }
 import ./order_sheets { ChangeBookingSheet }
 
 pub view BookingButtons(booking: BookingPage, is_manager: Bool) {
   live stage = booking.snapshot.stage
   live decision = calls.deciding_on(booking.snapshot)
   var is_changing = false
-  var at_the_door: Direction? = none
+  var open_job: LoanJob? = none
 
   fn cancel() {
     is_sure = await dialog.confirm(
@@ -34,17 +34,17 @@ pub view BookingButtons(booking: BookingPage, is_manager: Bool) {
       </button>
     }
     if is_manager and booking.packing.any(row => row.missing > 0) {
-      <button on.click={@at_the_door = :turning_up}>"Pieces turned up"</button>
+      <button on.click={@open_job = :record_find}>"Pieces turned up"</button>
     }
     if is_manager and booking.row.status is :to_collect {
-      <button class="primary" on.click={@at_the_door = :going_out}>"Hand over"</button>
+      <button class="primary" on.click={@open_job = :hand_over}>"Hand over"</button>
     }
     if is_manager and @stage is :out {
-      <button class="primary" on.click={@at_the_door = :coming_back}>"Count the return"</button>
+      <button class="primary" on.click={@open_job = :count_return}>"Count the return"</button>
     }
   </div>
-  if @at_the_door is some(direction) {
-    <LoanDialog id={booking.row.id} direction={direction} on.close={@at_the_door = none}/>
+  if @open_job is some(job) {
+    <LoanDialog id={booking.row.id} job={job} on.close={@open_job = none}/>
   }
   if @is_changing {
     <ChangeBookingSheet booking={booking} on.close={@is_changing = false}/>

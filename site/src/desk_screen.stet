@@ -6,7 +6,7 @@ import ../../share/part_counts
 import ../../src/bookings { BookingRow }
 import ../../src/storeroom
 import ../../src/washing
-import ./loan_dialogs { Direction, LoanDialog }
+import ./loan_dialogs { LoanJob, LoanDialog }
 import ./shell { Shell }
 import ./shortage_panel { whole_sets_in }
 import ./status_badge { StatusBadge }
@@ -22,7 +22,7 @@ view DeskScreen() at "/desk" in Shell {
     .filter(row => not is_out(row) and row.pickup < days.plus(@today, 7))
     .sorted_by(row => row.pickup)
   live coming = @current.filter(is_out).sorted_by(row => row.due)
-  var at_the_door: (Text, Direction)? = none
+  var open_job: (Text, LoanJob)? = none
 
   <title>"Desk"</title>
   <hgroup>
@@ -49,7 +49,7 @@ view DeskScreen() at "/desk" in Shell {
       }
       <ul class="list">
         for row in @going {
-          <DoorRow row={row} day={row.pickup} on.open={@at_the_door = (row.id, :going_out)}/>
+          <DoorRow row={row} day={row.pickup} on.open={@open_job = (row.id, :hand_over)}/>
         }
       </ul>
     </section>
@@ -58,14 +58,14 @@ view DeskScreen() at "/desk" in Shell {
       if @coming.is_empty() { <p class="muted">"Nothing is out."</p> }
       <ul class="list">
         for row in @coming {
-          <DoorRow row={row} day={row.due} on.open={@at_the_door = (row.id, :coming_back)}/>
+          <DoorRow row={row} day={row.due} on.open={@open_job = (row.id, :count_return)}/>
         }
       </ul>
     </section>
     <WashList loads={@loads} today={@today}/>
   </div>
-  if @at_the_door is some((id, direction)) {
-    <LoanDialog id={id} direction={direction} on.close={@at_the_door = none}/>
+  if @open_job is some((id, job)) {
+    <LoanDialog id={id} job={job} on.close={@open_job = none}/>
   }
 }
 

@@ -1,4 +1,4 @@
-// The manager's dialogs at the storeroom's door.
+// The manager's dialogs for a loan: handing it over, counting it in, and recording what turns up.
 import calls { Seen }
 import editing { Draft }
 import extra/data_table
@@ -12,17 +12,17 @@ import ./columns { unsorted }
 import ./form_parts { Field, stop_enter_from_saving }
 import ./packing_list { PackingList }
 
-pub table Direction | title: Str {
-  going_out         | "Hand over"
-  coming_back       | "Count the return"
-  turning_up        | "Pieces turned up"
+pub table LoanJob | title: Str {
+  hand_over       | "Hand over"
+  count_return    | "Count the return"
+  record_find     | "Pieces turned up"
 }
 
-pub view LoanDialog(id: Text, direction: Direction, on.close) {
+pub view LoanDialog(id: Text, job: LoanJob, on.close) {
   live booking = Server.booking_page.show(id)
 
   found = @booking else return
-  title = "{direction.title}: {found.row.client}"
+  title = "{job.title}: {found.row.client}"
 
   // A printout takes its name and its header from this, and not from the screen behind.
   <title>{title}</title>
@@ -31,10 +31,10 @@ pub view LoanDialog(id: Text, direction: Direction, on.close) {
       <h2>{title}</h2>
       <p>"{found.row.caterer} · {found.row.sets}"</p>
     </hgroup>
-    match direction {
-      :going_out => <HandoverForm booking={found} on.close={on.close()}/>
-      :coming_back => <ReturnForm booking={found} on.close={on.close()}/>
-      :turning_up => <FindForm booking={found} on.close={on.close()}/>
+    match job {
+      :hand_over => <HandoverForm booking={found} on.close={on.close()}/>
+      :count_return => <ReturnForm booking={found} on.close={on.close()}/>
+      :record_find => <FindForm booking={found} on.close={on.close()}/>
     }
   </dialog.Dialog>
 }

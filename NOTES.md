@@ -28,11 +28,10 @@
 - Washing ends when the manager shelves the load, which she can do early. It can be booked from the day that it's due, but can't go out until it's shelved. A load that's late is expected tomorrow.
 - A new washing time applies at once to every open booking, even if that leaves one short. Loads that are already in the wash keep their day.
 - A cell of the grid is what can be picked up and returned that day, leaving time to wash it. So linen can show 0 on a day when it's on the shelf.
-- On a 390 × 800 phone, the grid gets at least half of the height, even under a shortage notice. On a phone, that notice is cut to two lines, and links to the rest.
+- On a 390 × 800 phone, the grid gets at least half of the height, even under a shortage notice, unless several sets are selected. On a phone, that notice is cut to two lines, and links to the rest.
 
 ### Bookings
 - One account is one caterer. The manager can book for a caterer who can sign in, and the booking and its client are then that caterer's.
-- There's no limit on what one caterer may book. A disabled account's bookings stay until the manager cancels them.
 - A pickup is at most two years ahead, and a return at most 30 days after the pickup, or after today if that's later. A booking has up to 40 different sets, and a set up to 20 different parts.
 - A booking, a change or an undoing that's refused for lack of pieces names the scarcest of the parts that are lacking: the one whose number free is the smallest fraction of its number needed. A tie goes to the first in the alphabet, whatever its case or accents. The form lists every part that's lacking.
 - A change is only checked for what it adds, so a short booking can always be cut. The form warns if there still wouldn't be enough to go round.

@@ -16,7 +16,7 @@
 13. A visitor sees nothing but the sign-in form, and can only join by a manager's invitation.
 14. For each booking and part, what was handed over equals what's still out, back sound, broken and missing. No piece is counted in twice, even by two managers at once.
 15. Undoing a cancellation never makes a second booking or reserves its pieces twice, even when two people press at once.
-16. No line of a booking's history is lost or rewritten.
+16. No line of a booking's history or a part's is lost or rewritten.
 17. While a dialog is open, printing gives that dialog alone, whether by the handover's Print or the browser's own command. So a printed handover has nothing of any other booking in it, seen or unseen. It has no buttons, and has its own title.
 18. Disabling or demoting a manager deletes her waiting invitations in the same step, whatever their role. Their links never work again, and their addresses can be invited afresh. An invitation is that of whoever last sent it, even if its role is changed or its link is asked for again as a forgotten password. Someone who is only invited isn't yet a manager, so disabling or demoting them deletes none.
 19. Enter never saves a form from "Add a set", "Add a part" or a field of a count, though it does from any other field. In the first two it adds the highlighted choice. With none, it does nothing, and what was typed stays. An empty one highlights nothing until an arrow is pressed.
@@ -31,6 +31,8 @@
 - On a 390 × 800 phone, the grid gets at least half of the height, even under a shortage notice, unless several sets are selected. On a phone, that notice is cut to two lines, and links to the rest.
 
 ### Bookings
+- A piece is free unless it's broken, missing, in the wash or held by another booking. A booking that waits to be collected holds all that it asked for, even if it's short.
+- A booking goes from booked to canceled, or to out and then returned, and stays with its caterer. Nothing about it changes while it's canceled, or once it's returned.
 - One account is one caterer. The manager can book for a caterer who can sign in, and the booking and its client are then that caterer's.
 - A pickup is at most two years ahead, and a return at most 30 days after the pickup, or after today if that's later. A booking has up to 40 different sets, and a set up to 20 different parts.
 - A booking, a change or an undoing that's refused for lack of pieces names the scarcest of the parts that are lacking: the one whose number free is the smallest fraction of its number needed. A tie goes to the first in the alphabet, whatever its case or accents. The form lists every part that's lacking.

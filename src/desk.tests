@@ -1,7 +1,10 @@
 // The manager's desk.
-import test_tabs { css, open_blank_tab }
+import test_tabs { css, open_blank_tab, role }
 import server/scenarios { wait }
-import ./helpers { chafers, hand_out, joined, march, order_of, returning, sign_in_by_form, stocked }
+import ./helpers {
+  chafers, hand_out, joined, march, order_of, returning, sign_in_by_form, signed_in, stocked,
+  week_of,
+}
 import ./loans { Tally }
 import ./main { play }
 import ./orders
@@ -96,5 +99,38 @@ test "the desk and the history list what's to come, and whom that leaves short, 
     ]
     expect ann.open_tab("/bookings/{lent}").texts(css(".history p"))[0]
       == "Counted in: 51 to the wash, 0 broken, 0 missing. Still to come on Wed 3 Mar: 10 × Burner, 3 × Lid, 6 × Water pan"
+  })
+}
+
+test "the example in README.md ends with tomorrow's booking short of three lids" {
+  set_time_limit(2m)
+  play(() => {
+    tab = signed_in("admin").open_tab("/")
+    for target in ["Catalog", "Load a sample catalog", "Bookings"] { tab.click(target) }
+    for (quantity, client, day) in [("14", "Okafor wedding", 1), ("18", "Rotary lunch", 2)] {
+      tab.click("New booking")
+      tab.type("Add a set", "chafing")
+      tab.press("enter")
+      tab.type("How many of Chafing dish", quantity)
+      tab.type(role(:field, "Client"), client)
+      for field in ["Pickup", "Return"] { tab.type(role(:field, field), "{march(day)}") }
+      tab.click("Book")
+    }
+
+    for target in ["Desk", "Hand over Okafor wedding", "Mark as out", "Count in Okafor wedding"] {
+      tab.click(target)
+    }
+
+    tab.type("Lid back", "11")
+    tab.click("Send to the wash")
+    expect tab.texts(css(".shortage strong, .short-sets"))
+      == ["Rotary lunch is short of 3 × Lid", "Whole sets: 15 of 18 × Chafing dish"]
+
+    tab.click("Decide on Rotary lunch")
+    expect tab.is_visible("Change") and tab.is_visible("Cancel booking")
+    tab.click("Availability")
+    expect week_of(tab, "chafer")[1] == "0 and short of Lid"
+    tab.click("Losses")
+    expect tab.texts(css("tbody td")) == ["Manager", "Lid", "0", "3", "1 booking"]
   })
 }
